@@ -1,0 +1,58 @@
+import ./label { Edition, Place }
+
+fn label_of(name: Str) -> Label {
+  :document(Place { name, edition: Edition { number: 1, size: 3, digest: 7 }, position: 1 })
+}
+
+fn reading(name: Str, stage: Stage, is_intact: Bool = true) -> Reading {
+  :labeled(Page { label: label_of(name), stage, is_intact })
+}
+
+test "a page reads back as it was written" (label: Label, content: List<u8>, is_committed: Bool) {
+  part = content.first_items(body_size)
+  raw = encode(label, part, is_committed)
+  stage: Stage = if is_committed { :settled } else { :draft }
+  expect decode(raw) == :labeled(Page { label, stage, is_intact: true })
+  expect body_of(raw).starts_with(part)
+}
+
+test "the largest label fits" {
+  edition = Edition { number: Int.max_value(), size: 1 << 56, digest: u64.max_value() }
+  label =
+    Label.document(Place { name: "n".repeat(255), edition, position: edition.last_position() })
+  expect decode(encode(label, "", true)) is :labeled(page) and page.label == label
+}
+
+test "a draft is committed by its back label, and then settled by its front one" {
+  var raw = encode(label_of("a"), "abc", false)
+  sector = stamp(label_of("a"), raw)
+  raw[3584..].copy_from(sector)
+  expect decode(raw) == reading("a", :needs(:front))
+  raw[..512].copy_from(sector)
+  expect raw == encode(label_of("a"), "abc", true)
+}
+
+test "a change to any byte is noticed, and the page keeps its owner" {
+  for at in 0..page_size {
+    var raw = encode(label_of("a"), "abc", true)
+    raw[at] ^= 1
+    expect decode(raw) == match at {
+      0..=511 => reading("a", :needs(:front))
+      512..=3583 => reading("a", :settled, is_intact: false)
+      else => reading("a", :needs(:back))
+    }
+  }
+}
+
+test "a page with no label, or with two owners, is unreadable unless it's all zeros" {
+  expect decode(List.filled(page_size, u8(0))) == :blank
+  expect decode(List.filled(page_size, u8(1))) == :unreadable
+  mixed = concat([encode(label_of("a"), "", true)[..512], encode(label_of("b"), "", true)[512..]])
+  expect decode(mixed) == :unreadable
+}
+
+test "a page that's half freed still has its owner" {
+  (owned, free) = (encode(label_of("a"), "", true), encode(:free, "", true))
+  expect decode(concat([free[..512], owned[512..]])) == reading("a", :needs(:front))
+  expect decode(concat([owned[..512], free[512..]])) == reading("a", :needs(:back))
+}
