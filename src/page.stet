@@ -116,3 +116,23 @@ pub fn decode(raw: [u8]) -> Reading {
     is_intact: tag.body_checksum == xxh.xxh64(body_of(raw)),
   })
 }
+
+// Whether someone who holds the page labeled `holder` may write over these bytes. To take a vacant
+// slot, the holder is `:free`. An unreadable page is kept, since it may be somebody's only copy.
+pub fn may_overwrite(raw: [u8], holder: Label) -> Bool {
+  require raw.size == page_size
+
+  // Neither label names anyone else.
+  claim every side: Side {
+    if result and tag_on(raw, side) is some(tag) { tag.label is :free or tag.label == holder }
+  }
+
+  claim if decode(raw) is :unreadable { not result }
+  claim if decode(raw) is :labeled(page) and page.label == holder { result }
+
+  match decode(raw) {
+    :blank => true
+    :unreadable => false
+    :labeled(page) => page.label is :free or page.label == holder
+  }
+}

@@ -1,0 +1,169 @@
+// The file of pages. Whatever the caller believes about a slot, its label is checked here before
+// the slot is read or overwritten.
+import io
+import system { Disk, FsError }
+import ./label { Label }
+import ./page { Page, Reading, page_size }
+
+// Where a page lies in the file, counted in pages.
+pub type Slot = Int where 0 <= it < 1 << 50
+
+// A slot doesn't hold what it was believed to.
+pub data WrongHint { slot: Slot }
+
+const pages_per_scan = 256
+
+pub type Volume {
+  file: io.File,
+  size: Size,
+  // All that lies beyond this size was added by this run, and may not be on the disk yet.
+  synced_size: Size,
+  // Why the file could only be opened for reading.
+  write_refusal: FsError?,
+}
+
+// Waits until no other run has the file, and keeps the others out until the Volume is dropped.
+pub fn Volume.open(path: Path) -> Volume {
+  var write_refusal: FsError? = none
+  file = io.open_to_write(path, create: false) catch e {
+    if e.reason is not :denied | :read_only { fail e }
+    write_refusal = e.reason
+    io.open(path)
+  }
+
+  file.lock()
+  size = file.size()
+  Volume { file, size, synced_size: size, write_refusal }
+}
+
+// A page that the end of the file cuts short counts too, and the rest of it reads as zeros.
+pub fn Volume.slot_count(self) -> Slot { @size.ceil_div(page_size) }
+
+// Returns none if the drive can't read these slots.
+fn read_slots(file: io.File, first: Slot, count: Size) -> List<u8>? {
+  claim if succeeds and result is some(raw) { raw.size == count * page_size }
+
+  var raw = List.filled(count * page_size, u8(0))
+  _ = file.read_at(first * page_size, edit raw) catch io.Error { reason: :other, .. } {
+    return none
+  }
+
+  raw
+}
+
+// Returns what's in every slot, and goes on past the ones that the drive can't read.
+pub fn Volume.scan(self) -> List<Reading> {
+  var readings = List<Reading>()
+  for first in 0..@slot_count() by pages_per_scan {
+    count = min(pages_per_scan, @slot_count() - first)
+    if read_slots(@file, first, count) is some(chunk) {
+      for raw in chunk.chunks(page_size) { readings.push(page.decode(raw)) }
+      continue
+    }
+
+    for slot in first..first + count {
+      readings.push(read_slots(@file, slot, 1).map(raw => page.decode(raw)) else :unreadable)
+    }
+  }
+
+  readings
+}
+
+// Returns the intact page that has this label, and its bytes.
+pub fn Volume.read(self, slot: Slot, label: Label) -> (Page, List<u8>) {
+  claim if succeeds {
+    result.1.size == page_size and page.decode(result.1) == :labeled(result.0)
+  }
+
+  claim if succeeds { result.0.label == label and result.0.is_intact }
+
+  raw = read_slots(@file, slot, 1) else fail WrongHint { slot }
+  :labeled(found) = page.decode(raw) else fail WrongHint { slot }
+  if found.label != label or not found.is_intact { fail WrongHint { slot } }
+  (found, raw)
+}
+
+fn Volume.check_writable(self) {
+  if @write_refusal is some(reason) { fail @file.error(reason) }
+}
+
+fn check_holder(file: io.File, slot: Slot, holder: Label) {
+  claim if succeeds {
+    last read_slots(_, slot, 1) returned some(raw) and page.may_overwrite(raw, holder)
+  }
+
+  raw = read_slots(file, slot, 1) else fail WrongHint { slot }
+  if not page.may_overwrite(raw, holder) { fail WrongHint { slot } }
+}
+
+// Writes within one slot, which has to be vacant or be labeled `holder`.
+pub fn Volume.overwrite(edit self, slot: Slot, holder: Label, data: [u8], offset: Size = 0) {
+  require offset + data.size <= page_size
+  claim before io.File.write_at(_, at, written) {
+    last read_slots(_, slot, 1) returned some(raw)
+      and page.may_overwrite(raw, holder)
+      and slot * page_size <= at
+      and at + written.size <= (slot + 1) * page_size
+  }
+
+  @check_writable()
+  check_holder(@file, slot, holder)
+  at = slot * page_size + offset
+  @file.write_at(at, data) catch e {
+    @undo_growth()
+    fail e
+  }
+
+  @size = max(@size, at + data.size)
+}
+
+// Takes a page one stage nearer to settled, if it isn't there yet.
+pub fn Volume.stamp(edit self, slot: Slot, label: Label) {
+  (found, raw) = @read(slot, label)
+  side = found.side_to_stamp() else return
+  @overwrite(slot, label, page.stamp(label, raw), side.offset)
+}
+
+// Frees a slot that's vacant or is labeled `holder`. The last slot is cut off instead.
+pub fn Volume.release(edit self, slot: Slot, holder: Label) {
+  if slot + 1 == @slot_count() {
+    @cut_off(slot, holder)
+  } else {
+    @overwrite(slot, holder, page.encode(:free, "", is_committed: true))
+  }
+}
+
+fn Volume.cut_off(edit self, slot: Slot, holder: Label) {
+  require slot + 1 == @slot_count()
+  claim before io.File.resize(_, size) {
+    last read_slots(_, slot, 1) returned some(raw)
+      and page.may_overwrite(raw, holder)
+      and size == slot * page_size
+      and old @size - size <= page_size
+  }
+
+  @check_writable()
+  check_holder(@file, slot, holder)
+  @file.resize(slot * page_size)
+  @size = slot * page_size
+  @synced_size = min(@synced_size, @size)
+}
+
+pub fn Volume.sync(edit self) {
+  @check_writable()
+  @file.sync() catch e {
+    @undo_growth()
+    fail e
+  }
+
+  @synced_size = @size
+}
+
+// Gives back the space after a failure. Also, a block whose first sync failed may never reach the
+// disk, even if it's written again, so it mustn't stay in the file as a free slot.
+fn Volume.undo_growth(edit self) {
+  // The caller reports the first failure. If this fails too, the next scavenge cuts the drafts off.
+  :ok(handle) = Disk.truncate_and_reopen(@file.handle, @synced_size) else return
+  @file = io.File.of(handle, @file.name)
+  @size = @synced_size
+}

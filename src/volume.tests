@@ -1,0 +1,63 @@
+import system { FakeDisk }
+import ./label { Edition, Place }
+
+with Fs, Disk, FileInfo, FileControl = FakeDisk.new()
+
+fn label_of(name: Str, number: Int = 1) -> Label {
+  :document(Place { name, edition: Edition { number, size: 3, digest: 7 }, position: 1 })
+}
+
+fn page_of(name: Str) -> List<u8> { page.encode(label_of(name), "abc", true) }
+
+fn settled(label: Label) -> Reading { :labeled(Page { label, stage: :settled, is_intact: true }) }
+
+fn volume_of(pages: [List<u8>]) -> Volume {
+  Fs.files["pages"] = pages.flat_map(raw => copy raw)
+  Volume.open("pages")
+}
+
+test "a page is read only under its own label" {
+  volume = volume_of([page_of("a")])
+  expect volume.read(0, label_of("a")).1 == page_of("a")
+  expect volume.read(0, each(label_of("b"), label_of("a", 2), :free)) fails WrongHint { slot: 0 }
+  expect volume.read(1, label_of("a")) fails WrongHint { slot: 1 }
+}
+
+test "another owner's page, or an unreadable one, is neither overwritten nor cut off" {
+  var volume = volume_of([page_of("a"), List.filled(page_size, u8(1)), page_of("a")])
+  before = copy Fs.files["pages"]
+  slot = each(0..3)
+  holder = each(label_of("b"), label_of("a", 2), :free)
+  expect volume.overwrite(slot, holder, page_of("b")) fails WrongHint { .. }
+  expect volume.stamp(slot, holder) fails WrongHint { .. }
+  expect volume.release(slot, holder) fails WrongHint { .. }
+  expect Fs.files["pages"] == before
+}
+
+test "a released slot is free, and the last one is cut off" {
+  var volume = volume_of([page_of("a"), page_of("b"), page_of("c")])
+  volume.release(0, label_of("a"))
+  volume.release(2, label_of("c"))
+  expect volume.scan() == [settled(:free), settled(label_of("b"))]
+}
+
+test "two stamps settle a draft" {
+  var volume = volume_of([])
+  volume.overwrite(0, :free, page.encode(label_of("a"), "abc", false))
+  for _ in 0..2 { volume.stamp(0, label_of("a")) }
+  expect Fs.files["pages"] == page_of("a")
+}
+
+test "a scan goes on past a page that the drive can't read" {
+  volume = volume_of([page_of("a"), page_of("b")])
+  for _ in 0..2 { Disk.read_at_yielding.answer_next(:failed(:other)) }
+  expect volume.scan() == [:unreadable, settled(label_of("b"))]
+}
+
+test "a failed sync takes back what was added" {
+  var volume = volume_of([page_of("a")])
+  volume.overwrite(1, :free, page_of("b"))
+  Fs.failing_syncs = 1
+  expect volume.sync() fails io.Error { .. }
+  expect Fs.files["pages"] == page_of("a")
+}
