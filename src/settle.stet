@@ -1,0 +1,164 @@
+// The scavenger's decisions: given every label, which edition of each document stands, which page
+// holds each of its positions, and which pages can go.
+import ./entry { Entry }
+import ./label { Edition, Name, Place }
+import ./page { Page, Reading }
+import ./volume { Slot }
+
+pub type Documents = Map<Name, Entry>
+
+// Returns the place that a committed page claims, even if its text is damaged. One such page
+// shows that its edition was committed, since no label says so until all its pages are written.
+fn committed_place(reading: Reading) -> Place? {
+  claim result == match reading {
+    :labeled(Page { label: :document(place), stage: :needs(_) | :settled, .. }) => some(place)
+    else => none
+  }
+
+  :labeled(found) = reading else return none
+  :document(place) = found.label else return none
+  if found.is_committed() { place } else { none }
+}
+
+// Returns the place that a page with undamaged text claims, even if it's still a draft.
+fn intact_place(reading: Reading) -> Place? {
+  :labeled(Page { label: :document(place), is_intact: true, .. }) = reading else return none
+  place
+}
+
+fn newest_editions(readings: [Reading]) -> Map<Name, Edition> {
+  claim every reading in readings {
+    if committed_place(reading) is some(place) {
+      result.get(place.name) is some(newest) and newest.number >= place.edition.number
+    }
+  }
+
+  claim every name, newest in result { is_committed_in(readings, name, newest) }
+
+  var editions = Map<Name, Edition>()
+  for reading in readings {
+    place = committed_place(reading) else continue
+    if editions.get(place.name) is some(known) and not place.edition.is_newer_than(known) {
+      continue
+    }
+
+    editions[place.name] = place.edition
+  }
+
+  editions
+}
+
+spec fn is_committed_in(readings: [Reading], name: Name, edition: Edition) -> Bool {
+  any reading in readings {
+    committed_place(reading) is some(place) and place.name == name and place.edition == edition
+  }
+}
+
+spec fn has_committed_page(readings: [Reading], name: Name) -> Bool {
+  any reading in readings {
+    committed_place(reading) is some(place) and place.name == name
+  }
+}
+
+// Each slot that an entry names holds an undamaged page of that document, edition and position.
+spec fn names_only_right_pages(documents: Documents, readings: [Reading]) -> Bool {
+  every name, standing in documents {
+    every position, slot in standing.slots {
+      slot < readings.size
+        and intact_place(readings[slot]) is some(place)
+        and place.name == name
+        and place.edition == standing.edition
+        and place.position == position
+    }
+  }
+}
+
+// No position is left empty if there's an undamaged page for it.
+spec fn misses_no_page(documents: Documents, readings: [Reading]) -> Bool {
+  every reading in readings {
+    if intact_place(reading) is some(place) and documents.get(place.name) is some(standing) {
+      standing.edition != place.edition or standing.slots.has(place.position)
+    }
+  }
+}
+
+// Returns an entry with no pages yet for each edition that stands.
+fn standing_editions(newest: Map<Name, Edition>, remembered: Documents) -> Documents {
+  claim every _, standing in result { standing.slots.is_empty() }
+  claim every name: Name {
+    edition_of(result, name)
+      == if newest.has(name) { newest.get(name) } else { edition_of(remembered, name) }
+  }
+
+  var documents = Documents()
+  for name, known in remembered { documents[name] = Entry(known.edition) }
+  for name, edition in newest { documents[name] = Entry(edition) }
+  documents
+}
+
+fn place_pages(edit documents: Documents, readings: [Reading]) {
+  proved require every _, standing in documents { standing.slots.is_empty() }
+  claim every name: Name {
+    edition_of(documents, name) == edition_of(old documents, name)
+  }
+
+  claim names_only_right_pages(documents, readings) and misses_no_page(documents, readings)
+
+  for slot, reading in readings {
+    invariant every name: Name {
+      edition_of(documents, name) == edition_of(old documents, name)
+    }
+
+    invariant names_only_right_pages(documents, readings)
+    invariant misses_no_page(documents, readings[..slot])
+
+    place = intact_place(reading) else continue
+    edit standing = documents.get(place.name) else continue
+    if standing.edition == place.edition { standing.place(place.position, slot) }
+  }
+}
+
+spec fn edition_of(documents: Documents, name: Name) -> Edition? {
+  if documents.get(name) is some(standing) { some(standing.edition) } else { none }
+}
+
+// Rebuilds the directory's entries from the labels. `remembered` is what the old directory said, if
+// there was one. It only speaks for a document that has no committed page left, so that this is
+// reported as a gap and doesn't just vanish.
+pub fn settle(readings: [Reading], remembered: Documents) -> Documents {
+  // Whatever is remembered, no committed document is lost, or goes back to an older edition.
+  claim every reading in readings {
+    if committed_place(reading) is some(place) {
+      edition_of(result, place.name) is some(edition) and edition.number >= place.edition.number
+    }
+  }
+
+  // A draft never wins.
+  claim every name, standing in result {
+    if has_committed_page(readings, name) {
+      is_committed_in(readings, name, standing.edition)
+    } else {
+      edition_of(remembered, name) == standing.edition
+    }
+  }
+
+  claim every name, _ in remembered { result.has(name) }
+  claim names_only_right_pages(result, readings) and misses_no_page(result, readings)
+
+  var documents = standing_editions(newest_editions(readings), remembered)
+  place_pages(edit documents, readings)
+  documents
+}
+
+// Whether a document's page is of no more use. While the document has a gap, its damaged and
+// older pages are kept, as they may be all that's left of that text.
+pub fn is_leftover(place: Place, slot: Slot, documents: Documents) -> Bool {
+  // A page that an entry names is never let go.
+  claim if documents.get(place.name) is some(kept) and kept.slots.get(place.position) == slot {
+    not result
+  }
+
+  standing = documents.get(place.name) else return true
+  if standing.slots.get(place.position) == slot { return false }
+  standing.is_whole() or place.edition.number > standing.edition.number
+}

@@ -1,0 +1,58 @@
+import ./page { Stage }
+
+// Every edition here has one page of text.
+fn edition(number: Int, digest: u64 = 0) -> Edition { Edition { number, size: 1, digest } }
+
+fn place(of: Edition, position: Size = 1) -> Place { Place { name: "a", edition: of, position } }
+
+fn found(at: Place, stage: Stage = :settled, is_intact: Bool = true) -> Reading {
+  :labeled(Page { label: :document(at), stage, is_intact })
+}
+
+// The edition of "a" that stands, and the slot of its text.
+fn outcome(readings: [Reading], remembered: Documents = Map()) -> (Edition, Slot?)? {
+  documents = settle(readings, remembered)
+  standing = try documents.get("a")
+  (standing.edition, standing.slots.get(1))
+}
+
+test "the newest committed edition wins, wherever it lies" {
+  (older, newer) = (found(place(edition(1))), found(place(edition(2))))
+  expect outcome([older, newer]) == (edition(2), some(1))
+  expect outcome([newer, older]) == (edition(2), some(0))
+}
+
+test "a draft wins only once some page of its edition is committed" {
+  (older, draft) = (found(place(edition(1))), found(place(edition(2)), :draft))
+  expect outcome([draft]) is none
+  expect outcome([older, draft]) == (edition(1), some(0))
+  expect outcome([older, draft, found(place(edition(2), 0), :needs(:front))])
+    == (edition(2), some(1))
+}
+
+test "an older page, or an abandoned draft with the same number, doesn't fill a gap" {
+  damaged = found(place(edition(2)), is_intact: false)
+  other = each(found(place(edition(1))), found(place(edition(2, digest: 9)), :draft))
+  expect outcome([other, damaged]) == (edition(2), none)
+}
+
+test "a tie is settled the same way in either order" (first: Edition, second: Edition) {
+  (one, other) = (found(place(first, 0)), found(place(second, 0)))
+  expect outcome([one, other]) == outcome([other, one])
+}
+
+test "the old directory speaks only where no label does" {
+  remembered = Documents.of_pairs([("a", Entry(edition(5)))])
+  expect outcome([:blank], remembered) == (edition(5), none)
+  expect outcome([found(place(edition(1)))], remembered) == (edition(1), some(0))
+}
+
+test "an older page is kept until the newest edition is whole" {
+  (older, draft) = (place(edition(1)), place(edition(3)))
+  readings = [found(older), found(draft, :draft), found(place(edition(2), 0))]
+  with_gap = settle(readings, Map())
+  expect not is_leftover(older, 0, with_gap) and is_leftover(draft, 1, with_gap)
+
+  whole = settle(readings + [found(place(edition(2)))], Map())
+  expect is_leftover(older, 0, whole) and not is_leftover(place(edition(2)), 3, whole)
+}
