@@ -1,0 +1,77 @@
+// The order in which labels change. Each step is synced before the next begins, so wherever an
+// edit stops, the labels alone show the whole old edition or the whole new one:
+//
+//   1. Vacant pages become drafts of the new edition.
+//   2. Their back labels say "committed". The first to reach the disk commits the edition.
+//   3. Their front labels say so too, and then any one label can be lost.
+//   4. The old edition's pages become free.
+import ./directory { Directory }
+import ./entry { Entry }
+import ./label { Edition, Label, Name, cover, part_at }
+import ./page
+import ./volume { Slot, Volume }
+
+// A page, and the label that it's believed to have.
+pub data Hint { slot: Slot, label: Label }
+
+pub fn hints_of(name: Name, entry: Entry) -> List<Hint> {
+  entry.slots.map((position, slot) => Hint { slot, label: entry.label_at(name, position) })
+}
+
+// Takes the lowest free slots, and then ones past the end. Write them before taking any more.
+pub fn take_slots(volume: Volume, edit free: List<Slot>, count: Size) -> List<Slot> {
+  var slots = copy free.first_items(count)
+  free.remove_range(0, slots.size)
+  for added in 0..count - slots.size { slots.push(volume.slot_count() + added) }
+  slots
+}
+
+pub fn write_draft(edit volume: Volume, slot: Slot, label: Label, text: [u8]) {
+  volume.overwrite(slot, holder: :free, data: page.encode(label, text, is_committed: false))
+}
+
+// Steps 2 and 3, which also mend a page that has lost a label. The first sync ends step 1.
+pub fn commit_pages(edit volume: Volume, pages: [Hint]) {
+  volume.sync()
+  for _ in 0..2 {
+    for hint in pages { volume.stamp(hint.slot, hint.label) }
+    volume.sync()
+  }
+}
+
+// Step 4. The file shrinks if this leaves free slots at its end.
+pub fn release_pages(edit volume: Volume, edit free: List<Slot>, pages: [Hint]) {
+  for hint in pages.sorted_by(hint => -hint.slot) {
+    volume.release(hint.slot, hint.label)
+    if hint.slot < volume.slot_count() { free.push(hint.slot) }
+  }
+
+  free.sort()
+  while free.last() is some(slot) and slot + 1 == volume.slot_count() {
+    volume.release(slot, :free)
+    _ = free.pop()
+  }
+
+  volume.sync()
+}
+
+// Makes `edition` the document's current one.
+pub fn write_edition(
+  edit volume: Volume,
+  edit directory: Directory,
+  name: Name,
+  edition: Edition,
+  content: [u8],
+) {
+  require edition.size == content.size
+
+  var entry = Entry(edition)
+  for position, slot in take_slots(volume, edit directory.free, edition.last_position() + 1) {
+    write_draft(edit volume, slot, entry.label_at(name, position), part_at(content, position))
+    entry.place(position, slot)
+  }
+
+  commit_pages(edit volume, hints_of(name, entry))
+  replaced = directory.documents.put(name, entry) else return
+  release_pages(edit volume, edit directory.free, hints_of(name, replaced))
+}
