@@ -1,6 +1,6 @@
 // Where the pages of one edition lie, and which of them are missing.
 import bytes { Bytes }
-import ./label { Edition, Label, Name, Place }
+import ./label { Edition, Label, Name, Place, cover }
 import ./volume { Slot }
 
 // `slots` is keyed by position.
@@ -24,8 +24,10 @@ pub fn Entry.label_at(self, name: Name, position: Size) -> Label {
   :document(Place { name, edition: @edition, position })
 }
 
-// Whether it has its cover and all of its text.
-pub fn Entry.is_whole(self) -> Bool { @slots.size == @edition.last_position() + 1 }
+// Whether all of its text is there. A lost cover can be made again.
+pub fn Entry.is_whole(self) -> Bool {
+  @slots.size == @edition.last_position() + if @slots.has(cover) { 1 } else { 0 }
+}
 
 // Returns the gaps in the text, in order. It takes no longer for a long gap than for a short one.
 pub fn Entry.gaps(self) -> List<Gap> {

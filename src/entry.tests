@@ -12,8 +12,8 @@ test "gaps at the start, in the middle and at the end" {
   expect runs(entry_with([], pages: 0)).is_empty()
 }
 
-test "an entry is whole only with its cover and all its text" {
+test "an entry is whole if it has all its text" {
   expect entry_with([2, 1, 0], pages: 2).is_whole()
-  expect not entry_with([2, 1], pages: 2).is_whole()
+  expect entry_with([2, 1], pages: 2).is_whole()
   expect not entry_with([2, 0], pages: 2).is_whole()
 }
