@@ -8,8 +8,13 @@ import ./page { Page, Reading, page_size }
 // Where a page lies in the file, counted in pages.
 pub type Slot = Int where 0 <= it < 1 << 50
 
-// A slot doesn't hold what it was believed to.
+// A slot doesn't hold what it was believed to. A user only sees this if it happens again straight
+// after a scavenge.
 pub data WrongHint { slot: Slot }
+
+WrongHint is Shown {
+  fn text(self) -> LogLine { "slot {@slot} doesn't read the same way twice" }
+}
 
 const pages_per_scan = 256
 

@@ -1,0 +1,193 @@
+// The engine. It follows the directory's hints, and scavenges when one proves wrong.
+import io
+import xxh
+import ./directory { Directory }
+import ./edits { Hint }
+import ./entry { Entry, Gap }
+import ./label { Edition, Label, Name, body_size, cover }
+import ./page
+import ./scavenger { Survey }
+import ./volume { Slot, Volume, WrongHint }
+
+pub type Cause = requested | no_directory | stale_directory | wrong_hint(Slot)
+pub data Scavenge { cause: Cause, survey: Survey }
+
+pub type Piece = text(List<u8>) | gap(Gap)
+
+// A document with no gaps is one piece of text.
+pub data Document { edition: Edition, pieces: List<Piece> }
+
+pub data NoSuchDocument { name: Name }
+
+// Whether the directory is that of the pages as they are now. If so, this has its anchor's label.
+type Trust = anchored(Label) | doubted(Cause)
+
+pub type Store {
+  volume: Volume,
+  directory_path: Path,
+  directory: Directory,
+  trust: Trust,
+  // The scavenges since the store was opened, for the caller to report.
+  pub readonly scavenges: List<Scavenge> = [],
+  // Why the directory isn't saved. That loses nothing, but the next run will have to scavenge.
+  pub readonly unsaved_reason: Text? = none,
+}
+
+pub fn pages_path(folder: Path) -> Path { "{folder}/pages" }
+
+// Makes an empty store. Fails with `exists` if the folder has one.
+pub fn Store.create(folder: Path) -> Store {
+  io.make_folders(folder)
+  io.save_new(pages_path(folder), "")
+  var store = Store.open(folder)
+  store.scavenge(:requested)
+  store
+}
+
+// Other runs wait until the Store is dropped.
+pub fn Store.open(folder: Path) -> Store {
+  volume = Volume.open(pages_path(folder))
+  directory_path: Path = "{folder}/directory"
+  saved = io.read(directory_path) catch io.Error { reason: :missing | :other, .. } { [] }
+  (anchor, directory) = Directory.from_pages(saved) else return Store {
+    volume,
+    directory_path,
+    directory: Directory {},
+    trust: :doubted(:no_directory),
+  }
+
+  trust = trust_in(directory, anchor, volume)
+  Store { volume, directory_path, directory, trust }
+}
+
+fn trust_in(directory: Directory, anchor: Label, volume: Volume) -> Trust {
+  if directory.slot_count != volume.slot_count() { return :doubted(:stale_directory) }
+  _ = volume.read(directory.anchor, anchor) catch WrongHint(_) { return :doubted(:stale_directory) }
+  :anchored(anchor)
+}
+
+pub fn Store.scavenge(edit self, cause: Cause) { @repair(@survey(cause)) }
+
+// A store can be read even on a drive that's full or can't be written.
+fn Store.scavenge_to_read(edit self, cause: Cause) {
+  survey = @survey(cause)
+  @repair(survey) catch e { @unsaved_reason = "{e}" }
+}
+
+fn Store.survey(edit self, cause: Cause) -> Survey {
+  @trust = :doubted(cause)
+  survey = Survey(@volume.scan(), @directory.documents)
+  @directory = Directory { documents: survey.documents }
+  @scavenges.push(Scavenge { cause, survey })
+  survey
+}
+
+fn Store.repair(edit self, survey: Survey) {
+  @directory = survey.repair(edit @volume)
+  @publish()
+}
+
+// Anchors the directory and saves it. Every change to the pages ends with this.
+fn Store.publish(edit self) {
+  slot = edits.take_slots(@volume, edit @directory.free, 1)[0]
+  @directory.anchor = slot
+  @directory.slot_count = max(@volume.slot_count(), slot + 1)
+  (anchor, pages) = @directory.to_pages()
+  @volume.overwrite(slot, holder: :free, data: page.encode(anchor, "", is_committed: true))
+  @volume.sync()
+  @trust = :anchored(anchor)
+  @unsaved_reason = none
+  io.save(@directory_path, pages) catch e { @unsaved_reason = "{e}" }
+}
+
+// Returns the documents in the order of their names, with the gaps that have been found so far.
+pub fn Store.list(edit self) -> List<(Name, Entry)> {
+  if @trust is :doubted(cause) { @scavenge_to_read(cause) }
+  @directory.documents
+    .filter((_, entry) => not entry.edition.is_removal)
+    .into_list()
+    .sorted_by(((name, _)) => name[..])
+}
+
+pub fn Store.get(edit self, name: Name) -> Document {
+  if @trust is :doubted(cause) { @scavenge_to_read(cause) }
+  found = @follow_hints(name) catch WrongHint(wrong) {
+    @scavenge_to_read(:wrong_hint(wrong.slot))
+    @follow_hints(name)
+  }
+
+  document = take found else fail NoSuchDocument { name }
+  if document.edition.is_removal { fail NoSuchDocument { name } }
+  document
+}
+
+// Reads every page that the directory lists under this name, which may be just a removal's cover.
+fn Store.follow_hints(self, name: Name) -> Document? {
+  entry = try @directory.documents.get(name)
+  if entry.slots.get(cover) is some(slot) { _ = @volume.read(slot, entry.label_at(name, cover)) }
+
+  var pieces = List<Piece>(), next = 1
+  for gap in entry.gaps() {
+    pieces.push(:text(@read_text(name, entry, next, gap.first - 1)))
+    pieces.push(:gap(gap))
+    next = gap.last + 1
+  }
+
+  pieces.push(:text(@read_text(name, entry, next, entry.edition.last_position())))
+  Document { edition: entry.edition, pieces }
+}
+
+fn Store.read_text(self, name: Name, entry: Entry, first: Size, last: Size) -> List<u8> {
+  var text = List<u8>()
+  for position in first..=last {
+    (_, raw) = @volume.read(entry.slots[position], entry.label_at(name, position))
+    text.extend(page.body_of(raw).first_items(entry.edition.size - (position - 1) * body_size))
+  }
+
+  text
+}
+
+// Returns the edition that has this content. It's the current one if that has it already.
+pub fn Store.put(edit self, name: Name, content: [u8]) -> Edition {
+  @change(name, content, is_removal: false)
+}
+
+pub fn Store.remove(edit self, name: Name) {
+  if @trust is :doubted(cause) { @scavenge(cause) }
+  entry = @directory.documents.get(name) else fail NoSuchDocument { name }
+  if entry.edition.is_removal { fail NoSuchDocument { name } }
+  _ = @change(name, "", is_removal: true)
+}
+
+fn Store.change(edit self, name: Name, content: [u8], is_removal: Bool) -> Edition {
+  @try_change(name, content, is_removal) catch WrongHint(wrong) {
+    @trust = :doubted(:wrong_hint(wrong.slot))
+    @try_change(name, content, is_removal)
+  }
+}
+
+// Returns the anchor, after a scavenge if the directory was in doubt.
+fn Store.sure_anchor(edit self) -> Hint {
+  if @trust is :doubted(cause) { @scavenge(cause) }
+  :anchored(label) = @trust else panic("a scavenge that succeeds anchors the directory")
+  Hint { slot: @directory.anchor, label }
+}
+
+// This is safe to repeat, even if the first try got as far as committing.
+fn Store.try_change(edit self, name: Name, content: [u8], is_removal: Bool) -> Edition {
+  anchor = @sure_anchor()
+  var number = 1
+  if @follow_hints(name) is some(current) {
+    is_same = current.pieces is [:text(text)] and text == content
+    if is_same and current.edition.is_removal == is_removal { return current.edition }
+    number = current.edition.number + 1
+  }
+
+  // The anchor goes first, so that the next run scavenges if this one stops.
+  @trust = :doubted(:stale_directory)
+  edits.release_pages(edit @volume, edit @directory.free, [anchor])
+  edition = Edition { number, size: content.size, digest: xxh.xxh64(content), is_removal }
+  edits.write_edition(edit @volume, edit @directory, name, edition, content)
+  @publish()
+  edition
+}
