@@ -33,12 +33,15 @@ pub type Store {
   pub readonly unsaved_reason: Text? = none,
 }
 
-pub fn pages_path(folder: Path) -> Path { "{folder}/pages" }
+pub fn pages_in(folder: Path) -> Path { "{folder}/pages" }
 
-// Makes an empty store. Fails with `exists` if the folder has one.
+fn directory_in(folder: Path) -> Path { "{folder}/directory" }
+
+// Makes an empty store. Fails with `exists` if either of its files' names is taken.
 pub fn Store.create(folder: Path) -> Store {
   io.make_folders(folder)
-  io.save_new(pages_path(folder), "")
+  if io.exists(directory_in(folder)) { fail io.error(directory_in(folder), :exists) }
+  io.save_new(pages_in(folder), "")
   var store = Store.open(folder)
   store.scavenge(:requested)
   store
@@ -46,8 +49,8 @@ pub fn Store.create(folder: Path) -> Store {
 
 // Other runs wait until the Store is dropped.
 pub fn Store.open(folder: Path) -> Store {
-  volume = Volume.open(pages_path(folder))
-  directory_path: Path = "{folder}/directory"
+  volume = Volume.open(pages_in(folder))
+  directory_path = directory_in(folder)
   saved = io.read(directory_path) catch io.Error { reason: :missing | :other, .. } { [] }
   (anchor, directory) = Directory.from_pages(saved) else return Store {
     volume,
@@ -66,12 +69,20 @@ fn trust_in(directory: Directory, anchor: Label, volume: Volume) -> Trust {
   :anchored(anchor)
 }
 
-pub fn Store.scavenge(edit self, cause: Cause) { @repair(@survey(cause)) }
+fn Store.scavenge(edit self, cause: Cause) { @repair(@survey(cause)) }
 
-// A store can be read even on a drive that's full or can't be written.
-fn Store.scavenge_to_read(edit self, cause: Cause) {
+// A store can be read and checked even on a drive that's full or can't be written.
+fn Store.scavenge_to_read(edit self, cause: Cause) -> ignorable Survey {
   survey = @survey(cause)
   @repair(survey) catch e { @unsaved_reason = "{e}" }
+  survey
+}
+
+// Scavenges whether or not a hint was wrong. Returns what it found, and whether it saved the
+// result.
+pub fn Store.check(edit self) -> (Survey, Bool) {
+  survey = @scavenge_to_read(:requested)
+  (survey, @unsaved_reason is none)
 }
 
 fn Store.survey(edit self, cause: Cause) -> Survey {

@@ -1,0 +1,119 @@
+// The words that the command prints.
+import printf
+import ./entry { Entry, Gap }
+import ./label { Edition, Label, Name, body_size, cover }
+import ./page { Reading }
+import ./scavenger { Survey }
+import ./store { Cause }
+import ./volume { Slot }
+
+// A name may have a line break or an escape code in it.
+pub fn shown(name: Name) -> Text { printf.replace_control_chars(name) }
+
+fn span(noun: Str, first: Int, last: Int) -> Text {
+  if first == last { "{noun} {first}" } else { "{noun}s {first}-{last}" }
+}
+
+// Pages and bytes both count from 1.
+fn extent(edition: Edition, gap: Gap) -> Text {
+  bytes = span("byte", (gap.first - 1) * body_size + 1, min(gap.last * body_size, edition.size))
+  "{span("page", gap.first, gap.last)}, {bytes}"
+}
+
+fn title(name: Name, edition: Edition) -> Text { "{shown(name)}, edition {edition.number}" }
+
+pub fn gap_line(name: Name, edition: Edition, gap: Gap) -> Text {
+  "gap: {title(name, edition)}, {extent(edition, gap)}"
+}
+
+// What stands in a partial document where text is missing.
+pub fn gap_marker(edition: Edition, gap: Gap) -> Text { "[gap: {extent(edition, gap)}]" }
+
+pub fn list_line(name: Name, entry: Entry) -> Text {
+  missing = entry.gaps().sum(gap => gap.last - gap.first + 1)
+  state = if missing == 0 { "whole" } else { "{missing.with_noun("page", "pages")} missing" }
+  "{shown(name)}\tedition {entry.edition.number}\t{entry.edition.size.with_noun("byte", "bytes")}\t{state}"
+}
+
+pub fn cause_text(cause: Cause) -> Text {
+  match cause {
+    :requested => "it was asked for"
+    :no_directory => "the directory was missing or damaged"
+    :stale_directory => "the directory didn't match the pages"
+    :wrong_hint(slot) => "slot {slot} didn't hold what the directory said"
+  }
+}
+
+// Joins neighbors into runs, as in "slot 1, slots 4-6".
+fn slot_runs(slots: [Slot]) -> Text {
+  var runs = List<Text>(), start = 0
+  for at, slot in slots {
+    if slots.get(at + 1) == slot + 1 { continue }
+    runs.push(span("slot", slots[start], slot))
+    start = at + 1
+  }
+
+  runs.join(", ")
+}
+
+pub fn survey_lines(survey: Survey) -> List<Text> {
+  pages = survey.slot_count.with_noun("page", "pages")
+  count = survey.documents.count((_, entry) => not entry.edition.is_removal)
+  var lines: List<Text> = ["read {pages} and found {count.with_noun("document", "documents")}"]
+  for name in survey.documents.keys().sorted() {
+    entry = survey.documents[name]
+    if not entry.slots.has(cover) {
+      lines.push("gap: {title(name, entry.edition)}, the cover, which has no text")
+    }
+
+    for gap in entry.gaps() { lines.push(gap_line(name, entry.edition, gap)) }
+  }
+
+  for (name, edition) in survey.lost_editions {
+    standing = survey.documents[name].edition.number
+    lines.push("gap: {title(name, edition)}, all of it, so edition {standing} stands")
+  }
+
+  if not survey.unreadable.is_empty() { lines.push("unreadable: {slot_runs(survey.unreadable)}") }
+  if not survey.blank.is_empty() { lines.push("blank: {slot_runs(survey.blank)}") }
+  if not survey.unsettled.is_empty() {
+    lines.push("labels to mend: {slot_runs(survey.unsettled.map(hint => hint.slot))}")
+  }
+
+  if not survey.leftovers.is_empty() {
+    lines.push("leftovers to free: {slot_runs(survey.leftovers.map(hint => hint.slot))}")
+  }
+
+  lines
+}
+
+fn label_text(label: Label) -> Text {
+  match label {
+    :free => "free"
+    :directory(_, _) => "directory"
+    :document(place) => {
+      part = if place.edition.is_removal {
+        "removal"
+      } else if place.position == cover {
+        "cover"
+      } else {
+        "page {place.position} of {place.edition.last_position()}"
+      }
+
+      "{title(place.name, place.edition)}, {part}"
+    }
+  }
+}
+
+pub fn reading_text(reading: Reading) -> Text {
+  match reading {
+    :blank => "blank"
+    :unreadable => "unreadable"
+    :labeled(found) => {
+      var text = label_text(found.label)
+      if not found.is_committed() { text.add(" (draft)") }
+      if not found.is_intact { text.add(" (damaged)") }
+      text
+    }
+  }
+}
