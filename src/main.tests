@@ -1,5 +1,5 @@
 // These tests run the real main on a simulated machine.
-import server/scenarios { CommandResult, remove_file, run_command }
+import server/scenarios { CommandResult, read_file_bytes, remove_file, run_command, write_file }
 
 // Three pages, of 3072, 3072 and 4 bytes.
 fn three_pages(first: Str, second: Str) -> Text {
@@ -57,5 +57,97 @@ test "each refusal has its exit code" with scenarios {
     expect run_command("init s") == refused(3, "\"s/directory\": it already exists")
     remove_file("s/directory")
     expect run_command("init s") == refused(3, "\"s/pages\": it already exists")
+  })
+}
+
+fn pages_file() -> List<u8> { read_file_bytes("s/pages") else panic("the store was made") }
+
+fn fill_slots(first: Size, count: Size, byte: u8) {
+  var pages = pages_file()
+  pages[first * 4096..(first + count) * 4096].fill(byte)
+  write_file("s/pages", pages)
+}
+
+fn notes(lines: [Str]) -> Text { lines.map(line => "sexton: {line}\n").join("") }
+
+test "erasing every directory page loses nothing" with scenarios {
+  with_tool(() => {
+    remove_file("s/directory")
+    fill_slots(6, 1, 0)
+    stderr = notes([
+      "scavenging, as the directory was missing or damaged",
+      "read 7 pages and found 2 documents",
+      "blank: slot 6",
+    ])
+    expect run_command("get s north") == CommandResult { stdout: three_pages("a", "b"), stderr }
+    expect run_command("get s south") == printed("Ada\n")
+  })
+}
+
+test "a missing page is a gap in every command, until the document is put again" with scenarios {
+  with_tool(() => {
+    fill_slots(2, 1, 0xff)
+    gap = "gap: north, edition 1, page 2, bytes 3073-6144"
+    stderr = notes([
+      "scavenging, as slot 2 didn't hold what the directory said",
+      "read 7 pages and found 2 documents",
+      gap,
+      "unreadable: slot 2",
+      gap,
+      "nothing was printed; --partial prints what's left",
+    ])
+    expect run_command("get s north") == CommandResult { exit_code: 4, stderr }
+
+    stdout = "a".repeat(3072) + "[gap: page 2, bytes 3073-6144]end\n"
+    expect run_command("get s north --partial")
+      == CommandResult { exit_code: 4, stdout, stderr: notes([gap]) }
+    expect run_command("list s").stdout.contains("north\tedition 1\t6,148 bytes\t1 page missing\n")
+    report = "read 7 pages and found 2 documents\n{gap}\nunreadable: slot 2\n"
+    expect run_command("scavenge s") == CommandResult { exit_code: 4, stdout: report }
+
+    expect run_command("put s north ab") == printed("north is at edition 2\n")
+    expect run_command("get s north") == printed(three_pages("a", "b"))
+    expect pages_file()[2 * 4096..3 * 4096].all(byte => byte == 0xff)
+  })
+}
+
+test "a document that has lost every page stays listed as a gap" with scenarios {
+  with_tool(() => {
+    write_file("s/pages", pages_file()[..4 * 4096])
+    report = """
+      read 4 pages and found 2 documents
+      gap: south, edition 1, the cover, which has no text
+      gap: south, edition 1, page 1, bytes 1-4
+      """
+    expect run_command("scavenge s") == CommandResult { exit_code: 4, stdout: "{report}\n" }
+    remove_file("s/directory")
+    expect run_command("get s south").exit_code == 4
+  })
+}
+
+test "old pages that come back lose to a newer edition, and to a removal" with scenarios {
+  with_tool(() => {
+    earlier = pages_file()
+    _ = run_command("put s north cd")
+    _ = run_command("remove s south")
+    write_file("s/pages", each(earlier + pages_file(), pages_file() + earlier))
+    listing = run_command("list s")
+    expect listing.stdout == "north\tedition 2\t6,148 bytes\twhole\n"
+    expect listing.stderr.contains("leftovers to free: ")
+    expect run_command("get s north") == printed(three_pages("c", "d"))
+  })
+}
+
+test "pages from a backup outrank the directory, and the lost edition is reported" with scenarios {
+  with_tool(() => {
+    backup = pages_file()
+    _ = run_command("put s north cd")
+    write_file("s/pages", backup)
+    report = """
+      read 7 pages and found 2 documents
+      gap: north, edition 2, all of it, so edition 1 stands
+      """
+    expect run_command("scavenge s") == CommandResult { exit_code: 4, stdout: "{report}\n" }
+    expect run_command("get s north") == printed(three_pages("a", "b"))
   })
 }

@@ -1,3 +1,4 @@
+import random
 import system { FakeDisk }
 
 with Fs, Disk, FileInfo, FileControl = FakeDisk.new()
@@ -90,4 +91,97 @@ test "a healthy store isn't scavenged, and doesn't grow as a document is edited"
   }
 
   expect Fs.files["s/pages"].size <= 10 * 4096
+}
+
+// The hints pass every test that the store makes as it opens, so only the labels can show this.
+test "a put steps around another document's page that the directory lists as free" {
+  create()
+  _ = put("a", "keep")
+  var store = Store.open("s")
+  store.directory.free = [store.directory.documents["a"].slots[1]]
+  _ = store.put("b", "new")
+  expect store.scavenges is [Scavenge { cause: :wrong_hint(_), .. }]
+  expect store.get("a").pieces == whole("keep") and store.get("b").pieces == whole("new")
+}
+
+test "pages are found wherever they've been moved" (seed: u64) {
+  create()
+  for plot in Plot.all { _ = put(plot.name, text_of(10_000, u8(Int(plot)))) }
+  var pages = Fs.files["s/pages"].chunks(4096).map(raw => copy raw), rng = random.new(seed)
+  rng.shuffle(edit pages)
+  Fs.files["s/pages"] = pages.flat_map(raw => copy raw)
+  for plot in Plot.all {
+    expect pieces_of(plot.name) == whole(text_of(10_000, u8(Int(plot))))
+  }
+}
+
+type Damage = zeroed | garbled | bit_of_text | front_label | back_label
+
+// Returns whether the page's text is lost.
+fn damage(edit raw: [u8], kind: Damage) -> Bool {
+  match kind {
+    :zeroed => raw.fill(0)
+    :garbled => raw.fill(0x55)
+    :bit_of_text => raw[512] ^= 1
+    :front_label => raw[..512].fill(0x55)
+    :back_label => raw[3584..].fill(0)
+  }
+
+  kind is :zeroed | :garbled | :bit_of_text
+}
+
+test "exactly the lost pages are gaps, and the rest of the text is right" (
+  damages: [Damage?; 6],
+  erases_directory: Bool,
+) {
+  create()
+  content = text_of(4 * 3072, 0)
+  _ = put("a", content)
+
+  // Slot 0 has the cover, 1 to 4 the text, and 5 the anchor.
+  var expected = List<List<u8>?>(), has_label = false
+  for slot, kind in damages {
+    edit pages = Fs.files["s/pages"]
+    is_lost = kind is some(how) and damage(edit pages[slot * 4096..(slot + 1) * 4096], how)
+    if slot <= 4 and kind != some(:zeroed) and kind != some(:garbled) { has_label = true }
+    if 1 <= slot <= 4 {
+      expected.push(if is_lost { none } else { copy content[(slot - 1) * 3072..slot * 3072] })
+    }
+  }
+
+  if erases_directory { Fs.files["s/directory"] = [] }
+  pieces = pieces_of("a") else {
+    expect erases_directory and not has_label
+    return
+  }
+
+  var found = List<List<u8>?>()
+  for piece in pieces {
+    match piece {
+      :text(text) => for part in text.chunks(3072) { found.push(copy part) }
+      :gap(gap) => for _ in gap.first..=gap.last { found.push(none) }
+    }
+  }
+
+  expect found == expected
+}
+
+test "a store with no directory is read from a drive that's full, or read-only" {
+  create()
+  _ = put("a", "text")
+  Fs.files["s/directory"] = []
+  if each(true, false) { Fs.free_bytes = 0 } else { Disk.open.answer_next(:failed(:read_only)) }
+  var store = Store.open("s")
+  expect store.get("a").pieces == whole("text") and store.unsaved_reason is not none
+}
+
+test "a full drive refuses a put, keeps the old edition, and still allows a removal" {
+  create()
+  _ = put("a", "old")
+  Fs.free_bytes = 6000
+  expect put("a", text_of(10_000, 0)) fails io.Error { reason: :full, .. }
+  expect pieces_of("a") == whole("old")
+  Fs.free_bytes = 0
+  remove("a")
+  expect names().is_empty()
 }

@@ -36,7 +36,8 @@ pub fn Volume.open(path: Path) -> Volume {
     io.open(path)
   }
 
-  file.lock()
+  // Only a run that may write can take the exclusive lock.
+  file.lock(shared: write_refusal is not none)
   size = file.size()
   Volume { file, size, synced_size: size, write_refusal }
 }
