@@ -11,6 +11,7 @@ import ./volume { Slot }
 pub data Directory {
   documents: Documents = Map(),
   free: List<Slot> = [],  // lowest first
+  unreadable: List<Slot> = [],
   slot_count: Slot = 0,
   anchor: Slot = 0,
 }

@@ -64,7 +64,7 @@ pub fn Survey.has_lost_text(self) -> Bool {
 // Finishes or undoes any edit that was cut short, in the order that an edit itself follows.
 // Returns the new directory, which has no anchor yet.
 pub fn Survey.repair(self, edit volume: Volume) -> Directory {
-  var directory = Directory { documents: @documents, free: @free }
+  var directory = Directory { documents: @documents, free: @free, unreadable: @unreadable }
   var unsettled = copy @unsettled
   for name, entry in @documents {
     if entry.slots.has(cover) { continue }

@@ -111,8 +111,23 @@ fn Store.publish(edit self) {
   io.save(@directory_path, pages) catch e { @unsaved_reason = "{e}" }
 }
 
+// An aging drive may read a page today that it couldn't yesterday. Trying a bad page is slow, so
+// this is only done where the answer would otherwise be a gap, or leave a document out.
+fn Store.retry_unreadable(edit self) {
+  if @trust is :doubted(_) { return }
+  if @directory.unreadable.first_where(slot => @volume.look(slot) is :labeled(_)) is some(slot) {
+    @trust = :doubted(:wrong_hint(slot))
+  }
+}
+
+fn Store.retry_unless_whole(edit self, name: Name) {
+  is_whole = @directory.documents.get(name) is some(entry) and entry.is_whole()
+  if not is_whole { @retry_unreadable() }
+}
+
 // Returns the documents in the order of their names, with the gaps that have been found so far.
 pub fn Store.list(edit self) -> List<(Name, Entry)> {
+  @retry_unreadable()
   if @trust is :doubted(cause) { @scavenge_to_read(cause) }
   @directory.documents
     .filter((_, entry) => not entry.edition.is_removal)
@@ -121,6 +136,7 @@ pub fn Store.list(edit self) -> List<(Name, Entry)> {
 }
 
 pub fn Store.get(edit self, name: Name) -> Document {
+  @retry_unless_whole(name)
   if @trust is :doubted(cause) { @scavenge_to_read(cause) }
   found = @follow_hints(name) catch WrongHint(wrong) {
     @scavenge_to_read(:wrong_hint(wrong.slot))
@@ -160,10 +176,12 @@ fn Store.read_text(self, name: Name, entry: Entry, first: Size, last: Size) -> L
 
 // Returns the edition that has this content. It's the current one if that has it already.
 pub fn Store.put(edit self, name: Name, content: [u8]) -> Edition {
+  @retry_unless_whole(name)
   @change(name, content, is_removal: false)
 }
 
 pub fn Store.remove(edit self, name: Name) {
+  @retry_unless_whole(name)
   if @trust is :doubted(cause) { @scavenge(cause) }
   entry = @directory.documents.get(name) else fail NoSuchDocument { name }
   if entry.edition.is_removal { fail NoSuchDocument { name } }

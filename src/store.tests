@@ -185,3 +185,19 @@ test "a full drive refuses a put, keeps the old edition, and still allows a remo
   remove("a")
   expect names().is_empty()
 }
+
+test "pages that were unreadable at the last scavenge are found when they come back" {
+  create()
+  for text in ["one", "two"] { _ = put("a", text) }
+  Fs.files["s/directory"] = []
+  healthy = copy Fs.files["s/pages"]
+
+  // Slot 2 has the cover, and slot 3 the text.
+  lost = if each(true, false) { 2 } else { 3 }
+  Fs.files["s/pages"][lost * 4096..4 * 4096].fill(0x55)
+  expect pieces_of("a") != whole("two")
+
+  Fs.files["s/pages"][2 * 4096..4 * 4096].copy_from(healthy[2 * 4096..4 * 4096])
+  if each(true, false) { expect pieces_of("a") == whole("two") }
+  expect put("a", "three") == 3
+}

@@ -57,6 +57,10 @@ fn read_slots(file: io.File, first: Slot, count: Size) -> List<u8>? {
   raw
 }
 
+pub fn Volume.look(self, slot: Slot) -> Reading {
+  read_slots(@file, slot, 1).map(raw => page.decode(raw)) else :unreadable
+}
+
 // Returns what's in every slot, and goes on past the ones that the drive can't read.
 pub fn Volume.scan(self) -> List<Reading> {
   var readings = List<Reading>()
@@ -67,9 +71,7 @@ pub fn Volume.scan(self) -> List<Reading> {
       continue
     }
 
-    for slot in first..first + count {
-      readings.push(read_slots(@file, slot, 1).map(raw => page.decode(raw)) else :unreadable)
-    }
+    for slot in first..first + count { readings.push(@look(slot)) }
   }
 
   readings
