@@ -23,6 +23,8 @@ pub type Volume {
   size: Size,
   // All that lies beyond this size was added by this run, and may not be on the disk yet.
   synced_size: Size,
+  // The offset and size of each write since the last sync.
+  unsynced: List<(Size, Size)> = [],
   // Why the file could only be opened for reading.
   write_refusal: FsError?,
 }
@@ -117,8 +119,9 @@ pub fn Volume.overwrite(edit self, slot: Slot, holder: Label, data: [u8], offset
   @check_writable()
   check_holder(@file, slot, holder)
   at = slot * page_size + offset
+  @unsynced.push((at, data.size))
   @file.write_at(at, data) catch e {
-    @undo_growth()
+    @undo_growth() catch _ {}  // The first failure is the one to report.
     fail e
   }
 
@@ -160,18 +163,38 @@ fn Volume.cut_off(edit self, slot: Slot, holder: Label) {
 pub fn Volume.sync(edit self) {
   @check_writable()
   @file.sync() catch e {
-    @undo_growth()
+    @recover() catch _ {}  // The first failure is the one to report.
     fail e
   }
 
   @synced_size = @size
+  @unsynced.clear()
 }
 
-// Gives back the space after a failure. Also, a block whose first sync failed may never reach the
-// disk, even if it's written again, so it mustn't stay in the file as a free slot.
+// Cuts off what this run has added since its last sync, which gives a full drive its space back.
 fn Volume.undo_growth(edit self) {
-  // The caller reports the first failure. If this fails too, the next scavenge cuts the drafts off.
-  :ok(handle) = Disk.truncate_and_reopen(@file.handle, @synced_size) else return
-  @file = io.File.of(handle, @file.name)
+  match Disk.truncate_and_reopen(@file.handle, @synced_size) {
+    :ok(handle) => @file = io.File.of(handle, @file.name)
+    :failed(reason) => fail @file.error(reason)
+  }
+
   @size = @synced_size
+}
+
+// The writes that a failed sync lost still read back, but no later sync saves them, and the next
+// run would build on them. So they're cut off, or written again just as they read.
+fn Volume.recover(edit self) {
+  @undo_growth()
+  for (at, size) in @unsynced {
+    if at + size <= @size { rewrite(@file, at, size) }
+  }
+}
+
+fn rewrite(file: io.File, at: Size, size: Size) {
+  claim before io.File.write_at(_, to, written) {
+    to == at and last io.File.read_exact(_, at, size) returned some(same) and written == same
+  }
+
+  same = file.read_exact(at, size) else fail file.error(:changed)
+  file.write_at(at, same)
 }

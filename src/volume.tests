@@ -61,3 +61,16 @@ test "a failed sync takes back what was added" {
   expect volume.sync() fails io.Error { .. }
   expect Fs.files["pages"] == page_of("a")
 }
+
+test "what a failed sync lost is saved by the next run's sync" {
+  var volume = volume_of([page.encode(label_of("a"), "abc", false)])
+  for _ in 0..2 { volume.stamp(0, label_of("a")) }
+  Fs.failing_syncs = 1
+  expect volume.sync() fails io.Error { .. }
+  _ = take volume
+
+  var next = Volume.open("pages")
+  next.sync()
+  Disk.restart(0)
+  expect Fs.files["pages"] == page_of("a")
+}
