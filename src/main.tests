@@ -1,5 +1,8 @@
 // These tests run the real main on a simulated machine.
-import server/scenarios { CommandResult, read_file_bytes, remove_file, run_command, write_file }
+import server/scenarios {
+  CommandResult, check_all_or_nothing, check_concurrent, read_file_bytes, remove_file, run_command,
+  write_file,
+}
 
 // Three pages, of 3072, 3072 and 4 bytes.
 fn three_pages(first: Str, second: Str) -> Text {
@@ -150,4 +153,37 @@ test "pages from a backup outrank the directory, and the lost edition is reporte
     expect run_command("scavenge s") == CommandResult { exit_code: 4, stdout: "{report}\n" }
     expect run_command("get s north") == printed(three_pages("a", "b"))
   })
+}
+
+const reads: List<Text> = ["list s", "get s north", "get s south", "get s west"]
+
+test "whatever fails, an edit happens whole or not at all" with scenarios {
+  set_time_limit(300s)
+  command = each("put s north cd", "put s west cd", "remove s north")
+  with_tool(() => check_all_or_nothing(command, reads: reads))
+}
+
+test "whatever fails, a scavenge loses nothing" with scenarios {
+  set_time_limit(300s)
+  with_tool(() => {
+    remove_file("s/directory")
+    fill_slots(0, 1, 0)
+    check_all_or_nothing("scavenge s", reads: reads)
+  })
+}
+
+table Concurrent | arguments: Str {
+  replace        | "put s north cd"
+  add            | "put s west ab"
+  remove         | "remove s north"
+  get            | "get s north"
+  scavenge       | "scavenge s"
+}
+
+test "two commands at once act as if one ran after the other" (
+  first: Concurrent,
+  second: Concurrent,
+) with scenarios {
+  set_time_limit(300s)
+  with_tool(() => check_concurrent(first.arguments, second.arguments, reads: reads))
 }

@@ -201,3 +201,43 @@ test "pages that were unreadable at the last scavenge are found when they come b
   if each(true, false) { expect pieces_of("a") == whole("two") }
   expect put("a", "three") == 3
 }
+
+type Change = Int where 0 <= it < 40
+
+// A fault strikes after that many changes to the disk. A power cut has a seed for what it tears.
+type Fault = power_cut(Change, u8) | disk_error(Change)
+
+// Runs `work` under a fault, and returns whether it finished.
+fn survives<E>(fault: Fault, work: fn() fails E) -> Bool {
+  match fault {
+    :power_cut(changes, _) => Disk.power_loss_after = changes
+    :disk_error(changes) => Disk.failing_changes = [changes]
+  }
+
+  var is_done = true
+  work() catch _ { is_done = false }
+  Disk.failing_changes = []
+  if fault is :power_cut(_, seed) { Disk.restart(Int(seed)) }
+  is_done
+}
+
+test "an edit survives a fault, and then another in the recovery" (
+  first: Fault,
+  second: Fault,
+  length: Length,
+  seed: u8,
+) {
+  create()
+  (before, after) = (text_of(3073, 1), text_of(length.bytes, 2))
+  for name in ["a", "b"] { _ = put(name, before) }
+  Disk.garbles_torn_writes = true
+  is_done = survives(first, () => { _ = put("a", after) })
+  _ = survives(second, () => { _ = names() })
+
+  // Whichever edition is read now has to last, with or without the directory.
+  found = pieces_of("a")
+  expect found == whole(after) or (not is_done and found == whole(before))
+  Disk.restart(Int(seed))
+  io.remove("s/directory")
+  expect pieces_of("a") == found and pieces_of("b") == whole(before)
+}

@@ -18,6 +18,9 @@ WrongHint is Shown {
 
 const pages_per_scan = 256
 
+// An aging drive often reads a weak sector at a later try.
+const read_tries = 3
+
 pub type Volume {
   file: io.File,
   size: Size,
@@ -52,11 +55,12 @@ fn read_slots(file: io.File, first: Slot, count: Size) -> List<u8>? {
   claim if succeeds and result is some(raw) { raw.size == count * page_size }
 
   var raw = List.filled(count * page_size, u8(0))
-  _ = file.read_at(first * page_size, edit raw) catch io.Error { reason: :other, .. } {
-    return none
+  for _ in 0..read_tries {
+    _ = file.read_at(first * page_size, edit raw) catch io.Error { reason: :other, .. } { continue }
+    return raw
   }
 
-  raw
+  none
 }
 
 pub fn Volume.look(self, slot: Slot) -> Reading {

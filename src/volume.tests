@@ -48,9 +48,15 @@ test "two stamps settle a draft" {
   expect Fs.files["pages"] == page_of("a")
 }
 
+test "a page that fails to read at first is tried again" {
+  volume = volume_of([page_of("a")])
+  for _ in 0..2 { Disk.read_at_yielding.answer_next(:failed(:other)) }
+  expect volume.read(0, label_of("a")).1 == page_of("a")
+}
+
 test "a scan goes on past a page that the drive can't read" {
   volume = volume_of([page_of("a"), page_of("b")])
-  for _ in 0..2 { Disk.read_at_yielding.answer_next(:failed(:other)) }
+  for _ in 0..2 * read_tries { Disk.read_at_yielding.answer_next(:failed(:other)) }
   expect volume.scan() == [:unreadable, settled(label_of("b"))]
 }
 
