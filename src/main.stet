@@ -6,6 +6,10 @@ import ./report
 import ./store { Document, NoSuchDocument, Store }
 import ./volume { Volume, WrongHint }
 
+// Pages change only by way of the functions that check them first, or that undo a failed write.
+claim never uses io.File.write_at except [Volume.overwrite, volume.rewrite, io.save, io.save_new]
+claim never uses io.File.resize except [Volume.cut_off]
+
 // Keeps documents in pages that name their owners, so that any directory can be rebuilt.
 type Command =
   | init(store: cli.File)                              // make an empty store in a folder
