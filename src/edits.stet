@@ -41,17 +41,19 @@ pub fn commit_pages(edit volume: Volume, pages: [Hint]) {
 
 // Step 4. The file shrinks if this leaves free slots at its end.
 pub fn release_pages(edit volume: Volume, edit free: List<Slot>, pages: [Hint]) {
-  for hint in pages.sorted_by(hint => -hint.slot) {
-    volume.release(hint.slot, hint.label)
-    if hint.slot < volume.slot_count() { free.push(hint.slot) }
+  var holders = Map.of(pages, hint => (hint.slot, hint.label))
+  for slot in free { holders[slot] = :free }
+  var end = volume.slot_count()
+  while end > 0 and holders.has(end - 1) { end -= 1 }
+  if end < volume.slot_count() {
+    volume.cut_off(end, List.filled_by(volume.slot_count() - end, at => holders[end + at]))
   }
 
-  free.sort()
-  while free.last() is some(slot) and slot + 1 == volume.slot_count() {
-    volume.release(slot, :free)
-    _ = free.pop()
+  for hint in pages {
+    if hint.slot < end { volume.release(hint.slot, hint.label) }
   }
 
+  free = holders.keys().filter(slot => slot < end).sorted()
   volume.sync()
 }
 

@@ -139,28 +139,24 @@ pub fn Volume.stamp(edit self, slot: Slot, label: Label) {
   @overwrite(slot, label, page.stamp(label, raw), side.offset)
 }
 
-// Frees a slot that's vacant or is labeled `holder`. The last slot is cut off instead.
+// Frees a slot that's vacant or is labeled `holder`.
 pub fn Volume.release(edit self, slot: Slot, holder: Label) {
-  if slot + 1 == @slot_count() {
-    @cut_off(slot, holder)
-  } else {
-    @overwrite(slot, holder, page.encode(:free, "", is_committed: true))
-  }
+  @overwrite(slot, holder, page.encode(:free, "", is_committed: true))
 }
 
-fn Volume.cut_off(edit self, slot: Slot, holder: Label) {
-  require slot + 1 == @slot_count()
+// Cuts off the slots from `first` on. Each has to be vacant or have its label in `holders`.
+pub fn Volume.cut_off(edit self, first: Slot, holders: [Label]) {
+  require first + holders.size == @slot_count()
   claim before io.File.resize(_, size) {
-    last read_slots(_, slot, 1) returned some(raw)
-      and page.may_overwrite(raw, holder)
-      and size == slot * page_size
-      and old @size - size <= page_size
+    size == first * page_size
+      and old @size <= (first + holders.size) * page_size
+      and every at in 0..holders.size { check_holder(_, first + at, holders[at]) returned _ }
   }
 
   @check_writable()
-  check_holder(@file, slot, holder)
-  @file.resize(slot * page_size)
-  @size = slot * page_size
+  for at, holder in holders { check_holder(@file, first + at, holder) }
+  @file.resize(first * page_size)
+  @size = first * page_size
   @synced_size = min(@synced_size, @size)
 }
 

@@ -31,13 +31,14 @@ test "another owner's page, or an unreadable one, is neither overwritten nor cut
   expect volume.overwrite(slot, holder, page_of("b")) fails WrongHint { .. }
   expect volume.stamp(slot, holder) fails WrongHint { .. }
   expect volume.release(slot, holder) fails WrongHint { .. }
+  expect volume.cut_off(slot, List.filled(3 - slot, holder)) fails WrongHint { .. }
   expect Fs.files["pages"] == before
 }
 
-test "a released slot is free, and the last one is cut off" {
+test "a released slot is free, and the last one can be cut off" {
   var volume = volume_of([page_of("a"), page_of("b"), page_of("c")])
   volume.release(0, label_of("a"))
-  volume.release(2, label_of("c"))
+  volume.cut_off(2, [label_of("c")])
   expect volume.scan() == [settled(:free), settled(label_of("b"))]
 }
 
