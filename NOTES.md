@@ -15,3 +15,28 @@
 4. A missing page is always reported as a gap. I'm never given damaged or older text in its place.
 5. If an edit is cut short, I have the whole old edition or the whole new one. If it said that it
    was done, I have the new one.
+
+## Other rules
+- A name has from 1 to 255 bytes, since it has to fit in a label. Names are compared byte for byte,
+  and a control character in one is printed as U+FFFD.
+- Each edition is a whole copy, so an edit needs room for the old one and the new one. A power cut
+  can't leave a mix of the two.
+- Putting the content that a whole document already has makes no new edition, so it's safe to repeat
+  a `put` or a `remove`. One that exits with 3 may or may not have taken effect.
+- A removal is an edition of one page, which stays so that old pages can't bring the document back.
+  Edition numbers go on from it.
+- While a document has a gap, its damaged and older pages are kept for salvage by hand. The first
+  scavenge after it's put again or removed frees them.
+- A page with no readable label, or with labels of two owners, is never reused, and every scavenge
+  lists it. A power cut can leave some. A slot of zeros is listed once and then reused.
+- A lost cover is listed as a gap and made again. It has no text, so the exit code stays 0.
+- A document that only the directory remembers stays listed, as one long gap, until it's put again
+  or removed.
+- A read that fails is tried three times. Unreadable pages are tried again by `list`, and by any
+  command on a document that has a gap or isn't listed.
+- A scavenge that wasn't asked for reports on standard error. The exit code is then that of the
+  command's own work.
+- `get`, `list` and `scavenge` give their answers even on a drive that's full or read-only. A
+  directory that can't be saved is only a warning, except that `scavenge` exits with 3.
+- Free slots are reused, but the file only shrinks when they're at its end.
+- Commands on one store wait for each other.
