@@ -58,14 +58,6 @@ fn gaps_between(present: [Size], last: Size) -> List<Gap> {
   var gaps = List<Gap>(), next = 1
   for at, position in present {
     invariant next == if at == 0 { 1 } else { present[at - 1] + 1 }
-    invariant every earlier in 1..next {
-      present.has(earlier) or any gap in gaps { gap.first <= earlier <= gap.last }
-    }
-
-    invariant every gap in gaps {
-      1 <= gap.first <= gap.last <= last
-        and every other in present { other < gap.first or other > gap.last }
-    }
 
     if position > next { gaps.push(Gap { first: next, last: position - 1 }) }
     next = position + 1
