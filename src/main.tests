@@ -114,6 +114,99 @@ test "a missing page is a gap in every command, until the document is put again"
   })
 }
 
+test "every gap is printed, with its pages and its bytes" with scenarios {
+  with_tool(() => {
+    // The cover takes slot 6, and the 7 pages of text follow it.
+    _ = run_command("put s west", input: "w".repeat(20_000))
+    for slot in [7, 9, 10, 12, 13] { fill_slots(slot, 1, 0xff) }
+    fill_slots(5, 1, 0)
+    gaps: List<Str> = [
+      "gap: west, edition 1, page 1, bytes 1-3072",
+      "gap: west, edition 1, pages 3-4, bytes 6145-12288",
+      "gap: west, edition 1, pages 6-7, bytes 15361-20000",
+    ]
+    stdout = """
+      read 15 pages and found 3 documents
+      gap: south, edition 1, page 1, bytes 1-4
+      {gaps.join("\n")}
+      unreadable: slot 7, slots 9-10, slots 12-13
+      blank: slot 5
+
+      """
+    expect run_command("scavenge s") == CommandResult { exit_code: 4, stdout }
+    expect run_command("get s west").stderr
+      == notes(gaps + ["nothing was printed; --partial prints what's left"])
+    expect run_command("list s").stdout.lines().last()
+      == "west\tedition 1\t20,000 bytes\t5 pages missing"
+  })
+}
+
+// What a reader is told about a document of five pages, worked out a page at a time.
+data GapModel { extents: List<Text> = [], partial: Text = "" }
+
+fn gap_model(pages: [Text], is_lost: [Bool]) -> GapModel {
+  var model = GapModel {}, offset = 0, start: (Int, Int)? = none
+  for at, text in pages {
+    if is_lost[at] and start is none { start = (at + 1, offset + 1) }
+    offset += text.size
+    if not is_lost[at] { model.partial.add(text) }
+    if is_lost.get(at + 1) == true { continue }
+    (first_page, first_byte) = start.take() else continue
+    span = if first_page == at + 1 { "page {first_page}" } else { "pages {first_page}-{at + 1}" }
+    model.extents.push("{span}, bytes {first_byte}-{offset}")
+    model.partial.add("[gap: {span}, bytes {first_byte}-{offset}]")
+  }
+
+  model
+}
+
+fn gap_lines(output: Str) -> List<Text> {
+  output.lines().filter_map(line => line.cut_text("gap: west, edition 1, ").1.map(rest => "{rest}"))
+}
+
+test "whichever pages are lost, every command reports just those" with scenarios {
+  with_tool(() => {
+    pages = ["a", "b", "c", "d"].map(letter => letter.repeat(3072)) + ["end\n"]
+    _ = run_command("put s west", input: pages.join(""))
+    mask = each(1..32)
+    is_lost = List.filled_by(5, at => (mask >> at) & 1 == 1)
+    for at in 0..5 {
+      if is_lost[at] { fill_slots(7 + at, 1, 0) }
+    }
+
+    GapModel { extents, partial } = gap_model(pages, is_lost)
+
+    // The first read finds the gaps, so the scavenger's report has them, and then its own does.
+    refusal = run_command("get s west")
+    expect refusal.exit_code == 4 and refusal.stdout == ""
+    expect gap_lines(refusal.stderr) == extents + extents
+
+    salvage = run_command("get s west --partial")
+    expect salvage.exit_code == 4 and salvage.stdout == partial
+    expect gap_lines(salvage.stderr) == extents
+
+    check = run_command("scavenge s")
+    expect check.exit_code == 4 and gap_lines(check.stdout) == extents
+
+    missing = is_lost.count(lost => lost).with_noun("page", "pages")
+    expect run_command("list s").stdout.lines().last()
+      == "west\tedition 1\t12,292 bytes\t{missing} missing"
+  })
+}
+
+test "a lost cover is listed once, and isn't lost text" with scenarios {
+  with_tool(() => {
+    fill_slots(0, 1, 0)
+    expect run_command("scavenge s") == printed("""
+      read 7 pages and found 2 documents
+      gap: north, edition 1, the cover, which has no text
+      blank: slot 0
+
+      """)
+    expect run_command("scavenge s") == printed("read 8 pages and found 2 documents\n")
+  })
+}
+
 test "a document that has lost every page stays listed as a gap" with scenarios {
   with_tool(() => {
     write_file("s/pages", pages_file()[..4 * 4096])
