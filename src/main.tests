@@ -1,8 +1,11 @@
 // These tests run the real main on a simulated machine.
+import file_details
 import server/scenarios {
-  CommandResult, check_all_or_nothing, check_concurrent, read_file_bytes, remove_file, run_command,
-  write_file,
+  CommandResult, check_all_or_nothing, check_concurrent, main_host, read_file_bytes, remove_file,
+  run_command, write_file,
 }
+import ./label { Edition, Label, Place }
+import ./page
 
 // Three pages, of 3072, 3072 and 4 bytes.
 fn three_pages(first: Str, second: Str) -> Text {
@@ -245,6 +248,73 @@ test "pages from a backup outrank the directory, and the lost edition is reporte
       """
     expect run_command("scavenge s") == CommandResult { exit_code: 4, stdout: "{report}\n" }
     expect run_command("get s north") == printed(three_pages("a", "b"))
+  })
+}
+
+test "a directory that can't be saved is a warning, but scavenge exits with 3" with scenarios {
+  with_tool(() => {
+    remove_file("s/directory")
+    main_host().edit_disk(disk => { disk.free_bytes = 0 })
+    warning = "sexton: the directory wasn't saved: "
+    reading = run_command("get s south")
+    expect reading.exit_code == 0 and reading.stdout == "Ada\n" and reading.stderr.contains(warning)
+    listing = run_command("list s")
+    expect listing.exit_code == 0 and listing.stdout.lines().size == 2
+    expect listing.stderr.contains(warning)
+
+    // It does so even if text is missing too, which it still lists.
+    has_gap = each(false, true)
+    if has_gap { fill_slots(5, 1, 0xff) }
+    main_host().edit_disk(disk => { disk.free_bytes = 0 })
+    check = run_command("scavenge s")
+    expect check.exit_code == 3 and check.stderr.contains(warning)
+    expect check.stdout.starts_with("read 7 pages and found 2 documents\n")
+    expect check.stdout.contains("gap: south, edition 1, page 1, bytes 1-4\n") == has_gap
+  })
+}
+
+test "a store that can't be written is read, checked and left as it is" with scenarios {
+  with_tool(() => {
+    remove_file("s/directory")
+    before = pages_file()
+    file_details.chmod("s/pages", 0o444)
+    reading = run_command("get s south")
+    expect reading.exit_code == 0 and reading.stdout == "Ada\n"
+    expect run_command("list s").stdout.lines().size == 2
+    expect run_command("scavenge s") == CommandResult {
+      exit_code: 3,
+      stdout: "read 7 pages and found 2 documents\n",
+      stderr: notes(["the directory wasn't saved: \"s/pages\": access is denied"]),
+    }
+
+    expect run_command(each("put s north cd", "remove s north")).exit_code == 3
+    expect pages_file() == before
+  })
+}
+
+test "labels names each kind of slot, and changes nothing" with scenarios {
+  with_tool(() => {
+    _ = run_command("remove s south")
+    fill_slots(0, 1, 0)
+    fill_slots(1, 1, 0xff)
+    var pages = pages_file()
+    pages[2 * 4096 + 512] ^= 1
+    edition = Edition { number: 2, size: 1, digest: 0 }
+    draft = Label.document(Place { name: "north", edition, position: 1 })
+    pages.extend(page.encode(draft, "x", is_committed: false))
+    write_file("s/pages", pages)
+    expect run_command("labels s") == printed("""
+      0\tblank
+      1\tunreadable
+      2\tnorth, edition 1, page 2 of 3 (damaged)
+      3\tnorth, edition 1, page 3 of 3
+      4\tdirectory
+      5\tfree
+      6\tsouth, edition 2, removal
+      7\tnorth, edition 2, page 1 of 1 (draft)
+
+      """)
+    expect pages_file() == pages
   })
 }
 
