@@ -1,4 +1,4 @@
-import system { FakeDisk }
+import system { FakeDisk, OpenFile }
 import ./label { Edition, Place }
 
 with Fs, Disk, FileInfo, FileControl = FakeDisk.new()
@@ -59,6 +59,54 @@ test "a scan goes on past a page that the drive can't read" {
   volume = volume_of([page_of("a"), page_of("b")])
   for _ in 0..2 * read_tries { Disk.read_at_yielding.answer_next(:failed(:other)) }
   expect volume.scan() == [:unreadable, settled(label_of("b"))]
+}
+
+// A drive on which every read that touches one of these slots fails.
+type BadSectors { slots: List<Slot> }
+
+BadSectors is Disk {
+  fn read_at_yielding(self, file: OpenFile, at: Int, edit into: [u8]) -> Disk.read_at_yielding {
+    end = at + into.size
+    if @slots.any(slot => at < (slot + 1) * page_size and slot * page_size < end) {
+      return :failed(:other)
+    }
+
+    Disk.read_at_yielding(file, at, edit into)
+  }
+
+  forward open, open_like, open_to_change, open_above, save_target, draft, draft_in_turn, draft_like
+  forward create_to_replace, publish, copy_range, read_at, write_at, sync, sync_yielding, resize
+  forward reserve, truncate_and_reopen, size, stat_file, lock, is_locked, sync_parent, unlink
+  forward keep_open, free_space, close, real_path
+}
+
+test "each reading is that of its own slot, wherever the bad sectors are" {
+  count = 2 * pages_per_scan + 3
+  volume = volume_of(List.filled_by(count, slot => page_of("{slot}")))
+  bad: List<Slot> = each([], [0], [255], [256], [300, 301], [5, count - 1])
+  readings = with Disk = BadSectors { slots: bad } { volume.scan() }
+  expect readings == List.filled_by(count, slot => {
+    if bad.has(slot) { Reading.unreadable } else { settled(label_of("{slot}")) }
+  })
+}
+
+test "a page that the drive can't read is neither handed out, overwritten nor cut off" {
+  var volume = volume_of([page_of("a")])
+  with Disk = BadSectors { slots: [0] } {
+    expect volume.read(0, label_of("a")) fails WrongHint { slot: 0 }
+    expect volume.release(0, label_of("a")) fails WrongHint { slot: 0 }
+    expect volume.cut_off(0, [label_of("a")]) fails WrongHint { slot: 0 }
+  }
+
+  expect Fs.files["pages"] == page_of("a")
+}
+
+test "a last page that's cut short has a slot, and keeps its owner" {
+  volume = volume_of([page_of("a"), page_of("b").first_items(514)])
+  expect volume.scan() == [
+    settled(label_of("a")),
+    :labeled(Page { label: label_of("b"), stage: :needs(:back), is_intact: false }),
+  ]
 }
 
 test "a failed sync takes back what was added" {
