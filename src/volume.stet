@@ -53,6 +53,9 @@ pub fn Volume.slot_count(self) -> Slot { @size.ceil_div(page_size) }
 // Returns none if the drive can't read these slots.
 fn read_slots(file: io.File, first: Slot, count: Size) -> List<u8>? {
   claim if succeeds and result is some(raw) { raw.size == count * page_size }
+  claim if succeeds and result is some(raw) {
+    any io.File.read_at(_, at, filled) returned _ { at == first * page_size and filled == raw }
+  }
 
   var raw = List.filled(count * page_size, u8(0))
   for _ in 0..read_tries {
@@ -63,21 +66,54 @@ fn read_slots(file: io.File, first: Slot, count: Size) -> List<u8>? {
   none
 }
 
+// The reading was decoded from this slot's own bytes, or else a read of just this slot failed.
+spec fn is_reading_of(slot: Int, reading: Reading) -> Bool {
+  any read_slots(_, first, count) returned answer {
+    first <= slot < first + count and match answer {
+      some(raw) => raw.size == count * page_size
+        and reading == page.decode(raw[(slot - first) * page_size..(slot - first + 1) * page_size])
+      none => count == 1 and reading is :unreadable
+    }
+  }
+}
+
+spec fn are_readings_in_order(readings: [Reading]) -> Bool {
+  every slot, reading in readings { is_reading_of(slot, reading) }
+}
+
 pub fn Volume.look(self, slot: Slot) -> Reading {
+  claim if succeeds { is_reading_of(slot, result) }
+
   read_slots(@file, slot, 1).map(raw => page.decode(raw)) else :unreadable
 }
 
 // Returns what's in every slot, and goes on past the ones that the drive can't read.
 pub fn Volume.scan(self) -> List<Reading> {
+  claim if succeeds {
+    result.size == @slot_count() and are_readings_in_order(result)
+  }
+
   var readings = List<Reading>()
   for first in 0..@slot_count() by pages_per_scan {
+    invariant readings.size == min(first, @slot_count()) and are_readings_in_order(readings)
+
     count = min(pages_per_scan, @slot_count() - first)
     if read_slots(@file, first, count) is some(chunk) {
-      for raw in chunk.chunks(page_size) { readings.push(page.decode(raw)) }
+      for at in 0..count {
+        invariant readings.size == first + at and are_readings_in_order(readings)
+
+        readings.push(page.decode(chunk[at * page_size..(at + 1) * page_size]))
+        prove is_reading_of(first + at, readings[first + at])
+      }
+
       continue
     }
 
-    for slot in first..first + count { readings.push(@look(slot)) }
+    for slot in first..first + count {
+      invariant readings.size == slot and are_readings_in_order(readings)
+
+      readings.push(@look(slot))
+    }
   }
 
   readings
