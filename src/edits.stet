@@ -39,8 +39,17 @@ pub fn commit_pages(edit volume: Volume, pages: [Hint]) {
   }
 }
 
+spec fn is_vacant_or_among(holder: Label, pages: [Hint]) -> Bool {
+  holder is :free or any hint in pages { hint.label == holder }
+}
+
 // Step 4. The file shrinks if this leaves free slots at its end.
 pub fn release_pages(edit volume: Volume, edit free: List<Slot>, pages: [Hint]) {
+  claim before Volume.overwrite(holder: holder) { is_vacant_or_among(holder, pages) }
+  claim before Volume.cut_off(holders: held) {
+    every holder in held { is_vacant_or_among(holder, pages) }
+  }
+
   var holders = Map.of(pages, hint => (hint.slot, hint.label))
   for slot in free { holders[slot] = :free }
   var end = volume.slot_count()

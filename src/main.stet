@@ -10,6 +10,10 @@ import ./volume { Volume, WrongHint }
 claim never uses io.File.write_at except [Volume.overwrite, volume.rewrite, io.save, io.save_new]
 claim never uses io.File.resize except [Volume.cut_off]
 
+// Those are called only by an edit or a scavenge, whose claims say which labels they may name.
+claim never uses Volume.overwrite except [Store.try_change, Store.repair]
+claim never uses Volume.cut_off except [Store.try_change, Store.repair]
+
 // Keeps documents in pages that name their owners, so that any directory can be rebuilt.
 type Command =
   | init(store: cli.File)                              // make an empty store in a folder

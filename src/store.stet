@@ -32,6 +32,7 @@ pub type Store {
   // Why the directory isn't saved. That loses nothing, but the next run will have to scavenge.
   pub readonly unsaved_reason: Text? = none,
 }
+  claim if @trust is :anchored(label) { label is :directory(_, _) }
 
 pub fn pages_in(folder: Path) -> Path { "{folder}/pages" }
 
@@ -176,11 +177,15 @@ fn Store.read_text(self, name: Name, entry: Entry, first: Size, last: Size) -> L
 
 // Returns the edition that has this content. It's the current one if that has it already.
 pub fn Store.put(edit self, name: Name, content: [u8]) -> Edition {
+  claim before Store.try_change(name: edited) { edited == name }
+
   @retry_unless_whole(name)
   @change(name, content, is_removal: false)
 }
 
 pub fn Store.remove(edit self, name: Name) {
+  claim before Store.try_change(name: edited) { edited == name }
+
   @retry_unless_whole(name)
   if @trust is :doubted(cause) { @scavenge(cause) }
   entry = @directory.documents.get(name) else fail NoSuchDocument { name }
@@ -189,9 +194,9 @@ pub fn Store.remove(edit self, name: Name) {
 }
 
 fn Store.change(edit self, name: Name, content: [u8], is_removal: Bool) -> Edition {
-  @try_change(name, content, is_removal) catch WrongHint(wrong) {
+  @try_change(@sure_anchor(), name, content, is_removal) catch WrongHint(wrong) {
     @trust = :doubted(:wrong_hint(wrong.slot))
-    @try_change(name, content, is_removal)
+    @try_change(@sure_anchor(), name, content, is_removal)
   }
 }
 
@@ -202,9 +207,34 @@ fn Store.sure_anchor(edit self) -> Hint {
   Hint { slot: @directory.anchor, label }
 }
 
+// The labels that an edit of `name` may deal in. The only page of the directory that lies among the
+// documents is its anchor.
+spec fn may_edit(name: Name, holder: Label) -> Bool {
+  match holder {
+    :free | :directory(_, _) => true
+    :document(place) => place.name == name
+  }
+}
+
 // This is safe to repeat, even if the first try got as far as committing.
-fn Store.try_change(edit self, name: Name, content: [u8], is_removal: Bool) -> Edition {
-  anchor = @sure_anchor()
+fn Store.try_change(
+  edit self,
+  anchor: Hint,
+  name: Name,
+  content: [u8],
+  is_removal: Bool,
+) -> Edition {
+  proved require anchor.label is :directory(_, _)
+
+  // Whatever the directory says, no page of another document is given up or written over.
+  claim before Volume.overwrite(holder: holder) { may_edit(name, holder) }
+  claim before Volume.cut_off(holders: holders) {
+    every holder in holders { may_edit(name, holder) }
+  }
+
+  // Nor is a page made that could compete with another document's.
+  claim before page.encode(label: written) { may_edit(name, written) }
+
   var number = 1
   if @follow_hints(name) is some(current) {
     is_same = current.pieces is [:text(text)] and text == content
