@@ -1,6 +1,7 @@
 // The sexton command, which drives the store.
 import cli
 import io
+import system { Disk }
 import ./label { Name }
 import ./report
 import ./store { Document, NoSuchDocument, Store }
@@ -9,8 +10,23 @@ import ./volume { Volume, WrongHint }
 // Pages change only by way of the functions that check them first, or that undo a failed write.
 claim never uses io.File.write_at except [Volume.overwrite, volume.rewrite, io.save, io.save_new]
 claim never uses io.File.resize except [Volume.cut_off]
+claim never uses Disk.truncate_and_reopen except [Volume.undo_growth]
+claim never uses io.save except [Store.publish]
 
-// Those are called only by an edit or a scavenge, whose claims say which labels they may name.
+claim never uses files except [
+  files.read,
+  io.make_folders,
+  io.save_new,
+  io.save,
+  io.open_to_write,
+  io.File.lock,
+  io.File.sync,
+  io.File.write_at,
+  io.File.resize,
+  Disk.truncate_and_reopen,
+]
+
+// Only an edit or a scavenge changes a page, and their claims say which labels they may name.
 claim never uses Volume.overwrite except [Store.try_change, Store.repair]
 claim never uses Volume.cut_off except [Store.try_change, Store.repair]
 
