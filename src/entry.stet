@@ -24,8 +24,22 @@ pub fn Entry.label_at(self, name: Name, position: Size) -> Label {
   :document(Place { name, edition: @edition, position })
 }
 
+pub spec fn Entry.has_all_text(self) -> Bool {
+  every position in 1..=@edition.last_position() { @slots.has(position) }
+}
+
 // Whether all of its text is there. A lost cover can be made again.
 pub fn Entry.is_whole(self) -> Bool {
+  claim result == @has_all_text()
+
+  // The positions differ and are all in range, so counting them is enough.
+  spec (first, end) = (if @slots.has(cover) { 0 } else { 1 }, @edition.last_position() + 1)
+  proof pigeonhole_in_range(@slots.keys(), position => position, first, end)
+  prove if @has_all_text() { @slots.size >= end - first } by {
+    prove every position in first..end { @slots.keys().has(position) }
+    pigeonhole(range_list(first, end), position => position, @slots.keys())
+  }
+
   @slots.size == @edition.last_position() + if @slots.has(cover) { 1 } else { 0 }
 }
 

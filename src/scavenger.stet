@@ -58,6 +58,9 @@ fn Survey.sort_page(edit self, slot: Slot, found: page.Page) {
 }
 
 pub fn Survey.has_lost_text(self) -> Bool {
+  claim result
+    == (@lost_editions.size > 0 or any _, entry in @documents { not entry.has_all_text() })
+
   not @lost_editions.is_empty() or @documents.any((_, entry) => not entry.is_whole())
 }
 
