@@ -27,6 +27,8 @@ pub fn take_slots(volume: Volume, edit free: List<Slot>, count: Size) -> List<Sl
 }
 
 pub fn write_draft(edit volume: Volume, slot: Slot, label: Label, text: [u8]) {
+  claim before Volume.overwrite(holder: holder) { holder is :free }
+
   volume.overwrite(slot, holder: :free, data: page.encode(label, text, is_committed: false))
 }
 
@@ -39,15 +41,15 @@ pub fn commit_pages(edit volume: Volume, pages: [Hint]) {
   }
 }
 
-spec fn is_vacant_or_among(holder: Label, pages: [Hint]) -> Bool {
-  holder is :free or any hint in pages { hint.label == holder }
+spec fn is_vacant_or_among(slot: Int, holder: Label, pages: [Hint]) -> Bool {
+  holder is :free or any hint in pages { hint.slot == slot and hint.label == holder }
 }
 
 // Step 4. The file shrinks if this leaves free slots at its end.
 pub fn release_pages(edit volume: Volume, edit free: List<Slot>, pages: [Hint]) {
-  claim before Volume.overwrite(holder: holder) { is_vacant_or_among(holder, pages) }
-  claim before Volume.cut_off(holders: held) {
-    every holder in held { is_vacant_or_among(holder, pages) }
+  claim before Volume.overwrite(_, slot, holder) { is_vacant_or_among(slot, holder, pages) }
+  claim before Volume.cut_off(_, first, held) {
+    every at, holder in held { is_vacant_or_among(first + at, holder, pages) }
   }
 
   var holders = Map.of(pages, hint => (hint.slot, hint.label))

@@ -2,25 +2,43 @@
 import ./directory { Directory }
 import ./edits { Hint }
 import ./entry { Entry }
-import ./label { Edition, Name, cover }
+import ./label { Edition, Label, Name, cover }
 import ./page { Reading }
 import ./settle { Documents }
 import ./volume { Slot, Volume }
 
 // What the labels showed, before anything was repaired.
-pub data Survey {
-  documents: Documents,
-  slot_count: Size,
+pub type Survey {
+  pub readonly documents: Documents,
+  pub readonly slot_count: Size,
   // Editions that the old directory had, and that are newer than any that the labels show.
-  lost_editions: List<(Name, Edition)>,
-  free: List<Slot> = [],
-  blank: List<Slot> = [],
-  unreadable: List<Slot> = [],
-  anchors: List<Hint> = [],
+  pub readonly lost_editions: List<(Name, Edition)>,
+  pub readonly free: List<Slot> = [],
+  pub readonly blank: List<Slot> = [],
+  pub readonly unreadable: List<Slot> = [],
+  pub readonly anchors: List<Hint> = [],
   // Pages that stand, but that don't yet say so on both labels.
-  unsettled: List<Hint> = [],
+  pub readonly unsettled: List<Hint> = [],
   // Abandoned drafts, and pages that lost to another claim.
-  leftovers: List<Hint> = [],
+  pub readonly leftovers: List<Hint> = [],
+}
+  claim every hint in @anchors { hint.label is :directory(_, _) }
+  claim every hint in @unsettled { is_standing_edition(hint.label, @documents) }
+  claim every hint in @leftovers { is_spare(hint.slot, hint.label, @documents) }
+
+spec fn is_standing_edition(label: Label, documents: Documents) -> Bool {
+  label is :document(place)
+    and documents.get(place.name) is some(standing)
+    and standing.edition == place.edition
+}
+
+// No text is lost with this page. It isn't one that stands, and either its document has all its
+// text elsewhere, or its edition is later than any that stands, and so was never committed.
+spec fn is_spare(slot: Int, label: Label, documents: Documents) -> Bool {
+  if label is :document(place) and documents.get(place.name) is some(standing) {
+    standing.slots.get(place.position) != slot
+      and (standing.has_all_text() or place.edition.number > standing.edition.number)
+  }
 }
 
 fn lost_editions(documents: Documents, remembered: Documents) -> List<(Name, Edition)> {
@@ -30,6 +48,24 @@ fn lost_editions(documents: Documents, remembered: Documents) -> List<(Name, Edi
 }
 
 pub fn Survey.new(readings: [Reading], remembered: Documents) -> Survey {
+  claim identical(result.documents, settle.settle(readings, remembered))
+
+  // A slot with no label to believe is always listed.
+  claim every slot, reading in readings {
+    if reading is :unreadable { result.unreadable.has(slot) }
+  }
+
+  // A committed page is only given up for a whole edition that's at least as new.
+  claim every hint in result.leftovers {
+    readings.get(hint.slot) is some(:labeled(found))
+      and found.label == hint.label
+      and if found.is_committed() and found.label is :document(place) {
+        result.documents.get(place.name) is some(standing)
+          and standing.has_all_text()
+          and standing.edition.number >= place.edition.number
+      }
+  }
+
   documents = settle.settle(readings, remembered)
   lost = lost_editions(documents, remembered)
   var survey = Survey { documents, slot_count: readings.size, lost_editions: lost }
@@ -45,6 +81,10 @@ pub fn Survey.new(readings: [Reading], remembered: Documents) -> Survey {
 }
 
 fn Survey.sort_page(edit self, slot: Slot, found: page.Page) {
+  proved require if found.label is :document(place) and @documents.get(place.name) is some(entry) {
+    entry.slots.get(place.position) != slot or entry.edition == place.edition
+  }
+
   hint = Hint { slot, label: found.label }
   match found.label {
     :free => @free.push(slot)
@@ -67,6 +107,17 @@ pub fn Survey.has_lost_text(self) -> Bool {
 // Finishes or undoes any edit that was cut short, in the order that an edit itself follows.
 // Returns the new directory, which has no anchor yet.
 pub fn Survey.repair(self, edit volume: Volume) -> Directory {
+  claim before Volume.release(_, slot, holder) { is_spare(slot, holder, @documents) }
+  claim before Volume.cut_off(_, first, holders) {
+    every at, holder in holders { is_spare(first + at, holder, @documents) }
+  }
+
+  // An abandoned draft is never marked as committed.
+  claim before Volume.stamp(_, _, label) { is_standing_edition(label, @documents) }
+
+  // All else that's written goes into vacant slots.
+  claim never uses Volume.overwrite except [Volume.release, Volume.stamp, edits.write_draft]
+
   var directory = Directory { documents: @documents, free: @free, unreadable: @unreadable }
   var unsettled = copy @unsettled
   for name, entry in @documents {
