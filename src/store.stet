@@ -189,7 +189,9 @@ pub fn Store.remove(edit self, name: Name) {
   @retry_unless_whole(name)
   if @trust is :doubted(cause) { @scavenge(cause) }
   entry = @directory.documents.get(name) else fail NoSuchDocument { name }
-  if entry.edition.is_removal { fail NoSuchDocument { name } }
+
+  // A removal is only a hint until its cover has been read. If it holds, this fails.
+  if entry.edition.is_removal { _ = @get(name) }
   _ = @change(name, "", is_removal: true)
 }
 

@@ -115,6 +115,44 @@ test "pages are found wherever they've been moved" (seed: u64) {
   }
 }
 
+fn replace_cover(name: Name, raw: [u8]) {
+  slot = Store.open("s").directory.documents[name].slots[cover]
+  Fs.files["s/pages"][slot * 4096..(slot + 1) * 4096].copy_from(raw)
+}
+
+// The anchor is still in place, so only the cover can show that the directory is wrong.
+test "a removal isn't believed if its cover has given way to a later edition" {
+  create()
+  _ = put("a", "text")
+  remove("a")
+  later = Entry(Edition { number: 3, size: 0, digest: xxh.xxh64("") })
+  replace_cover("a", page.encode(later.label_at("a", cover), "", true))
+  if each(true, false) {
+    expect pieces_of("a") == whole("")
+  } else {
+    remove("a")
+    Fs.files["s/directory"] = []
+    expect pieces_of("a") is none
+  }
+}
+
+test "a removal's lost cover is made again as soon as the document is asked for" {
+  create()
+  _ = put("a", "text")
+  earlier = copy Fs.files["s/pages"]
+  remove("a")
+  replace_cover("a", List.filled(4096, u8(0)))
+  if each(true, false) {
+    expect pieces_of("a") is none
+  } else {
+    expect remove("a") fails NoSuchDocument { .. }
+  }
+
+  Fs.files["s/directory"] = []
+  Fs.files["s/pages"].extend(earlier)
+  expect pieces_of("a") is none
+}
+
 type Damage = zeroed | garbled | bit_of_text | front_label | back_label
 
 // Returns whether the page's text is lost.
