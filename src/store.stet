@@ -149,13 +149,55 @@ pub fn Store.get(edit self, name: Name) -> Document {
   document
 }
 
+spec fn gaps_in(pieces: [Piece]) -> List<Gap> {
+  pieces.filter_map(piece => if piece is :gap(gap) { gap } else { none })
+}
+
+// If the entry has a page at this position, it was found undamaged and with the right label.
+spec fn is_checked(name: Name, entry: Entry, position: Size) -> Bool {
+  if entry.slots.get(position) is some(listed) {
+    any Volume.read(_, slot, label) returned _ {
+      slot == listed and is_label_of(label, name, entry.edition, position)
+    }
+  }
+}
+
+spec fn is_label_of(label: Label, name: Name, edition: Edition, position: Int) -> Bool {
+  label is :document(place)
+    and place.name == name
+    and place.edition == edition
+    and place.position == position
+}
+
 // Reads every page that the directory lists under this name, which may be just a removal's cover.
 fn Store.follow_hints(self, name: Name) -> Document? {
+  claim if succeeds { (result is none) == not @directory.documents.has(name) }
+  claim if succeeds and result is some(document) {
+    @directory.documents.get(name) is some(entry)
+      and document.edition == entry.edition
+      and gaps_in(document.pieces) == entry.gaps()
+  }
+
+  // Nothing is believed on the directory's word alone.
+  claim if succeeds and @directory.documents.get(name) is some(entry) {
+    every position, _ in entry.slots { is_checked(name, entry, position) }
+  }
+
+  // No other edition's page is read, so older text can't fill a gap.
+  claim before Volume.read(_, _, label) {
+    label is :document(place)
+      and place.name == name
+      and @directory.documents.get(name) is some(entry)
+      and place.edition == entry.edition
+  }
+
   entry = try @directory.documents.get(name)
   if entry.slots.get(cover) is some(slot) { _ = @volume.read(slot, entry.label_at(name, cover)) }
 
   var pieces = List<Piece>(), next = 1
   for gap in entry.gaps() {
+    invariant every position in 0..next { is_checked(name, entry, position) }
+
     pieces.push(:text(@read_text(name, entry, next, gap.first - 1)))
     pieces.push(:gap(gap))
     next = gap.last + 1
@@ -166,6 +208,10 @@ fn Store.follow_hints(self, name: Name) -> Document? {
 }
 
 fn Store.read_text(self, name: Name, entry: Entry, first: Size, last: Size) -> List<u8> {
+  claim if succeeds {
+    every position in first..=last { is_checked(name, entry, position) }
+  }
+
   var text = List<u8>()
   for position in first..=last {
     (_, raw) = @volume.read(entry.slots[position], entry.label_at(name, position))
