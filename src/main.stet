@@ -2,7 +2,8 @@
 import cli
 import io
 import system { Disk }
-import ./label { Name }
+import ./entry { Gap }
+import ./label { Edition, Name }
 import ./report
 import ./store { Document, NoSuchDocument, Store }
 import ./volume { Volume, WrongHint }
@@ -91,10 +92,38 @@ fn put(folder: cli.File, name: Name, file: cli.File?) -> u8 {
   0
 }
 
+spec fn has_gap(document: Document) -> Bool {
+  any piece in document.pieces { piece is :gap(_) }
+}
+
+spec fn is_reported(name: Name, edition: Edition, gap: Gap) -> Bool {
+  any warn(message) returned _ { message == report.gap_line(name, edition, gap) }
+}
+
 fn get(folder: cli.File, name: Name, options: GetOptions) -> u8 {
-  Document { edition, pieces } = with_store(folder, store => store.get(name))
+  print_document(name, with_store(folder, store => store.get(name)), options)
+}
+
+fn print_document(name: Name, document: Document, options: GetOptions) -> u8 {
+  claim if succeeds {
+    result == if has_gap(document) { 4 } else { 0 }
+  }
+
+  claim every piece in document.pieces {
+    if piece is :gap(gap) { is_reported(name, document.edition, gap) }
+  }
+
+  // Text that has a gap can't be taken for the whole document.
+  claim if has_gap(document) and not options.partial { io.with_stdout never called }
+
+  Document { edition, pieces } = document
   gaps = pieces.filter_map(piece => if piece is :gap(gap) { gap } else { none })
-  for gap in gaps { warn(report.gap_line(name, edition, gap)) }
+  for at, gap in gaps {
+    invariant every done in gaps[..at] { is_reported(name, edition, done) }
+
+    warn(report.gap_line(name, edition, gap))
+  }
+
   if not gaps.is_empty() and not options.partial {
     warn("nothing was printed; --partial prints what's left")
     return text_is_missing
@@ -113,6 +142,13 @@ fn get(folder: cli.File, name: Name, options: GetOptions) -> u8 {
 }
 
 fn scavenge(folder: cli.File) -> u8 {
+  claim if succeeds { result == 3 or io.save returned _ }
+  claim if succeeds and result != 3 {
+    any Store.check returned (survey, _) {
+      result == if survey.has_lost_text() { 4 } else { 0 }
+    }
+  }
+
   (survey, is_saved) = with_store(folder, store => store.check())
   print_lines(report.survey_lines(survey))
   if not is_saved { file_failure } else if survey.has_lost_text() { text_is_missing } else { 0 }

@@ -56,19 +56,40 @@ fn slot_runs(slots: [Slot]) -> Text {
   runs.join(", ")
 }
 
+spec fn lists_gaps(lines: [Text], name: Name, entry: Entry) -> Bool {
+  every gap in entry.gaps() { lines.has(gap_line(name, entry.edition, gap)) }
+}
+
+fn gap_lines(name: Name, entry: Entry) -> List<Text> {
+  claim lists_gaps(result, name, entry)
+
+  var lines = List<Text>()
+  if not entry.slots.has(cover) {
+    lines.push("gap: {title(name, entry.edition)}, the cover, which has no text")
+  }
+
+  for gap in entry.gaps() { lines.push(gap_line(name, entry.edition, gap)) }
+  lines
+}
+
 pub fn survey_lines(survey: Survey) -> List<Text> {
+  claim every name, entry in survey.documents { lists_gaps(result, name, entry) }
+
   pages = survey.slot_count.with_noun("page", "pages")
   count = survey.documents.count((_, entry) => not entry.edition.is_removal)
   var lines: List<Text> = ["read {pages} and found {count.with_noun("document", "documents")}"]
-  for name in survey.documents.keys().sorted() {
-    entry = survey.documents[name]
-    if not entry.slots.has(cover) {
-      lines.push("gap: {title(name, entry.edition)}, the cover, which has no text")
-    }
+  names = survey.documents.keys().sorted()
+  for at, name in names {
+    invariant every done in names[..at] { lists_gaps(lines, done, survey.documents[done]) }
 
-    for gap in entry.gaps() { lines.push(gap_line(name, entry.edition, gap)) }
+    lines.append(gap_lines(name, survey.documents[name]))
   }
 
+  lines + other_findings(survey)
+}
+
+fn other_findings(survey: Survey) -> List<Text> {
+  var lines = List<Text>()
   for (name, edition) in survey.lost_editions {
     standing = survey.documents[name].edition.number
     lines.push("gap: {title(name, edition)}, all of it, so edition {standing} stands")
