@@ -5,6 +5,7 @@
 //   2. Their back labels say "committed". The first to reach the disk commits the edition.
 //   3. Their front labels say so too, and then any one label can be lost.
 //   4. The old edition's pages become free.
+import io
 import ./directory { Directory }
 import ./entry { Entry }
 import ./label { Edition, Label, Name, cover, part_at }
@@ -32,8 +33,17 @@ pub fn write_draft(edit volume: Volume, slot: Slot, label: Label, text: [u8]) {
   volume.overwrite(slot, holder: :free, data: page.encode(label, text, is_committed: false))
 }
 
+spec fn are_stamps_synced() -> Bool {
+  after Volume.stamp returned _ { io.File.sync returned _ }
+}
+
 // Steps 2 and 3, which also mend a page that has lost a label. The first sync ends step 1.
 pub fn commit_pages(edit volume: Volume, pages: [Hint]) {
+  claim if succeeds { are_stamps_synced() }
+  claim if succeeds {
+    every hint in pages { Volume.stamp(_, hint.slot, hint.label) returned _ }
+  }
+
   volume.sync()
   for _ in 0..2 {
     for hint in pages { volume.stamp(hint.slot, hint.label) }
@@ -68,6 +78,12 @@ pub fn release_pages(edit volume: Volume, edit free: List<Slot>, pages: [Hint]) 
   volume.sync()
 }
 
+spec fn is_drafted(name: Name, edition: Edition, position: Size, content: [u8]) -> Bool {
+  any write_draft(_, _, label, text) returned _ {
+    label.is_page_of(name, edition, position) and text == part_at(content, position)
+  }
+}
+
 // Makes `edition` the document's current one.
 pub fn write_edition(
   edit volume: Volume,
@@ -77,6 +93,15 @@ pub fn write_edition(
   content: [u8],
 ) {
   require edition.size == content.size
+
+  // No label says "committed" until every page has been drafted and is on the disk.
+  claim before Volume.stamp {
+    (every position in 0..=edition.last_position() { is_drafted(name, edition, position, content) })
+      and after write_draft returned _ { io.File.sync returned _ }
+  }
+
+  // The old edition is only freed once the commit is on the disk.
+  claim before release_pages { commit_pages returned _ and are_stamps_synced() }
 
   var entry = Entry(edition)
   for position, slot in take_slots(volume, edit directory.free, edition.last_position() + 1) {

@@ -43,6 +43,13 @@ pub data Place { name: Name, edition: Edition, position: Size }
 
 pub type Label = free | directory(digest: u64, position: Size) | document(Place)
 
+pub spec fn Label.is_page_of(self, name: Name, edition: Edition, position: Int) -> Bool {
+  self is :document(place)
+    and place.name == name
+    and place.edition == edition
+    and place.position == position
+}
+
 // A label as it's stored, with the checksum of the page's body.
 pub data Tag { label: Label, is_committed: Bool, body_checksum: u64 }
 

@@ -157,16 +157,9 @@ spec fn gaps_in(pieces: [Piece]) -> List<Gap> {
 spec fn is_checked(name: Name, entry: Entry, position: Size) -> Bool {
   if entry.slots.get(position) is some(listed) {
     any Volume.read(_, slot, label) returned _ {
-      slot == listed and is_label_of(label, name, entry.edition, position)
+      slot == listed and label.is_page_of(name, entry.edition, position)
     }
   }
-}
-
-spec fn is_label_of(label: Label, name: Name, edition: Edition, position: Int) -> Bool {
-  label is :document(place)
-    and place.name == name
-    and place.edition == edition
-    and place.position == position
 }
 
 // Reads every page that the directory lists under this name, which may be just a removal's cover.
@@ -282,6 +275,11 @@ fn Store.try_change(
 
   // Nor is a page made that could compete with another document's.
   claim before page.encode(label: written) { may_edit(name, written) }
+
+  // Once it's done, all that it wrote is on the disk.
+  claim if succeeds {
+    after Volume.overwrite returned _ { io.File.sync returned _ }
+  }
 
   var number = 1
   if @follow_hints(name) is some(current) {
