@@ -168,6 +168,19 @@ fn damage(edit raw: [u8], kind: Damage) -> Bool {
   kind is :zeroed | :garbled | :bit_of_text
 }
 
+// Returns the text of each page, or none where there's a gap.
+fn pages_of(pieces: [Piece]) -> List<List<u8>?> {
+  var found = List<List<u8>?>()
+  for piece in pieces {
+    match piece {
+      :text(text) => for part in text.chunks(3072) { found.push(copy part) }
+      :gap(gap) => for _ in gap.first..=gap.last { found.push(none) }
+    }
+  }
+
+  found
+}
+
 test "exactly the lost pages are gaps, and the rest of the text is right" (
   damages: [Damage?; 6],
   erases_directory: Bool,
@@ -193,15 +206,96 @@ test "exactly the lost pages are gaps, and the rest of the text is right" (
     return
   }
 
-  var found = List<List<u8>?>()
-  for piece in pieces {
-    match piece {
-      :text(text) => for part in text.chunks(3072) { found.push(copy part) }
-      :gap(gap) => for _ in gap.first..=gap.last { found.push(none) }
+  expect pages_of(pieces) == expected
+}
+
+fn slot_of(name: Name, edition_number: Int, position: Size) -> Slot? {
+  Volume.open("s/pages").scan().find_where(reading => {
+    reading is :labeled(page.Page { label: :document(place), is_intact: true, .. })
+      and place.name == name
+      and place.edition.number == edition_number
+      and place.position == position
+  })
+}
+
+// What a document should hold, with none for each page that's lost.
+data ModelDocument { number: Int, pages: List<List<u8>?> }
+
+type Mishap =
+  | put(Plot, Length, Bool)
+  | remove(Plot)
+  | damage(Plot, u8, Damage)
+  | erase_directory
+  | scavenge
+  | read(Plot)
+
+fn check() {
+  var store = Store.open("s")
+  expect store.check().1
+}
+
+fn expect_as_in(model: Map<Text, ModelDocument>, name: Name) {
+  expect pieces_of(name).map(pieces => pages_of(pieces))
+    == model.get(name).map(known => copy known.pages)
+}
+
+// Nothing is read unless a step says so, so edits meet damage that hasn't been found yet.
+test "edits, damage and scavenges in any order lose only the damaged text" (steps: List<Mishap>) {
+  create()
+  var model = Map<Text, ModelDocument>()
+  for step in [Mishap.put(:north, :long, false), :put(:south, :just_over, false)] + steps {
+    match step {
+      :put(plot, length, is_revised) => {
+        content = text_of(length.bytes, if is_revised { 1 } else { 0 })
+        pages = content.chunks(3072).map(part => some(copy part))
+        model[plot.name] = ModelDocument { number: put(plot.name, content), pages }
+      }
+      :remove(plot) => if model.swap_remove(plot.name) is not none { remove(plot.name) }
+      :damage(plot, choice, kind) => {
+        edit known = model.get(plot.name) else continue
+        at = Int(choice) % 4
+        slot = slot_of(plot.name, known.number, at + 1) else continue
+        is_lost = damage(edit Fs.files["s/pages"][slot * 4096..(slot + 1) * 4096], kind)
+
+        // A scavenge mends a lost label, so that the page outlives the loss of its other one.
+        if is_lost { known.pages[at] = none } else { check() }
+      }
+      :erase_directory => Fs.files["s/directory"] = []
+      :scavenge => check()
+      :read(plot) => expect_as_in(model, plot.name)
     }
   }
 
-  expect found == expected
+  for plot in Plot.all { expect_as_in(model, plot.name) }
+}
+
+test "putting just the text before a gap makes a new edition, with no gap" {
+  create()
+  content = text_of(2 * 3072, 0)
+  _ = put("a", content)
+  Fs.files["s/pages"][2 * 4096..3 * 4096].fill(0)
+  expect put("a", content[..3072]) == 2
+  expect pieces_of("a") == whole(content[..3072])
+}
+
+test "a draft of other text doesn't fill a gap, though its number and size are the same" {
+  create()
+  _ = put("a", "Ada")
+  abandoned = Store.open("s").directory.documents["a"].label_at("a", 1)
+  io.remove_tree("s")
+  create()
+  _ = put("a", "Bea")
+  Fs.files["s/pages"][4096..2 * 4096].copy_from(page.encode(abandoned, "Ada", is_committed: false))
+  expect pieces_of("a").map(pieces => pages_of(pieces)) == [none]
+}
+
+test "a directory that the drive can't read loses nothing" {
+  create()
+  _ = put("a", "text")
+  Fs.read.answer_next(:failed(:other))
+  var store = Store.open("s")
+  expect store.get("a").pieces == whole("text")
+  expect store.scavenges is [Scavenge { cause: :no_directory, .. }]
 }
 
 test "a store with no directory is read from a drive that's full, or read-only" {
@@ -238,6 +332,19 @@ test "pages that were unreadable at the last scavenge are found when they come b
   Fs.files["s/pages"][2 * 4096..4 * 4096].copy_from(healthy[2 * 4096..4 * 4096])
   if each(true, false) { expect pieces_of("a") == whole("two") }
   expect put("a", "three") == 3
+}
+
+test "a document whose unreadable pages have come back can be removed" {
+  create()
+  _ = put("a", "text")
+  healthy = copy Fs.files["s/pages"]
+  Fs.files["s/directory"] = []
+  Fs.files["s/pages"][..2 * 4096].fill(0x55)
+  expect names().is_empty()
+
+  Fs.files["s/pages"][..2 * 4096].copy_from(healthy[..2 * 4096])
+  remove("a")
+  expect pieces_of("a") is none
 }
 
 type Change = Int where 0 <= it < 40
