@@ -197,6 +197,22 @@ test "whichever pages are lost, every command reports just those" with scenarios
   })
 }
 
+test "a command that's refused still reports the gaps that it found" with scenarios {
+  with_tool(() => {
+    remove_file("s/directory")
+    fill_slots(5, 1, 0xff)
+    stderr = notes([
+      "scavenging, as the directory was missing or damaged",
+      "read 7 pages and found 2 documents",
+      "gap: south, edition 1, page 1, bytes 1-4",
+      "unreadable: slot 5",
+      "no document is named west",
+    ])
+    expect run_command(each("get s west", "remove s west"))
+      == CommandResult { exit_code: 1, stderr }
+  })
+}
+
 test "a lost cover is listed once, and isn't lost text" with scenarios {
   with_tool(() => {
     fill_slots(0, 1, 0)

@@ -1,3 +1,4 @@
+import codec
 import ./label { Edition, Place }
 
 fn label_of(name: Str) -> Label {
@@ -14,6 +15,19 @@ test "a page reads back as it was written" (label: Label, content: List<u8>, is_
   stage: Stage = if is_committed { :settled } else { :draft }
   expect decode(raw) == :labeled(Page { label, stage, is_intact: true })
   expect body_of(raw).starts_with(part)
+}
+
+// Stores outlive releases. These bytes are from a store that the first one wrote.
+test "a page is laid out as it always has been" {
+  tag = "83822d6ae103e201c1f7dd831905df3045dd847423766bf9acfcfa00011f221c4bc3fa859f6d04"
+    + "45736f757468011f61dbc48b0c8cff8c"
+  sector = codec.from_hex(tag + "00".repeat(504 - tag.size / 2) + "5e44017721abbf35")
+    else panic("it's hex")
+  raw = concat([sector, "Ada\n", List.filled(3068, u8(0)), sector])
+  edition = Edition { number: 1, size: 4, digest: xxh.xxh64("Ada\n") }
+  label = Label.document(Place { name: "south", edition, position: 1 })
+  expect decode(raw) == :labeled(Page { label, stage: :settled, is_intact: true })
+  expect encode(label, "Ada\n", true) == raw
 }
 
 test "the largest label fits" {
@@ -49,6 +63,11 @@ test "a page with no label, or with two owners, is unreadable unless it's all ze
   expect decode(List.filled(page_size, u8(1))) == :unreadable
   mixed = concat([encode(label_of("a"), "", true)[..512], encode(label_of("b"), "", true)[512..]])
   expect decode(mixed) == :unreadable
+}
+
+test "labels that disagree about the text aren't believed" {
+  (one, other) = (encode(label_of("a"), "abc", true), encode(label_of("a"), "xyz", true))
+  expect decode(concat([one[..3584], other[3584..]])) == :unreadable
 }
 
 test "a page that's half freed still has its owner" {

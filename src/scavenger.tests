@@ -40,6 +40,13 @@ test "a lost cover is made again, and a blank slot is freed, but an unreadable o
     == [free_page(), page_of(1, 1), filled_page(7), page_of(1, 0)]
 }
 
+test "a lost label is mended" {
+  var raw = page_of(1, 1)
+  at = each(0, 3584)
+  raw[at..at + 512].fill(7)
+  expect scavenged([page_of(1, 0), raw]) == [page_of(1, 0), page_of(1, 1)]
+}
+
 test "an older edition is kept while the newest has a gap" {
   pages = [page_of(1, 0), page_of(1, 1), page_of(2, 0)]
   expect scavenged(pages) == pages

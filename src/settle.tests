@@ -41,6 +41,11 @@ test "a tie is settled the same way in either order" (first: Edition, second: Ed
   expect outcome([one, other]) == outcome([other, one])
 }
 
+test "text outranks a removal that has the same number" {
+  removal = Edition { number: 1, size: 0, digest: 9, is_removal: true }
+  expect outcome([found(place(removal, 0)), found(place(edition(1)))]) == (edition(1), some(1))
+}
+
 test "the old directory speaks only where no label does" {
   remembered = Documents.of_pairs([("a", Entry(edition(5)))])
   expect outcome([:blank], remembered) == (edition(5), none)

@@ -117,6 +117,25 @@ test "a failed sync takes back what was added" {
   expect Fs.files["pages"] == page_of("a")
 }
 
+test "a failed write takes back what was added since the last sync, and no more" {
+  var volume = volume_of([page_of("a")])
+  volume.overwrite(1, :free, page_of("b"))
+  volume.sync()
+  volume.overwrite(2, :free, page_of("c"))
+  Fs.free_bytes = 100
+  expect volume.overwrite(3, :free, page_of("d")) fails io.Error { reason: :full, .. }
+  expect Fs.files["pages"] == page_of("a") + page_of("b")
+}
+
+test "a failed sync takes back what was added after a cut" {
+  var volume = volume_of([page_of("a"), page_of("b")])
+  volume.cut_off(1, [label_of("b")])
+  volume.overwrite(1, :free, page_of("c"))
+  Fs.failing_syncs = 1
+  expect volume.sync() fails io.Error { .. }
+  expect Fs.files["pages"] == page_of("a")
+}
+
 test "what a failed sync lost is saved by the next run's sync" {
   var volume = volume_of([page.encode(label_of("a"), "abc", false)])
   for _ in 0..2 { volume.stamp(0, label_of("a")) }
