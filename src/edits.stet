@@ -62,6 +62,14 @@ pub fn release_pages(edit volume: Volume, edit free: List<Slot>, pages: [Hint]) 
     every at, holder in held { is_vacant_or_among(first + at, holder, pages) }
   }
 
+  claim if succeeds {
+    after Volume.overwrite returned _ { io.File.sync returned _ }
+  }
+
+  claim if succeeds {
+    after Volume.cut_off returned _ { io.File.sync returned _ }
+  }
+
   var holders = Map.of(pages, hint => (hint.slot, hint.label))
   for slot in free { holders[slot] = :free }
   var end = volume.slot_count()

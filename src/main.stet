@@ -177,6 +177,9 @@ fn run(command: Command) -> u8 {
 }
 
 fn main() -> u8 {
+  // A command that fails never exits with 0.
+  claim result != 0 or run never failed
+
   command = cli.read<Command>("sexton") catch e { return cli.report(e) }
   run(command) catch failure {
     match failure {

@@ -70,6 +70,9 @@ pub fn Survey.new(readings: [Reading], remembered: Documents) -> Survey {
   lost = lost_editions(documents, remembered)
   var survey = Survey { documents, slot_count: readings.size, lost_editions: lost }
   for slot, reading in readings {
+    // The prover can find this itself, but an edit to sort_page can put it out of reach.
+    invariant identical(survey.documents, settle.settle(readings, remembered))
+
     match reading {
       :blank => survey.blank.push(slot)
       :unreadable => survey.unreadable.push(slot)
