@@ -29,6 +29,7 @@ pub fn take_slots(volume: Volume, edit free: List<Slot>, count: Size) -> List<Sl
 
 pub fn write_draft(edit volume: Volume, slot: Slot, label: Label, text: [u8]) {
   claim before Volume.overwrite(holder: holder) { holder is :free }
+  claim before page.encode(is_committed: is_committed) { not is_committed }
 
   volume.overwrite(slot, holder: :free, data: page.encode(label, text, is_committed: false))
 }

@@ -5,6 +5,7 @@ import system { Disk }
 import ./entry { Gap }
 import ./label { Edition, Name }
 import ./report
+import ./scavenger { Survey }
 import ./store { Document, NoSuchDocument, Store }
 import ./volume { Volume, WrongHint }
 
@@ -28,8 +29,8 @@ claim never uses files except [
 ]
 
 // Only an edit or a scavenge changes a page, and their claims say which labels they may name.
-claim never uses Volume.overwrite except [Store.try_change, Store.repair]
-claim never uses Volume.cut_off except [Store.try_change, Store.repair]
+claim never uses Volume.overwrite except [Store.try_change, Survey.repair, Store.publish]
+claim never uses Volume.cut_off except [Store.try_change, Survey.repair]
 
 // Keeps documents in pages that name their owners, so that any directory can be rebuilt.
 type Command =

@@ -101,6 +101,8 @@ fn Store.repair(edit self, survey: Survey) {
 
 // Anchors the directory and saves it. Every change to the pages ends with this.
 fn Store.publish(edit self) {
+  claim before Volume.overwrite(holder: holder) { holder is :free }
+
   slot = edits.take_slots(@volume, edit @directory.free, 1)[0]
   @directory.anchor = slot
   @directory.slot_count = max(@volume.slot_count(), slot + 1)
