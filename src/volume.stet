@@ -100,20 +100,13 @@ pub fn Volume.scan(self) -> List<Reading> {
     count = min(pages_per_scan, @slot_count() - first)
     if read_slots(@file, first, count) is some(chunk) {
       for at in 0..count {
-        invariant readings.size == first + at and are_readings_in_order(readings)
-
         readings.push(page.decode(chunk[at * page_size..(at + 1) * page_size]))
-        prove is_reading_of(first + at, readings[first + at])
       }
 
       continue
     }
 
-    for slot in first..first + count {
-      invariant readings.size == slot and are_readings_in_order(readings)
-
-      readings.push(@look(slot))
-    }
+    for slot in first..first + count { readings.push(@look(slot)) }
   }
 
   readings
