@@ -7,6 +7,10 @@
 - **What if every page of a document is lost, and the directory too?** Nothing is left that names
   it. The scavenger can only list the slots that have no label, and not even those if the file was
   cut short.
+- **What if such a document is put again, and then its old pages can be read after all?** The `put`
+  couldn't know of them, so it made edition 1. The old edition has a higher number, so it wins, and
+  the scavenge frees the new text as leftovers. Rule 2 then overrides rule 5. Labels have nothing but
+  the number to say which is newer, so mending this needs a change to what they hold.
 
 ## Rules that must always hold
 1. Erasing every directory page loses no committed document.
@@ -24,7 +28,10 @@
 - Putting the content that a whole document already has makes no new edition, so it's safe to repeat
   a `put` or a `remove`. One that exits with 3 may or may not have taken effect.
 - A removal is an edition of one page, which stays so that old pages can't bring the document back.
-  Edition numbers go on from it.
+  Edition numbers go on from it. `get` and `remove` read that page before they say that the document
+  is gone, while `list` takes the directory's word.
+- Of two committed editions that have the same number, text outranks a removal, and then the longer
+  text wins.
 - While a document has a gap, its damaged and older pages are kept for salvage by hand. The first
   scavenge after it's put again or removed frees them.
 - A page with no readable label, or with labels of two owners, is never reused, and every scavenge
