@@ -1,5 +1,6 @@
 import random
 import system { FakeDisk }
+import tasks
 
 with Fs, Disk, FileInfo, FileControl = FakeDisk.new()
 
@@ -345,6 +346,20 @@ test "a document whose unreadable pages have come back can be removed" {
   Fs.files["s/pages"][..2 * 4096].copy_from(healthy[..2 * 4096])
   remove("a")
   expect pieces_of("a") is none
+}
+
+test "a put outlasts the return of old pages that it couldn't know of" {
+  create()
+  for text in ["one", "two"] { _ = put("a", text) }
+  healthy = copy Fs.files["s/pages"]
+  Fs.files["s/directory"] = []
+  Fs.files["s/pages"][2 * 4096..4 * 4096].fill(0x55)
+  _ = tasks.sleep(1s)
+  expect put("a", "new work") == 1
+
+  Fs.files["s/pages"][2 * 4096..4 * 4096].copy_from(healthy[2 * 4096..4 * 4096])
+  check()
+  expect pieces_of("a") == whole("new work")
 }
 
 type Change = Int where 0 <= it < 40
