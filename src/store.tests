@@ -362,6 +362,74 @@ test "a put outlasts the return of old pages that it couldn't know of" {
   expect pieces_of("a") == whole("new work")
 }
 
+// The pages that the drive can't read for now, by slot.
+type WeakPages { originals: Map<Slot, List<u8>> = Map() }
+
+// Which pages of a document's editions go weak.
+type Weakness = nothing | covers | text | everything
+
+fn WeakPages.hide(edit self, name: Name, weakness: Weakness) {
+  for slot, reading in Volume.open("s/pages").scan() {
+    :labeled(page.Page { label: :document(place), .. }) = reading else continue
+    is_weak = match weakness {
+      :nothing => false
+      :covers => place.position == cover
+      :text => place.position != cover
+      :everything => true
+    }
+
+    if place.name != name or not is_weak { continue }
+    edit raw = Fs.files["s/pages"][slot * 4096..(slot + 1) * 4096]
+    @originals[slot] = copy raw
+    raw.fill(0x55)
+  }
+}
+
+// Brings back the `count` pages that have been hidden longest.
+fn WeakPages.restore(edit self, count: Size) {
+  slots = copy @originals.keys().first_items(count)
+  for slot in slots {
+    Fs.files["s/pages"][slot * 4096..(slot + 1) * 4096].copy_from(@originals[slot])
+  }
+
+  @originals.retain((slot, _) => not slots.has(slot))
+}
+
+type PageCount = Int where 0 <= it <= 2
+type Action = put | remove | scavenge
+
+// Some pages go weak, some come back, and then a command is run.
+data Round { weakness: Weakness, restored: PageCount, action: Action }
+
+test "once every page can be read again, the last edit that was done stands" (
+  rounds: List<(Round, Bool)>,
+) {
+  create()
+  _ = put("a", "first")
+  var weak = WeakPages {}, expected = whole("first")
+  for at, (round, erases_directory) in rounds {
+    _ = tasks.sleep(1s)
+    weak.hide("a", round.weakness)
+    weak.restore(round.restored)
+    if erases_directory { Fs.files["s/directory"] = [] }
+    match round.action {
+      :put => {
+        _ = put("a", "text {at}")
+        expected = whole("text {at}")
+      }
+      :remove => {
+        remove("a") catch NoSuchDocument(_) { continue }
+        expected = none
+      }
+      :scavenge => check()
+    }
+  }
+
+  weak.restore(weak.originals.size)
+  check()
+  expect pieces_of("a") == expected
+}
+
 type Change = Int where 0 <= it < 40
 
 // A fault strikes after that many changes to the disk. A power cut has a seed for what it tears.
