@@ -7,10 +7,10 @@
 - **What if every page of a document is lost, and the directory too?** Nothing is left that names
   it. The scavenger can only list the slots that have no label, and not even those if the file was
   cut short.
-- **What if such a document is put again, and then its old pages can be read after all?** The `put`
-  couldn't know of them, so it made edition 1. The old edition has a higher number, so it wins, and
-  the scavenge frees the new text as leftovers. Rule 2 then overrides rule 5. Labels have nothing but
-  the number to say which is newer, so mending this needs a change to what they hold.
+- **Is the computer's clock good enough to say which edition is newest?** It matters only if an edit
+  is made while an edition is hidden: none of its pages can be read, and the directory doesn't name
+  it. If the clock was set back between the two, the hidden one wins when it returns, and the edit
+  can be lost. The alternative is to refuse edits while any slot is unreadable.
 
 ## Rules that must always hold
 1. Erasing every directory page loses no committed document.
@@ -30,8 +30,14 @@
 - A removal is an edition of one page, which stays so that old pages can't bring the document back.
   Edition numbers go on from it. `get` and `remove` read that page before they say that the document
   is gone, while `list` takes the directory's word.
-- Of two committed editions that have the same number, text outranks a removal, and then the longer
-  text wins.
+- The newest edition is the one that was made last, and then the one with the higher number. An
+  edition's time is never before that of the one it replaced. If both are the same, text outranks a
+  removal, and then the longer text wins.
+- A document that was put while none of it could be read starts again at edition 1. If its old pages
+  come back, every scavenge lists them and keeps them for salvage by hand, until the document's
+  edition number has passed theirs.
+- Labels from the first release have no time, and count as the oldest. That release can't read the
+  labels that are written now, and takes their pages to be unreadable.
 - While a document has a gap, its damaged and older pages are kept for salvage by hand. The first
   scavenge after it's put again or removed frees them.
 - A page with no readable label, or with labels of two owners, is never reused, and every scavenge

@@ -14,6 +14,9 @@ pub data Edition {
   // A hash of the content. It tells an edition from an abandoned draft that had the same number.
   digest: u64,
   is_removal: Bool = false,
+  // It's never earlier than that of the edition it replaced, even if the clock has been set back.
+  // The first release didn't record it.
+  made_at: Moment = Moment.epoch(),
 } where number >= 1, size == 0 or not is_removal
 
 // Position 0 is the cover, which has no text. So an empty edition has a page too, and a short one
@@ -27,12 +30,23 @@ pub fn Edition.last_position(self) -> Size {
   @size.ceil_div(body_size)
 }
 
-// Two editions share a number only by accident. Breaking the tie by their other fields makes the
-// winner independent of where the pages lie.
-pub fn Edition.is_newer_than(self, other: Edition) -> Bool {
-  claim if @number != other.number { result == (@number > other.number) }
+// An edit numbers its edition from the pages that it can read, so a later one may have a lower
+// number. The numbers only decide between editions that have the same time.
+pub fn Edition.is_later_than(self, other: Edition) -> Bool {
+  claim result
+    == (@made_at > other.made_at or (@made_at == other.made_at and @number > other.number))
 
-  if @number != other.number { return @number > other.number }
+  (@made_at, @number) > (other.made_at, other.number)
+}
+
+// Two editions share a time and a number only by accident. Breaking the tie by their other fields
+// makes the winner independent of where the pages lie.
+pub fn Edition.outranks(self, other: Edition) -> Bool {
+  claim if @is_later_than(other) { result }
+  claim if other.is_later_than(self) { not result }
+
+  if @is_later_than(other) { return true }
+  if other.is_later_than(self) { return false }
   if @is_removal != other.is_removal { return other.is_removal }
   if @size != other.size { return @size > other.size }
   @digest > other.digest

@@ -2,7 +2,7 @@
 import file_details
 import server/scenarios {
   CommandResult, check_all_or_nothing, check_concurrent, main_host, read_file_bytes, remove_file,
-  run_command, write_file,
+  run_command, wait, write_file,
 }
 import ./label { Edition, Label, Place }
 import ./page
@@ -250,6 +250,28 @@ test "old pages that come back lose to a newer edition, and to a removal" with s
     expect listing.stdout == "north\tedition 2\t6,148 bytes\twhole\n"
     expect listing.stderr.contains("leftovers to free: ")
     expect run_command("get s north") == printed(three_pages("c", "d"))
+  })
+}
+
+test "text that was replaced while it couldn't be read is kept until the next edit" with scenarios {
+  with_tool(() => {
+    south = copy pages_file()[4 * 4096..6 * 4096]
+    remove_file("s/directory")
+    fill_slots(4, 2, 0xff)
+    wait(1s)
+    expect run_command("put s south", input: "Bea\n").stdout == "south is at edition 1\n"
+
+    var pages = pages_file()
+    pages[4 * 4096..6 * 4096].copy_from(south)
+    write_file("s/pages", pages)
+    expect run_command("scavenge s") == printed(
+      "read 9 pages and found 2 documents\nreplaced while unreadable, and kept: slots 4-5\n"
+    )
+    expect run_command("get s south") == printed("Bea\n")
+    expect pages_file()[4 * 4096..6 * 4096] == south
+
+    _ = run_command("put s south", input: "Ada and Bea\n")
+    expect run_command("scavenge s").stdout.contains("leftovers to free: slots 4-5\n")
   })
 }
 

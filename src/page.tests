@@ -17,21 +17,41 @@ test "a page reads back as it was written" (label: Label, content: List<u8>, is_
   expect body_of(raw).starts_with(part)
 }
 
+// The page that holds "Ada\n" for "south", with its label given in hex.
+fn stored_page(tag: Str, checksum: Str) -> List<u8> {
+  sector = codec.from_hex(tag + "00".repeat(504 - tag.size / 2) + checksum) else panic("it's hex")
+  concat([sector, "Ada\n", List.filled(3068, u8(0)), sector])
+}
+
+fn stored_label(made_at: Moment) -> Label {
+  edition = Edition { number: 1, size: 4, digest: xxh.xxh64("Ada\n"), made_at }
+  :document(Place { name: "south", edition, position: 1 })
+}
+
 // Stores outlive releases. These bytes are from a store that the first one wrote.
-test "a page is laid out as it always has been" {
+test "a page from the first release is read, and its labels can be mended" {
   tag = "83822d6ae103e201c1f7dd831905df3045dd847423766bf9acfcfa00011f221c4bc3fa859f6d04"
     + "45736f757468011f61dbc48b0c8cff8c"
-  sector = codec.from_hex(tag + "00".repeat(504 - tag.size / 2) + "5e44017721abbf35")
-    else panic("it's hex")
-  raw = concat([sector, "Ada\n", List.filled(3068, u8(0)), sector])
-  edition = Edition { number: 1, size: 4, digest: xxh.xxh64("Ada\n") }
-  label = Label.document(Place { name: "south", edition, position: 1 })
+  var raw = stored_page(tag, "5e44017721abbf35")
+  label = stored_label(Moment.epoch())
+  expect decode(raw) == :labeled(Page { label, stage: :settled, is_intact: true })
+  sector = stamp(label, raw)
+  raw[3584..].copy_from(sector)
+  expect decode(raw) == :labeled(Page { label, stage: :settled, is_intact: true })
+}
+
+test "a page's layout doesn't change" {
+  tag = "83822d6ae103e201c1f7dd831905df3045dd857423766b2aa7f9acfcfa00011e00809828176506"
+    + "1f221c4bc3fa859f6d0445736f757468011f61dbc48b0c8cff8c"
+  raw = stored_page(tag, "3cdabc05bc94b0a3")
+  label = stored_label(Moment.from_seconds(1_800_000_000))
   expect decode(raw) == :labeled(Page { label, stage: :settled, is_intact: true })
   expect encode(label, "Ada\n", true) == raw
 }
 
 test "the largest label fits" {
-  edition = Edition { number: Int.max_value(), size: 1 << 56, digest: u64.max_value() }
+  made_at = Moment.from_seconds(576_460_752_303)
+  edition = Edition { number: Int.max_value(), size: 1 << 56, digest: u64.max_value(), made_at }
   label =
     Label.document(Place { name: "n".repeat(255), edition, position: edition.last_position() })
   expect decode(encode(label, "", true)) is :labeled(page) and page.label == label

@@ -101,6 +101,10 @@ fn other_findings(survey: Survey) -> List<Text> {
     lines.push("labels to mend: {slot_runs(survey.unsettled.map(hint => hint.slot))}")
   }
 
+  if not survey.replaced_unseen.is_empty() {
+    lines.push("replaced while unreadable, and kept: {slot_runs(survey.replaced_unseen)}")
+  }
+
   if not survey.leftovers.is_empty() {
     lines.push("leftovers to free: {slot_runs(survey.leftovers.map(hint => hint.slot))}")
   }

@@ -21,6 +21,8 @@ pub type Survey {
   pub readonly unsettled: List<Hint> = [],
   // Abandoned drafts, and pages that lost to another claim.
   pub readonly leftovers: List<Hint> = [],
+  // Pages that lost to an edition that was made while they couldn't be read. They aren't freed.
+  pub readonly replaced_unseen: List<Slot> = [],
 }
   claim every hint in @anchors { hint.label is :directory(_, _) }
   claim every hint in @unsettled { is_standing_edition(hint.label, @documents) }
@@ -37,13 +39,13 @@ spec fn is_standing_edition(label: Label, documents: Documents) -> Bool {
 spec fn is_spare(slot: Int, label: Label, documents: Documents) -> Bool {
   if label is :document(place) and documents.get(place.name) is some(standing) {
     standing.slots.get(place.position) != slot
-      and (standing.has_all_text() or place.edition.number > standing.edition.number)
+      and (standing.has_all_text() or place.edition.is_later_than(standing.edition))
   }
 }
 
 fn lost_editions(documents: Documents, remembered: Documents) -> List<(Name, Edition)> {
   remembered.filter_map((name, known) => {
-    if known.edition.number > documents[name].edition.number { (name, known.edition) } else { none }
+    if known.edition.is_later_than(documents[name].edition) { (name, known.edition) } else { none }
   })
 }
 
@@ -55,13 +57,15 @@ pub fn Survey.new(readings: [Reading], remembered: Documents) -> Survey {
     if reading is :unreadable { result.unreadable.has(slot) }
   }
 
-  // A committed page is only given up for a whole edition that's at least as new.
+  // A committed page is only given up for a whole edition that's at least as new, by both its
+  // time and its number.
   claim every hint in result.leftovers {
     readings.get(hint.slot) is some(:labeled(found))
       and found.label == hint.label
       and if found.is_committed() and found.label is :document(place) {
         result.documents.get(place.name) is some(standing)
           and standing.has_all_text()
+          and standing.edition.made_at >= place.edition.made_at
           and standing.edition.number >= place.edition.number
       }
   }
@@ -94,8 +98,10 @@ fn Survey.sort_page(edit self, slot: Slot, found: page.Page) {
     :directory(_, _) => @anchors.push(hint)
     :document(place) if settle.is_leftover(place, slot, @documents) => @leftovers.push(hint)
     :document(place) => {
-      stands = @documents[place.name].slots.get(place.position) == slot
+      standing = @documents[place.name]
+      stands = standing.slots.get(place.position) == slot
       if stands and found.stage is not :settled { @unsettled.push(hint) }
+      if settle.was_replaced_unseen(place.edition, standing.edition) { @replaced_unseen.push(slot) }
     }
   }
 }

@@ -29,7 +29,7 @@ fn intact_place(reading: Reading) -> Place? {
 fn newest_editions(readings: [Reading]) -> Map<Name, Edition> {
   claim every reading in readings {
     if committed_place(reading) is some(place) {
-      result.get(place.name) is some(newest) and newest.number >= place.edition.number
+      result.get(place.name) is some(newest) and not place.edition.is_later_than(newest)
     }
   }
 
@@ -38,9 +38,7 @@ fn newest_editions(readings: [Reading]) -> Map<Name, Edition> {
   var editions = Map<Name, Edition>()
   for reading in readings {
     place = committed_place(reading) else continue
-    if editions.get(place.name) is some(known) and not place.edition.is_newer_than(known) {
-      continue
-    }
+    if editions.get(place.name) is some(known) and not place.edition.outranks(known) { continue }
 
     editions[place.name] = place.edition
   }
@@ -129,7 +127,7 @@ pub fn settle(readings: [Reading], remembered: Documents) -> Documents {
   // Whatever is remembered, no committed document is lost, or goes back to an older edition.
   claim every reading in readings {
     if committed_place(reading) is some(place) {
-      edition_of(result, place.name) is some(edition) and edition.number >= place.edition.number
+      edition_of(result, place.name) is some(edition) and not place.edition.is_later_than(edition)
     }
   }
 
@@ -160,5 +158,12 @@ pub fn is_leftover(place: Place, slot: Slot, documents: Documents) -> Bool {
 
   standing = documents.get(place.name) else return true
   if standing.slots.get(place.position) == slot { return false }
-  standing.is_whole() or place.edition.number > standing.edition.number
+  if place.edition.is_later_than(standing.edition) { return true }
+  standing.is_whole() and not was_replaced_unseen(place.edition, standing.edition)
+}
+
+// Whether the numbers show that `standing` was made while `edition` couldn't be read. Its author
+// didn't choose to give that text up, so it's kept for salvage.
+pub fn was_replaced_unseen(edition: Edition, standing: Edition) -> Bool {
+  standing.is_later_than(edition) and edition.number >= standing.number
 }

@@ -278,22 +278,32 @@ fn Store.try_change(
   // Nor is a page made that could compete with another document's.
   claim before page.encode(label: written) { may_edit(name, written) }
 
+  // The new edition is later than the one it replaces, whatever the clock says. It's also later
+  // than any that can't be read now, so long as the clock has moved on since that was made.
+  claim before edits.write_edition(edition: made) {
+    (any Clock.now returned now { made.made_at >= now })
+      and if (old @directory.documents).get(name) is some(entry) {
+        made.is_later_than(entry.edition)
+      }
+  }
+
   // Once it's done, all that it wrote is on the disk.
   claim if succeeds {
     after Volume.overwrite returned _ { io.File.sync returned _ }
   }
 
-  var number = 1
+  var number = 1, made_at = Clock.now()
   if @follow_hints(name) is some(current) {
     is_same = current.pieces is [:text(text)] and text == content
     if is_same and current.edition.is_removal == is_removal { return current.edition }
     number = current.edition.number + 1
+    made_at = max(made_at, current.edition.made_at)
   }
 
   // The anchor goes first, so that the next run scavenges if this one stops.
   @trust = :doubted(:stale_directory)
   edits.release_pages(edit @volume, edit @directory.free, [anchor])
-  edition = Edition { number, size: content.size, digest: xxh.xxh64(content), is_removal }
+  edition = Edition { number, size: content.size, digest: xxh.xxh64(content), is_removal, made_at }
   edits.write_edition(edit @volume, edit @directory, name, edition, content)
   @publish()
   edition

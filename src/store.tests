@@ -362,6 +362,16 @@ test "a put outlasts the return of old pages that it couldn't know of" {
   expect pieces_of("a") == whole("new work")
 }
 
+test "an edit wins even if the clock has been set back" {
+  create()
+  Clock.now.answer_next(Moment.from_seconds(4_000_000_000))
+  _ = put("a", "one")
+  earlier = copy Fs.files["s/pages"]
+  _ = put("a", "two")
+  Fs.files["s/pages"].extend(earlier)
+  expect pieces_of("a") == whole("two")
+}
+
 // The pages that the drive can't read for now, by slot.
 type WeakPages { originals: Map<Slot, List<u8>> = Map() }
 
