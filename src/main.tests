@@ -275,6 +275,25 @@ test "text that was replaced while it couldn't be read is kept until the next ed
   })
 }
 
+test "an old page that comes back isn't given in place of an unreadable edition" with scenarios {
+  with_tool(() => {
+    ada = copy pages_file()[5 * 4096..6 * 4096]
+    fill_slots(5, 1, 0xff)
+    expect run_command("put s south", input: "Bea\n").stdout == "south is at edition 2\n"
+
+    // Edition 2 is in slots 6 and 7.
+    var pages = pages_file()
+    pages[5 * 4096..6 * 4096].copy_from(ada)
+    write_file("s/pages", pages)
+    fill_slots(6, 2, 0xff)
+    for command in ["get s south", "get s south", "scavenge s"] {
+      answer = run_command(command)
+      expect answer.exit_code == 4 and not answer.stdout.contains("Ada")
+      expect (answer.stdout + answer.stderr).contains("gap: south, edition 2, page 1, bytes 1-4\n")
+    }
+  })
+}
+
 test "pages from a backup outrank the directory, and the lost edition is reported" with scenarios {
   with_tool(() => {
     backup = pages_file()
