@@ -408,7 +408,7 @@ fn WeakPages.restore(edit self, count: Size) {
 type PageCount = Int where 0 <= it <= 2
 type Action = put | remove | scavenge
 
-// Some pages go weak, some come back, and then a command is run.
+// Each round runs a command. Between commands, some pages go weak and some come back.
 data Round { weakness: Weakness, restored: PageCount, action: Action }
 
 test "once every page can be read again, the last edit that was done stands" (
@@ -438,6 +438,30 @@ test "once every page can be read again, the last edit that was done stands" (
   weak.restore(weak.originals.size)
   check()
   expect pieces_of("a") == expected
+}
+
+test "while the directory lasts, a reader gets the last text that was put, or a gap" (
+  rounds: List<Round>,
+) {
+  create()
+  _ = put("a", "first")
+  var weak = WeakPages {}, last_put: Text? = "first"
+  for at, round in rounds {
+    match round.action {
+      :put => {
+        _ = put("a", "text {at}")
+        last_put = "text {at}"
+      }
+      :remove => if last_put.take() is not none { remove("a") }
+      :scavenge => check()
+    }
+
+    weak.hide("a", round.weakness)
+    weak.restore(round.restored)
+    text = last_put else continue
+    found = pieces_of("a").map(pieces => pages_of(pieces))
+    expect found == [some(copy text.bytes)] or (found == [none] and not weak.originals.is_empty())
+  }
 }
 
 type Change = Int where 0 <= it < 40
