@@ -4,6 +4,9 @@
 - **What if the directory remembers a newer edition than any label shows?** That happens when
   `pages` is restored from a backup. Directories are only hints, so the labels win. The scavenge
   that finds this lists the newer edition as a gap, once, and the older one is served from then on.
+  If that scavenge wasn't asked for, the command still exits with 0. A file that was cut short looks
+  the same, if it still has an older edition. The alternative is a gap until the document is put
+  again, but then a restored backup couldn't be read.
 - **What if every page of a document is lost, and the directory too?** Nothing is left that names
   it. The scavenger can only list the slots that have no label, and not even those if the file was
   cut short.
@@ -44,7 +47,7 @@
   lists it. A power cut can leave some. A slot of zeros is listed once and then reused.
 - A lost cover is listed as a gap and made again. It has no text, so the exit code stays 0.
 - A document that only the directory remembers stays listed, as one long gap, until it's put again
-  or removed.
+  or removed. So does a newer edition that has text, if all its slots are unreadable or blank.
 - A read that fails is tried three times. Unreadable pages are tried again by `list`, and by any
   command on a document that has a gap or isn't listed.
 - A scavenge that wasn't asked for reports on standard error. The exit code is then that of the

@@ -58,6 +58,8 @@ test "a document that only the directory remembers gets a cover, so its gap last
 
 test "an edition that only the directory remembers is reported" {
   readings = [page_of(1, 0), page_of(1, 1)].map(raw => page.decode(raw))
-  survey = Survey(readings, Documents.of_pairs([("a", Entry(edition(3)))]))
+  var known = Entry(edition(3))
+  known.place(cover, each(0, 2))
+  survey = Survey(readings, Documents.of_pairs([("a", known)]))
   expect survey.lost_editions == [("a", edition(3))] and survey.has_lost_text()
 }

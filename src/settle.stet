@@ -80,6 +80,20 @@ spec fn misses_no_page(documents: Documents, readings: [Reading]) -> Bool {
   }
 }
 
+spec fn has_no_label_left(known: Entry, readings: [Reading]) -> Bool {
+  every _, slot in known.slots { slot < readings.size and readings[slot] is not :labeled(_) }
+}
+
+// Whether the directory names text in slots that have no label left to confirm or deny it. Pages
+// that were restored from a backup deny it, by other labels or by ending sooner. An edition with no
+// text is left out, since it would count as whole, and older pages would be freed on a hint's word.
+fn is_lost_in_place(known: Entry, readings: [Reading]) -> Bool {
+  claim result == (known.edition.size > 0 and has_no_label_left(known, readings))
+
+  known.edition.size > 0
+    and known.slots.all((_, slot) => readings.get(slot) is some(:unreadable | :blank))
+}
+
 // Returns an entry with no pages yet for each edition that stands.
 fn standing_editions(newest: Map<Name, Edition>, remembered: Documents) -> Documents {
   claim every _, standing in result { standing.slots.is_empty() }
@@ -121,8 +135,8 @@ spec fn edition_of(documents: Documents, name: Name) -> Edition? {
 }
 
 // Rebuilds the directory's entries from the labels. `remembered` is what the old directory said, if
-// there was one. It only speaks for a document that has no committed page left, so that this is
-// reported as a gap and doesn't just vanish.
+// there was one. It only speaks for an edition that has no committed page left, so that this is
+// reported as a gap, and neither vanishes nor gives way to older text.
 pub fn settle(readings: [Reading], remembered: Documents) -> Documents {
   // Whatever is remembered, no committed document is lost, or goes back to an older edition.
   claim every reading in readings {
@@ -131,19 +145,33 @@ pub fn settle(readings: [Reading], remembered: Documents) -> Documents {
     }
   }
 
-  // A draft never wins.
+  // A draft never wins, and the directory overrules labels only for text that's lost in place.
   claim every name, standing in result {
-    if has_committed_page(readings, name) {
-      is_committed_in(readings, name, standing.edition)
-    } else {
-      edition_of(remembered, name) == standing.edition
+    is_committed_in(readings, name, standing.edition)
+      or (remembered.get(name) is some(known)
+        and known.edition == standing.edition
+        and if has_committed_page(readings, name) {
+          known.edition.size > 0 and has_no_label_left(known, readings)
+        })
+  }
+
+  // Older text never takes the place of text that's lost where the directory said it was.
+  claim every name, known in remembered {
+    if known.edition.size > 0 and has_no_label_left(known, readings) {
+      edition_of(result, name) is some(edition) and not known.edition.is_later_than(edition)
     }
   }
 
   claim every name, _ in remembered { result.has(name) }
   claim names_only_right_pages(result, readings) and misses_no_page(result, readings)
 
-  var documents = standing_editions(newest_editions(readings), remembered)
+  var newest = newest_editions(readings)
+  newest.retain((name, edition) => {
+    known = remembered.get(name) else return true
+    not (known.edition.is_later_than(edition) and is_lost_in_place(known, readings))
+  })
+
+  var documents = standing_editions(newest, remembered)
   place_pages(edit documents, readings)
   documents
 }

@@ -46,10 +46,25 @@ test "text outranks a removal that has the same number" {
   expect outcome([found(place(removal, 0)), found(place(edition(1)))]) == (edition(1), some(1))
 }
 
+// A directory that has the cover of "a" in slot 1.
+fn remembering(known: Edition) -> Documents {
+  var entry = Entry(known)
+  entry.place(0, 1)
+  Documents.of_pairs([("a", entry)])
+}
+
 test "the old directory speaks only where no label does" {
-  remembered = Documents.of_pairs([("a", Entry(edition(5)))])
+  (remembered, older) = (remembering(edition(5)), found(place(edition(1))))
   expect outcome([:blank], remembered) == (edition(5), none)
-  expect outcome([found(place(edition(1)))], remembered) == (edition(1), some(0))
+  expect outcome([older], remembered) == (edition(1), some(0))
+  expect outcome([:blank, older], remembered) == (edition(1), some(1))
+  expect outcome([older, each(:blank, :unreadable)], remembered) == (edition(5), none)
+}
+
+test "the old directory doesn't remove a document that the labels have" {
+  removal = Edition { number: 2, size: 0, digest: 0, is_removal: true }
+  expect outcome([found(place(edition(1))), :unreadable], remembering(removal))
+    == (edition(1), some(0))
 }
 
 test "an older page is kept until the newest edition is whole" {
