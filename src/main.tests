@@ -330,6 +330,16 @@ test "a directory that can't be saved is a warning, but scavenge exits with 3" w
   })
 }
 
+test "a directory that this user may not read doesn't keep them from the documents" with scenarios {
+  with_tool(() => {
+    main_host().edit_disk(disk => { disk.denied = ["s/directory"] })
+    reading = run_command("get s south")
+    expect reading.exit_code == 0 and reading.stdout == "Ada\n"
+    expect run_command("put s south", input: "Bea\n").exit_code == 0
+    expect run_command("get s south").stdout == "Bea\n"
+  })
+}
+
 test "a store that can't be written is read, checked and left as it is" with scenarios {
   with_tool(() => {
     remove_file("s/directory")
