@@ -1,5 +1,5 @@
 import random
-import system { FakeDisk }
+import system { FakeDisk, FsError }
 import tasks
 
 with Fs, Disk, FileInfo, FileControl = FakeDisk.new()
@@ -290,10 +290,10 @@ test "a draft of other text doesn't fill a gap, though its number and size are t
   expect pieces_of("a").map(pieces => pages_of(pieces)) == [none]
 }
 
-test "a directory that the drive can't read loses nothing" {
+test "a directory that can't be read, for whatever reason, loses nothing" {
   create()
   _ = put("a", "text")
-  Fs.read.answer_next(:failed(:other))
+  Fs.read.answer_next(:failed(each(FsError.all)))
   var store = Store.open("s")
   expect store.get("a").pieces == whole("text")
   expect store.scavenges is [Scavenge { cause: :no_directory, .. }]
