@@ -52,7 +52,9 @@ pub fn Store.create(folder: Path) -> Store {
 pub fn Store.open(folder: Path) -> Store {
   volume = Volume.open(pages_in(folder))
   directory_path = directory_in(folder)
-  saved = io.read(directory_path) catch io.Error { reason: :missing | :other, .. } { [] }
+
+  // It's only a hint, so the documents can be read without it, whatever is wrong with it.
+  saved = io.read(directory_path) catch io.Error(_) { [] }
   (anchor, directory) = Directory.from_pages(saved) else return Store {
     volume,
     directory_path,
