@@ -340,6 +340,21 @@ test "a directory that this user may not read doesn't keep them from the documen
   })
 }
 
+test "the directory isn't saved through a link, over the pages or another file" with scenarios {
+  with_tool(() => {
+    backup = pages_file()
+    write_file("s/backup", backup)
+    remove_file("s/directory")
+    file_details.make_symlink(each("pages", "backup"), "s/directory")
+    for _ in 0..2 {
+      reading = run_command("get s south")
+      expect reading.exit_code == 0 and reading.stdout == "Ada\n"
+    }
+
+    expect read_file_bytes("s/backup") == backup
+  })
+}
+
 test "a store that can't be written is read, checked and left as it is" with scenarios {
   with_tool(() => {
     remove_file("s/directory")
