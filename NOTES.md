@@ -48,7 +48,8 @@
 - A lost cover is listed as a gap and made again. It has no text, so the exit code stays 0.
 - A document that only the directory remembers stays listed, as one long gap, until it's put again
   or removed. So does a newer edition that has text, if all its slots are unreadable or blank.
-- A directory that can't be read, for any reason, counts as missing.
+- A directory that can't be read, for any reason, counts as missing. It's never saved through a
+  symbolic link.
 - A page's read that fails is tried three times. Unreadable pages are tried again by `list`, and by any
   command on a document that has a gap or isn't listed.
 - A scavenge that wasn't asked for reports on standard error. The exit code is then that of the

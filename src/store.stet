@@ -36,7 +36,10 @@ pub type Store {
 
 pub fn pages_in(folder: Path) -> Path { "{folder}/pages" }
 
-fn directory_in(folder: Path) -> Path { "{folder}/directory" }
+// A save to this path refuses a symbolic link, which could lead to the pages.
+fn directory_in(folder: Path) -> Path {
+  folder.inside("directory") else panic("a store's folder has a name")
+}
 
 // Makes an empty store. Fails with `exists` if either of its files' names is taken.
 pub fn Store.create(folder: Path) -> Store {
