@@ -9,7 +9,17 @@
   again, but then a restored backup couldn't be read.
 - **What if every page of a document is lost, and the directory too?** Nothing is left that names
   it. The scavenger can only list the slots that have no label, and not even those if the file was
-  cut short.
+  cut short. It exits with 0, and `get` says that there's no such document. If an older edition is
+  left, `get` prints that, and a `put` of the same text changes nothing, so the lost edition wins if
+  it returns. The alternative is to exit with 4 for as long as any slot is unreadable.
+- **Should a command print an older edition that's kept for salvage?** None does. That matters if an
+  edit is cut short while its pages are being marked as committed, and one of them is then lost, or
+  is unreadable during the next scavenge. The new edition can then stand with gaps, against rule 5,
+  while the whole old one is still in `pages`. A power cut alone can do this on a drive that tears
+  whole 4,096-byte sectors.
+- **Should `put` refuse to replace a document with nothing?** It doesn't, and it can't tell that the
+  writer of a pipe has failed. So `get` piped into `put` empties a document that has a gap, and the
+  rest of its text is freed.
 - **Is the computer's clock good enough to say which edition is newest?** It matters only if an edit
   is made while an edition is hidden: none of its pages can be read, and the directory doesn't name
   it. If the clock was set back between the two, the hidden one wins when it returns, and the edit
