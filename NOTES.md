@@ -46,9 +46,9 @@
 - The newest edition is the one that was made last, and then the one with the higher number. An
   edition's time is never before that of the one it replaced. If both are the same, text outranks a
   removal, and then the longer text wins.
-- A document that was put while none of it could be read starts again at edition 1. If its old pages
-  come back, every scavenge lists them and keeps them for salvage by hand, until the document's
-  edition number has passed theirs.
+- A document that's put while no label or directory names it starts again at edition 1. If its old
+  pages come back, every scavenge lists them and keeps them for salvage by hand, until the
+  document's edition number has passed theirs.
 - Labels from the first release have no time, and count as the oldest. That release can't read the
   labels that are written now, and takes their pages to be unreadable.
 - While a document has a gap, its damaged and older pages are kept for salvage by hand. The first
@@ -60,8 +60,8 @@
   or removed. So does a newer edition that has text, if all its slots are unreadable or blank.
 - A directory that can't be read, for any reason, counts as missing. It's never saved through a
   symbolic link.
-- A page's read that fails is tried three times. Unreadable pages are tried again by `list`, and by any
-  command on a document that has a gap or isn't listed.
+- A page's read that fails is tried three times. Unreadable pages are tried again by `list`, and by
+  any command on a document that has a gap or isn't listed.
 - A scavenge that wasn't asked for reports on standard error. The exit code is then that of the
   command's own work.
 - `get`, `list` and `scavenge` give their answers even on a drive that's full or read-only. A
