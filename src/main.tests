@@ -213,6 +213,20 @@ test "a command that's refused still reports the gaps that it found" with scenar
   })
 }
 
+test "a pipe from a get that found a gap doesn't erase what's left" with scenarios {
+  with_tool(() => {
+    // The cover takes slot 6, and the 4 pages of text follow it.
+    _ = run_command("put s west", input: "Ada Byron\n".repeat(1009))
+    fill_slots(8, 1, 0xff)
+    piped = run_command("get s west").stdout + each("", "Row 341\n")
+    left = run_command("get s west --partial")
+
+    answer = run_command("put s west", input: piped)
+    expect answer.exit_code == 2 and answer.stdout == "" and answer.stderr.contains("--force")
+    expect run_command("get s west --partial") == left
+  })
+}
+
 test "a lost cover is listed once, and isn't lost text" with scenarios {
   with_tool(() => {
     fill_slots(0, 1, 0)
