@@ -227,6 +227,83 @@ test "a pipe from a get that found a gap doesn't erase what's left" with scenari
   })
 }
 
+// The state of "west" before a put. Its cover is in slot 6, and any text in slots 7 to 9.
+table Condition | has_text: Bool | is_missing_text: Bool {
+  never_put     | false          | false
+  removed       | false          | false
+  empty         | false          | false
+  whole         | true           | false
+  lost_cover    | true           | false
+  lost_page     | true           | true
+  changed_text  | true           | true
+  lost_all_text | true           | true
+}
+
+fn make_west(condition: Condition) {
+  if condition is :never_put { return }
+  _ = run_command("put s west", input: if condition is :empty { "" } else { three_pages("a", "b") })
+  match condition {
+    :never_put | :empty | :whole => {}
+    :removed => _ = run_command("remove s west")
+    :lost_cover => fill_slots(6, 1, 0xff)
+    :lost_page => fill_slots(9, 1, 0xff)
+    :lost_all_text => fill_slots(7, 3, 0)
+    :changed_text => {
+      var pages = pages_file()
+      pages[8 * 4096 + 512] ^= 1
+      write_file("s/pages", pages)
+    }
+  }
+}
+
+// What a reader can get from each document. A scavenge's notes are left out.
+fn reader_view() -> List<(Int, Text)> {
+  ["get s north", "get s south", "get s west --partial", "list s"].map(command => {
+    answer = run_command(command)
+    (answer.exit_code, answer.stdout)
+  })
+}
+
+type Knowledge = unchecked | scavenged | no_directory
+
+test "a put is refused just when it would empty or pipe over text unforced" with scenarios {
+  set_time_limit(300s)
+  with_tool(() => {
+    (is_forced, is_piped) = (each(false, true), each(true, false))
+    condition = each(Condition.all)
+    make_west(condition)
+    match each(Knowledge.all) {
+      :unchecked => {}
+      :scavenged => _ = run_command("scavenge s")
+      :no_directory => remove_file("s/directory")
+    }
+
+    // The store is put back after this, so that the put can be the first to meet a gap.
+    (pages, directory) = (pages_file(), read_file_bytes("s/directory"))
+    before = reader_view()
+    write_file("s/pages", pages)
+    if directory is some(saved) {
+      write_file("s/directory", saved)
+    } else {
+      remove_file("s/directory")
+    }
+
+    content = each("", "Row 341\n", three_pages("a", "b"))
+    write_file("row", content)
+    command =
+      "put s west{if is_piped { "" } else { " row" }}{if is_forced { " --force" } else { "" }}"
+    answer = run_command(command, input: if is_piped { content } else { "" })
+
+    would_erase = (condition.has_text and content == "") or (condition.is_missing_text and is_piped)
+    if would_erase and not is_forced {
+      expect answer.exit_code == 2 and answer.stdout == "" and answer.stderr.contains("--force")
+      expect reader_view() == before
+    } else {
+      expect answer.exit_code == 0 and run_command("get s west") == printed(content)
+    }
+  })
+}
+
 test "a lost cover is listed once, and isn't lost text" with scenarios {
   with_tool(() => {
     fill_slots(0, 1, 0)
