@@ -17,9 +17,6 @@
   is unreadable during the next scavenge. The new edition can then stand with gaps, against rule 5,
   while the whole old one is still in `pages`. A power cut alone can do this on a drive that tears
   whole 4,096-byte sectors.
-- **Should `put` refuse to replace a document with nothing?** It doesn't, and it can't tell that the
-  writer of a pipe has failed. So `get` piped into `put` empties a document that has a gap, and the
-  rest of its text is freed.
 - **Is the computer's clock good enough to say which edition is newest?** It matters only if an edit
   is made while an edition is hidden: none of its pages can be read, and the directory doesn't name
   it. If the clock was set back between the two, the hidden one wins when it returns, and the edit
@@ -32,6 +29,8 @@
 4. A missing page is always reported as a gap. I'm never given damaged or older text in its place.
 5. If an edit is cut short, I have the whole old edition or the whole new one. If it said that it
    was done, I have the new one.
+6. Without `--force`, a `put` never empties a document, or replaces one that's missing text from
+   standard input.
 
 ## Other rules
 - A name has from 1 to 255 bytes, since it has to fit in a label. Names are compared byte for byte,
@@ -40,6 +39,9 @@
   can't leave a mix of the two.
 - Putting the content that a whole document already has makes no new edition, so it's safe to repeat
   a `put` or a `remove`. One that exits with 3 may or may not have taken effect.
+- A refused `put` changes no document, but it may scavenge first, as `get` does. It's refused even
+  if standard input has the very text that's missing. A lost cover isn't missing text, and any
+  `FILE` counts as a named file, even a pipe or `/dev/stdin`.
 - A removal is an edition of one page, which stays so that old pages can't bring the document back.
   Edition numbers go on from it. `get` and `remove` read that page before they say that the document
   is gone, while `list` takes the directory's word.

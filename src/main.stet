@@ -6,7 +6,7 @@ import ./entry { Gap }
 import ./label { Edition, Name }
 import ./report
 import ./scavenger { Survey }
-import ./store { Document, NoSuchDocument, Store }
+import ./store { Document, EditMode, NoSuchDocument, RefusedPut, Store }
 import ./volume { Volume, WrongHint }
 
 // Pages change only by way of the functions that check them first, or that undo a failed write.
@@ -34,22 +34,28 @@ claim never uses Volume.cut_off except [Store.try_change, Survey.repair]
 
 // Keeps documents in pages that name their owners, so that any directory can be rebuilt.
 type Command =
-  | init(store: cli.File)                              // make an empty store in a folder
-  | put(store: cli.File, name: Name, file: cli.File?)  // save a file, or standard input
-  | get(store: cli.File, name: Name, GetOptions)       // print a document
-  | list(store: cli.File)                              // list the documents
-  | remove(store: cli.File, name: Name)                // remove a document
-  | scavenge(store: cli.File)                          // rebuild the directory, and list any gaps
-  | labels(store: cli.File)                            // print each page's label, changing nothing
+  | init(store: cli.File)  // make an empty store in a folder
+  | put(store: cli.File, name: Name, file: cli.File?, PutOptions)  // save a file, or standard input
+  | get(store: cli.File, name: Name, GetOptions)  // print a document
+  | list(store: cli.File)  // list the documents
+  | remove(store: cli.File, name: Name)  // remove a document
+  | scavenge(store: cli.File)  // rebuild the directory, and list any gaps
+  | labels(store: cli.File)  // print each page's label, changing nothing
+
+data PutOptions {
+  force: Bool,  // empty a document, or replace one that's missing text from standard input
+}
 
 data GetOptions {
   partial: Bool,  // print what's left of a document that has gaps, with a marker for each
 }
 
 Command is cli.Cli
+PutOptions is cli.Cli
 GetOptions is cli.Cli
 
 const no_such_document: u8 = 1
+const put_is_refused: u8 = 2
 const file_failure: u8 = 3
 const text_is_missing: u8 = 4
 
@@ -85,10 +91,18 @@ fn print_lines(lines: [Text]) {
   io.with_stdout(add => for line in lines { add("{line}\n") })
 }
 
-fn put(folder: cli.File, name: Name, file: cli.File?) -> u8 {
+fn put(folder: cli.File, name: Name, file: cli.File?, options: PutOptions) -> u8 {
+  mode: EditMode = if options.force {
+    :forced
+  } else if file is none {
+    :from_stdin
+  } else {
+    :from_file
+  }
+
   // All the input is read before the store is locked, since it may come from this store.
   content = io.reader_or_stdin(file?.path()).read_all()
-  edition = with_store(folder, store => store.put(name, content))
+  edition = with_store(folder, store => store.put(name, content, mode))
   print_lines(["{report.shown(name)} is at edition {edition.number}"])
   0
 }
@@ -158,7 +172,7 @@ fn scavenge(folder: cli.File) -> u8 {
 fn run(command: Command) -> u8 {
   match command {
     :init(folder) => close(Store.create(folder.path()))
-    :put(folder, name, file) => return put(folder, name, file)
+    :put(folder, name, file, options) => return put(folder, name, file, options)
     :get(folder, name, options) => return get(folder, name, options)
     :list(folder) => {
       entries = with_store(folder, store => store.list())
@@ -187,6 +201,10 @@ fn main() -> u8 {
       NoSuchDocument(missing) => {
         warn("no document is named {report.shown(missing.name)}")
         no_such_document
+      }
+      RefusedPut(refused) => {
+        warn(report.refusal_text(refused))
+        put_is_refused
       }
       WrongHint(wrong) => io.report(file_failure, "sexton: {wrong}")
       io.Error(error) => io.report(file_failure, "sexton: {error}")

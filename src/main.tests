@@ -58,6 +58,8 @@ test "each refusal has its exit code" with scenarios {
     expect run_command("put s {"n".repeat(255)}").exit_code == 0
     expect run_command("put s {"n".repeat(256)}").exit_code == 2
     expect run_command("put s ''").exit_code == 2
+    expect run_command("put s north")
+      == refused(2, "north has text, and the new content is empty; --force empties it")
     expect run_command("put s west x") == refused(3, "\"x\": no such file or folder")
     expect run_command("list t") == refused(3, "\"t/pages\": no such file or folder")
     expect run_command("init s") == refused(3, "\"s/directory\": it already exists")
@@ -111,6 +113,10 @@ test "a missing page is a gap in every command, until the document is put again"
     report = "read 7 pages and found 2 documents\n{gap}\nunreadable: slot 2\n"
     expect run_command("scavenge s") == CommandResult { exit_code: 4, stdout: report }
 
+    expect run_command("put s north", input: "Row 341\n") == refused(
+      2,
+      "north is missing text, so standard input may not replace it; name a file, or use --force",
+    )
     expect run_command("put s north ab") == printed("north is at edition 2\n")
     expect run_command("get s north") == printed(three_pages("a", "b"))
     expect pages_file()[2 * 4096..3 * 4096].all(byte => byte == 0xff)
@@ -370,7 +376,7 @@ test "an old page that comes back isn't given in place of an unreadable edition"
   with_tool(() => {
     ada = copy pages_file()[5 * 4096..6 * 4096]
     fill_slots(5, 1, 0xff)
-    expect run_command("put s south", input: "Bea\n").stdout == "south is at edition 2\n"
+    expect run_command("put s south --force", input: "Bea\n").stdout == "south is at edition 2\n"
 
     // Edition 2 is in slots 6 and 7.
     var pages = pages_file()

@@ -4,7 +4,7 @@ import ./entry { Entry, Gap }
 import ./label { Edition, Label, Name, body_size, cover }
 import ./page { Reading }
 import ./scavenger { Survey }
-import ./store { Cause }
+import ./store { Cause, RefusedPut }
 import ./volume { Slot }
 
 // A name may have a line break or an escape code in it.
@@ -41,6 +41,15 @@ pub fn cause_text(cause: Cause) -> Text {
     :no_directory => "the directory was missing or damaged"
     :stale_directory => "the directory didn't match the pages"
     :wrong_hint(slot) => "slot {slot} didn't hold what the directory said"
+  }
+}
+
+pub fn refusal_text(refused: RefusedPut) -> Text {
+  name = shown(refused.name)
+  match refused.reason {
+    :would_empty => "{name} has text, and the new content is empty; --force empties it"
+    :missing_text =>
+      "{name} is missing text, so standard input may not replace it; name a file, or use --force"
   }
 }
 

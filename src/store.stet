@@ -19,6 +19,12 @@ pub data Document { edition: Edition, pieces: List<Piece> }
 
 pub data NoSuchDocument { name: Name }
 
+// How an edit was asked for, which decides what it may replace.
+pub type EditMode = from_file | from_stdin | forced
+
+pub type Refusal = would_empty | missing_text
+pub data RefusedPut { name: Name, reason: Refusal }
+
 // Whether the directory is that of the pages as they are now. If so, this has its anchor's label.
 type Trust = anchored(Label) | doubted(Cause)
 
@@ -222,11 +228,11 @@ fn Store.read_text(self, name: Name, entry: Entry, first: Size, last: Size) -> L
 }
 
 // Returns the edition that has this content. It's the current one if that has it already.
-pub fn Store.put(edit self, name: Name, content: [u8]) -> Edition {
+pub fn Store.put(edit self, name: Name, content: [u8], mode: EditMode) -> Edition {
   claim before Store.try_change(name: edited) { edited == name }
 
   @retry_unless_whole(name)
-  @change(name, content, is_removal: false)
+  @change(name, content, is_removal: false, mode: mode)
 }
 
 pub fn Store.remove(edit self, name: Name) {
@@ -238,13 +244,14 @@ pub fn Store.remove(edit self, name: Name) {
 
   // A removal is only a hint until its cover has been read. If it holds, this fails.
   if entry.edition.is_removal { _ = @get(name) }
-  _ = @change(name, "", is_removal: true)
+  _ = @change(name, "", is_removal: true, mode: :forced)
 }
 
-fn Store.change(edit self, name: Name, content: [u8], is_removal: Bool) -> Edition {
-  @try_change(@sure_anchor(), name, content, is_removal) catch WrongHint(wrong) {
+fn Store.change(edit self, name: Name, content: [u8], is_removal: Bool, mode: EditMode) -> Edition {
+  var begun: Edition? = none
+  @try_change(@sure_anchor(), name, content, is_removal, mode, edit begun) catch WrongHint(wrong) {
     @trust = :doubted(:wrong_hint(wrong.slot))
-    @try_change(@sure_anchor(), name, content, is_removal)
+    @try_change(@sure_anchor(), name, content, is_removal, mode, edit begun)
   }
 }
 
@@ -264,13 +271,25 @@ spec fn may_edit(name: Name, holder: Label) -> Bool {
   }
 }
 
-// This is safe to repeat, even if the first try got as far as committing.
+// A pipe looks finished even if its writer failed, as `get` does when it finds a gap.
+fn refusal(current: Document, content: [u8], mode: EditMode) -> Refusal? {
+  if mode is :forced { return none }
+  if current.edition.size > 0 and content.is_empty() { return :would_empty }
+  if mode is :from_stdin and current.pieces.any(piece => piece is :gap(_)) { return :missing_text }
+  none
+}
+
+// This is safe to repeat, even if the first try got as far as committing. `begun` is the edition
+// that a try has started to write. A gap in that one is no reason to refuse, as the document has
+// changed by then, and only `content` can mend it.
 fn Store.try_change(
   edit self,
   anchor: Hint,
   name: Name,
   content: [u8],
   is_removal: Bool,
+  mode: EditMode,
+  edit begun: Edition?,
 ) -> Edition {
   proved require anchor.label is :directory(_, _)
 
@@ -301,6 +320,10 @@ fn Store.try_change(
   if @follow_hints(name) is some(current) {
     is_same = current.pieces is [:text(text)] and text == content
     if is_same and current.edition.is_removal == is_removal { return current.edition }
+    if begun != current.edition and refusal(current, content, mode) is some(reason) {
+      fail RefusedPut { name, reason }
+    }
+
     number = current.edition.number + 1
     made_at = max(made_at, current.edition.made_at)
   }
@@ -309,6 +332,7 @@ fn Store.try_change(
   @trust = :doubted(:stale_directory)
   edits.release_pages(edit @volume, edit @directory.free, [anchor])
   edition = Edition { number, size: content.size, digest: xxh.xxh64(content), is_removal, made_at }
+  begun = edition
   edits.write_edition(edit @volume, edit @directory, name, edition, content)
   @publish()
   edition

@@ -1,5 +1,5 @@
 import random
-import system { FakeDisk, FsError }
+import system { FakeDisk, FsError, OpenFile }
 import tasks
 
 with Fs, Disk, FileInfo, FileControl = FakeDisk.new()
@@ -23,9 +23,9 @@ fn text_of(size: Size, seed: u8) -> List<u8> {
 fn create() { _ = Store.create("s") }
 
 // Like each command, these open the store afresh.
-fn put(name: Name, content: [u8]) -> Int {
+fn put(name: Name, content: [u8], mode: EditMode = :forced) -> Int {
   var store = Store.open("s")
-  store.put(name, content).number
+  store.put(name, content, mode).number
 }
 
 fn remove(name: Name) {
@@ -87,7 +87,7 @@ test "a healthy store isn't scavenged, and doesn't grow as a document is edited"
   create()
   for seed in 0..20 {
     var store = Store.open("s")
-    _ = store.put("a", text_of(10_000, u8(seed)))
+    _ = store.put("a", text_of(10_000, u8(seed)), :from_stdin)
     expect store.scavenges.is_empty()
   }
 
@@ -100,7 +100,7 @@ test "a put steps around another document's page that the directory lists as fre
   _ = put("a", "keep")
   var store = Store.open("s")
   store.directory.free = [store.directory.documents["a"].slots[1]]
-  _ = store.put("b", "new")
+  _ = store.put("b", "new", :from_stdin)
   expect store.scavenges is [Scavenge { cause: :wrong_hint(_), .. }]
   expect store.get("a").pieces == whole("keep") and store.get("b").pieces == whole("new")
 }
@@ -462,6 +462,62 @@ test "while the directory lasts, a reader gets the last text that was put, or a 
     found = pieces_of("a").map(pieces => pages_of(pieces))
     expect found == [some(copy text.bytes)] or (found == [none] and not weak.originals.is_empty())
   }
+}
+
+// The hints pass the first try's check, so only the second try can see what it would replace.
+test "a put is refused for text that only its own scavenge has found" {
+  create()
+  _ = put("a", text_of(10_000, 0))
+  Fs.files["s/pages"][2 * 4096..3 * 4096].fill(0x55)
+  var store = Store.open("s")
+  store.directory = Directory { ..store.directory, documents: Map(), free: [0] }
+  (content, reason) = each(("", Refusal.would_empty), ("new", Refusal.missing_text))
+  expect store.put("a", content, :from_stdin) fails RefusedPut { name: "a", reason }
+  expect store.get("a").edition.number == 1
+}
+
+// A drive on which one slot is garbled, just after a given number of writes.
+type FailingSlot { slot: Slot, writes_left: Int }
+
+FailingSlot is Disk {
+  fn write_at(edit self, file: OpenFile, at: Int, data: [u8]) -> Disk.write_at {
+    answer = Disk.write_at(file, at, data)
+    @writes_left -= 1
+    if @writes_left == 0 and Disk.size(file) is :ok(size) and @slot * 4096 < size {
+      _ = Disk.write_at(file, @slot * 4096, List.filled(4096, u8(0x55)))
+    }
+
+    answer
+  }
+
+  forward open, open_like, open_to_change, open_above, save_target, draft, draft_in_turn, draft_like
+  forward create_to_replace, publish, copy_range, read_at, read_at_yielding, sync, sync_yielding
+
+  forward resize,
+    reserve,
+    truncate_and_reopen,
+    size,
+    stat_file,
+    lock,
+    is_locked,
+    sync_parent,
+    unlink
+
+  forward keep_open, free_space, close, real_path
+}
+
+test "a piped put that meets a bad page of its own, once it's under way, isn't refused" {
+  create()
+  _ = put("a", text_of(3073, 1))
+
+  // The new edition takes slots 3 to 5. Each is drafted and then stamped twice, so it's the ninth
+  // write that stamps the last of them.
+  content = text_of(3073, 2)
+  with Disk = FailingSlot { slot: 5, writes_left: each(3..9) } {
+    _ = put("a", content, :from_stdin)
+  }
+
+  expect pieces_of("a") == whole(content)
 }
 
 type Change = Int where 0 <= it < 40
