@@ -92,6 +92,11 @@ fn print_lines(lines: [Text]) {
 }
 
 fn put(folder: cli.File, name: Name, file: cli.File?, options: PutOptions) -> u8 {
+  claim before Store.put(mode: asked) {
+    (asked is :forced) == options.force
+      and (asked is :from_stdin) == (file is none and not options.force)
+  }
+
   mode: EditMode = if options.force {
     :forced
   } else if file is none {

@@ -229,7 +229,12 @@ fn Store.read_text(self, name: Name, entry: Entry, first: Size, last: Size) -> L
 
 // Returns the edition that has this content. It's the current one if that has it already.
 pub fn Store.put(edit self, name: Name, content: [u8], mode: EditMode) -> Edition {
-  claim before Store.try_change(name: edited) { edited == name }
+  claim before Store.try_change(name: edited, mode: asked) { edited == name and asked == mode }
+
+  // Only an edition that this put has begun is let off the refusals.
+  claim before Store.try_change(begun: begun) {
+    if begun is some(edition) { edits.write_edition(edition: edition) called }
+  }
 
   @retry_unless_whole(name)
   @change(name, content, is_removal: false, mode: mode)
@@ -309,6 +314,30 @@ fn Store.try_change(
       and if (old @directory.documents).get(name) is some(entry) {
         made.is_later_than(entry.edition)
       }
+  }
+
+  // Unless it's forced, an edit doesn't empty a document, and standard input only replaces one
+  // whose every page of text has just been read.
+  claim before edits.write_edition(edition: made) {
+    if (old @directory.documents).get(name) is some(entry)
+        and mode is not :forced
+        and old begun != entry.edition {
+      (made.size > 0 or entry.edition.size == 0)
+        and if mode is :from_stdin {
+          entry.has_all_text()
+            and every position, _ in entry.slots { is_checked(name, entry, position) }
+        }
+    }
+  }
+
+  // Nothing else is refused, and a refusal comes before any change.
+  claim if fails RefusedPut {
+    Volume.overwrite never called
+      and Volume.cut_off never called
+      and mode is not :forced
+      and (old @directory.documents).get(name) is some(entry)
+      and ((content.size == 0 and entry.edition.size > 0)
+        or (mode is :from_stdin and not entry.has_all_text()))
   }
 
   // Once it's done, all that it wrote is on the disk.
