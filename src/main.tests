@@ -4,6 +4,7 @@ import server/scenarios {
   CommandResult, check_all_or_nothing, check_concurrent, main_host, read_file_bytes, remove_file,
   run_command, wait, write_file,
 }
+import system { OpenFile }
 import ./label { Edition, Label, Place }
 import ./page
 
@@ -494,6 +495,54 @@ test "labels names each kind of slot, and changes nothing" with scenarios {
 
       """)
     expect pages_file() == pages
+  })
+}
+
+// A drive whose power fails after some writes, and garbles the whole slot that's being written.
+type TearingDrive { writes_left: Int }
+
+TearingDrive is Disk {
+  fn write_at(edit self, file: OpenFile, at: Int, data: [u8]) -> Disk.write_at {
+    @writes_left -= 1
+    if @writes_left >= 0 { return Disk.write_at(file, at, data) }
+    if @writes_left == -1 {
+      _ = Disk.write_at(file, at - at % 4096, List.filled(4096, u8(0x55)))
+    }
+
+    :failed(:other)
+  }
+
+  // With no power, the run can't take back what it added.
+  fn truncate_and_reopen(self, _file: OpenFile, _size: Int) -> Disk.truncate_and_reopen {
+    :failed(:other)
+  }
+
+  forward open, open_like, open_to_change, open_above, save_target, draft, draft_in_turn, draft_like
+  forward create_to_replace, publish, copy_range, read_at, read_at_yielding, sync, sync_yielding
+  forward resize, reserve, size, stat_file, lock, is_locked, sync_parent, unlink, keep_open
+  forward free_space, close, real_path
+}
+
+// Returns whether the put was done before the power failed.
+fn put_until_torn(name: Name, content: Str, writes: Int) -> Bool {
+  with Disk = TearingDrive { writes_left: writes } {
+    var store = Store.open("s")
+    _ = store.put(name, content, :from_file) catch io.Error(_) { return false }
+  }
+
+  true
+}
+
+test "the old edition can be printed after a power cut tears a page of the new one" with scenarios {
+  with_tool(() => {
+    // Four drafts and the cover's first stamp are written, and the next stamp is torn.
+    expect not put_until_torn("north", three_pages("c", "d"), writes: 5)
+    refusal = run_command("get s north")
+    expect refusal.exit_code == 4 and refusal.stderr.contains("gap: north, edition 2, page 1,")
+
+    salvage = run_command("get s north --older")
+    expect salvage.exit_code == 0 and salvage.stdout == three_pages("a", "b")
+    expect salvage.stderr.contains("north, edition 1") and refusal.stderr.contains("--older")
   })
 }
 
