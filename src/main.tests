@@ -546,6 +546,106 @@ test "the old edition can be printed after a power cut tears a page of the new o
   })
 }
 
+test "whichever write is torn, the whole old text or the whole new text can be printed"
+    with scenarios {
+  with_tool(() => {
+    (before, after) = (three_pages("a", "b"), each("Row 341\n", "Ada Byron\n".repeat(1009)))
+    is_done = put_until_torn("north", after, writes: each(0..=21))
+    if each(false, true) { remove_file("s/directory") }
+
+    // It makes no difference whether a scavenge has come first.
+    first_salvage = run_command("get s north --older")
+    answer = run_command("get s north")
+    if answer.exit_code == 0 {
+      expect answer.stdout == after or (answer.stdout == before and not is_done)
+    } else {
+      expect answer.exit_code == 4 and answer.stdout == "" and not is_done
+      expect first_salvage.exit_code == 0 and first_salvage.stdout == before
+      expect run_command("get s north --older") == first_salvage
+    }
+  })
+}
+
+// Editions of "west", from the oldest to the newest. Where a number falls, that edition was made
+// while the others were unreadable. The two that tie are ranked by their sizes.
+table Version | number: Int | seconds: Int | letters: Str | is_removal: Bool {
+  first       | 1           | 1            | "ab"         | false
+  second      | 2           | 2            | "cde"        | false
+  removal     | 3           | 3            | ""           | true
+  made_unseen | 1           | 4            | "f"          | false
+  tied        | 1           | 4            | "gh"         | false
+  emptied     | 2           | 5            | ""           | false
+  last_gone   | 2           | 6            | ""           | true
+}
+
+// Each letter fills a page.
+fn Version.pages(self) -> List<Text> { @letters.char_list().map(letter => "{letter}".repeat(3072)) }
+
+type PageState = committed | draft | damaged
+data StrayPage { version: Version, choice: u8, state: PageState }
+
+fn StrayPage.position(self) -> Size { Int(@choice) % (@version.letters.size + 1) }
+
+fn StrayPage.bytes(self) -> List<u8> {
+  edition = Edition {
+    number: @version.number,
+    size: @version.letters.size * 3072,
+    digest: 0,
+    is_removal: @version.is_removal,
+    made_at: Moment.from_seconds(@version.seconds),
+  }
+
+  label = Label.document(Place { name: "west", edition, position: @position() })
+  text = if @position() == 0 { "" } else { @version.pages()[@position() - 1] }
+  var raw = page.encode(label, text, is_committed: @state is not :draft)
+  if @state is :damaged { raw[512] ^= 1 }
+  raw
+}
+
+// What `get --older` answers if these are all the pages of "west".
+fn older_model(strays: [StrayPage], is_partial: Bool) -> CommandResult {
+  var committed = Version.all.filter(version => {
+    strays.any(stray => stray.version == version and stray.state is not :draft)
+  })
+
+  _ = committed.pop()  // This one stands.
+  older = committed.last_where(version => not version.is_removal)
+    else return refused(1, "no older edition of west is in the store")
+
+  is_lost = List.filled_by(older.letters.size, at => {
+    not strays.any(
+      stray => stray.version == older and stray.position() == at + 1 and stray.state is not :damaged
+    )
+  })
+
+  GapModel { extents, partial } = gap_model(older.pages(), is_lost)
+  title = "west, edition {older.number}"
+  var stderr = "sexton: reading an older edition: {title}\n"
+  for extent in extents { stderr.add("sexton: gap: {title}, {extent}\n") }
+  if extents.is_empty() { return CommandResult { stdout: partial, stderr } }
+  if is_partial {
+    return CommandResult { exit_code: 4, stdout: partial, stderr }
+  }
+
+  stderr.add("sexton: nothing was printed; --partial prints what's left\n")
+  CommandResult { exit_code: 4, stderr }
+}
+
+test "whatever pages are left, --older prints the right edition and writes nothing" (
+  strays: List<StrayPage>,
+  keeps_directory: Bool,
+) with scenarios {
+  with_tool(() => {
+    pages = pages_file() + strays.flat_map(stray => stray.bytes())
+    write_file("s/pages", pages)
+    if not keeps_directory { remove_file("s/directory") }
+    directory = read_file_bytes("s/directory")
+    expect run_command("get s west --older") == older_model(strays, is_partial: false)
+    expect run_command("get s west --older --partial") == older_model(strays, is_partial: true)
+    expect pages_file() == pages and read_file_bytes("s/directory") == directory
+  })
+}
+
 const reads: List<Text> = ["list s", "get s north", "get s south", "get s west"]
 
 test "whatever fails, an edit happens whole or not at all" with scenarios {
