@@ -12,11 +12,6 @@
   cut short. It exits with 0, and `get` says that there's no such document. If an older edition is
   left, `get` prints that, and a `put` of the same text changes nothing, so the lost edition wins if
   it returns. The alternative is to exit with 4 for as long as any slot is unreadable.
-- **Should a command print an older edition that's kept for salvage?** None does. That matters if an
-  edit is cut short while its pages are being marked as committed, and one of them is then lost, or
-  is unreadable during the next scavenge. The new edition can then stand with gaps, against rule 5,
-  while the whole old one is still in `pages`. A power cut alone can do this on a drive that tears
-  whole 4,096-byte sectors.
 - **Is the computer's clock good enough to say which edition is newest?** It matters only if an edit
   is made while an edition is hidden: none of its pages can be read, and the directory doesn't name
   it. If the clock was set back between the two, the hidden one wins when it returns, and the edit
@@ -31,6 +26,7 @@
    was done, I have the new one.
 6. Without `--force`, a `put` never empties a document, or replaces one that's missing text from
    standard input.
+7. I get older text only by `--older`, and then from one committed edition, with every gap reported.
 
 ## Other rules
 - A name has from 1 to 255 bytes, since it has to fit in a label. Names are compared byte for byte,
@@ -49,12 +45,15 @@
   edition's time is never before that of the one it replaced. If both are the same, text outranks a
   removal, and then the longer text wins.
 - A document that's put while no label or directory names it starts again at edition 1. If its old
-  pages come back, every scavenge lists them and keeps them for salvage by hand, until the
+  pages come back, every scavenge lists them and keeps them for `--older`, until the
   document's edition number has passed theirs.
 - Labels from the first release have no time, and count as the oldest. That release can't read the
   labels that are written now, and takes their pages to be unreadable.
-- While a document has a gap, its damaged and older pages are kept for salvage by hand. The first
-  scavenge after it's put again or removed frees them.
+- While a document has a gap, its damaged and older pages are kept for salvage. The first scavenge
+  after it's put again or removed frees them.
+- `--older` reads every label, and goes by the edition that a scavenge would let stand. It ranks
+  editions as above, ties included. Any page counts, even a damaged one, a cover or one that a
+  scavenge would free, so an edition with gaps or no text can hide a whole one that's older still.
 - A page with no readable label, or with labels of two owners, is never reused, and every scavenge
   lists it. A power cut can leave some. A slot of zeros is listed once and then reused.
 - A lost cover is listed as a gap and made again. It has no text, so the exit code stays 0.

@@ -6,7 +6,7 @@ import ./entry { Gap }
 import ./label { Edition, Name }
 import ./report
 import ./scavenger { Survey }
-import ./store { Document, EditMode, NoSuchDocument, RefusedPut, Store }
+import ./store { Document, EditMode, NoOlderEdition, NoSuchDocument, RefusedPut, Store }
 import ./volume { Volume, WrongHint }
 
 // Pages change only by way of the functions that check them first, or that undo a failed write.
@@ -48,6 +48,7 @@ data PutOptions {
 
 data GetOptions {
   partial: Bool,  // print what's left of a document that has gaps, with a marker for each
+  older: Bool,    // print the newest edition that's left from before the current one
 }
 
 Command is cli.Cli
@@ -121,7 +122,13 @@ spec fn is_reported(name: Name, edition: Edition, gap: Gap) -> Bool {
 }
 
 fn get(folder: cli.File, name: Name, options: GetOptions) -> u8 {
-  print_document(name, with_store(folder, store => store.get(name)), options)
+  document =
+    with_store(folder, store => if options.older { store.get_older(name) } else { store.get(name) })
+  if options.older {
+    warn("reading an older edition: {report.title(name, document.edition)}")
+  }
+
+  print_document(name, document, options)
 }
 
 fn print_document(name: Name, document: Document, options: GetOptions) -> u8 {
@@ -145,7 +152,8 @@ fn print_document(name: Name, document: Document, options: GetOptions) -> u8 {
   }
 
   if not gaps.is_empty() and not options.partial {
-    warn("nothing was printed; --partial prints what's left")
+    or_older = if options.older { "" } else { ", and --older an older edition, if one is left" }
+    warn("nothing was printed; --partial prints what's left{or_older}")
     return text_is_missing
   }
 
@@ -205,6 +213,10 @@ fn main() -> u8 {
     match failure {
       NoSuchDocument(missing) => {
         warn("no document is named {report.shown(missing.name)}")
+        no_such_document
+      }
+      NoOlderEdition(missing) => {
+        warn("no older edition of {report.shown(missing.name)} is in the store")
         no_such_document
       }
       RefusedPut(refused) => {

@@ -79,6 +79,9 @@ fn fill_slots(first: Size, count: Size, byte: u8) {
 
 fn notes(lines: [Str]) -> Text { lines.map(line => "sexton: {line}\n").join("") }
 
+const gap_advice =
+  "nothing was printed; --partial prints what's left, and --older an older edition, if one is left"
+
 test "erasing every directory page loses nothing" with scenarios {
   with_tool(() => {
     remove_file("s/directory")
@@ -103,7 +106,7 @@ test "a missing page is a gap in every command, until the document is put again"
       gap,
       "unreadable: slot 2",
       gap,
-      "nothing was printed; --partial prints what's left",
+      gap_advice,
     ])
     expect run_command("get s north") == CommandResult { exit_code: 4, stderr }
 
@@ -144,8 +147,7 @@ test "every gap is printed, with its pages and its bytes" with scenarios {
 
       """
     expect run_command("scavenge s") == CommandResult { exit_code: 4, stdout }
-    expect run_command("get s west").stderr
-      == notes(gaps + ["nothing was printed; --partial prints what's left"])
+    expect run_command("get s west").stderr == notes(gaps + [gap_advice])
     expect run_command("list s").stdout.lines().last()
       == "west\tedition 1\t20,000 bytes\t5 pages missing"
   })
@@ -366,10 +368,32 @@ test "text that was replaced while it couldn't be read is kept until the next ed
       "read 9 pages and found 2 documents\nreplaced while unreadable, and kept: slots 4-5\n"
     )
     expect run_command("get s south") == printed("Bea\n")
+    expect run_command("get s south --older").stdout == "Ada\n"
     expect pages_file()[4 * 4096..6 * 4096] == south
 
     _ = run_command("put s south", input: "Ada and Bea\n")
     expect run_command("scavenge s").stdout.contains("leftovers to free: slots 4-5\n")
+  })
+}
+
+test "text that was kept for a removed document is printed only by --older" with scenarios {
+  with_tool(() => {
+    // Edition 2 is in slots 6 and 7.
+    _ = run_command("put s south", input: "Bea\n")
+    hidden = copy pages_file()[6 * 4096..8 * 4096]
+    remove_file("s/directory")
+    fill_slots(6, 2, 0xff)
+    wait(1s)
+    expect run_command("put s south", input: "Cy\n").stdout == "south is at edition 1\n"
+    expect run_command("remove s south") == CommandResult {}
+
+    var pages = pages_file()
+    pages[6 * 4096..8 * 4096].copy_from(hidden)
+    write_file("s/pages", pages)
+    expect run_command("scavenge s").stdout.contains("and kept: slots 6-7\n")
+    stderr = notes(["reading an older edition: south, edition 2"])
+    expect run_command("get s south --older") == CommandResult { stdout: "Bea\n", stderr }
+    expect run_command("get s south") == refused(1, "no document is named south")
   })
 }
 
@@ -384,6 +408,13 @@ test "an old page that comes back isn't given in place of an unreadable edition"
     pages[5 * 4096..6 * 4096].copy_from(ada)
     write_file("s/pages", pages)
     fill_slots(6, 2, 0xff)
+
+    // Only the directory knows of edition 2.
+    expect run_command("get s south --older") == CommandResult {
+      stdout: "Ada\n",
+      stderr: notes(["reading an older edition: south, edition 1"]),
+    }
+
     for command in ["get s south", "get s south", "scavenge s"] {
       answer = run_command(command)
       expect answer.exit_code == 4 and not answer.stdout.contains("Ada")
@@ -460,6 +491,7 @@ test "a store that can't be written is read, checked and left as it is" with sce
     file_details.chmod("s/pages", 0o444)
     reading = run_command("get s south")
     expect reading.exit_code == 0 and reading.stdout == "Ada\n"
+    expect run_command("get s south --older").exit_code == 1
     expect run_command("list s").stdout.lines().size == 2
     expect run_command("scavenge s") == CommandResult {
       exit_code: 3,
@@ -668,6 +700,7 @@ table Concurrent | arguments: Str {
   add            | "put s west ab"
   remove         | "remove s north"
   get            | "get s north"
+  get_older      | "get s north --older"
   scavenge       | "scavenge s"
 }
 

@@ -20,7 +20,7 @@ fn extent(edition: Edition, gap: Gap) -> Text {
   "{span("page", gap.first, gap.last)}, {bytes}"
 }
 
-fn title(name: Name, edition: Edition) -> Text { "{shown(name)}, edition {edition.number}" }
+pub fn title(name: Name, edition: Edition) -> Text { "{shown(name)}, edition {edition.number}" }
 
 pub fn gap_line(name: Name, edition: Edition, gap: Gap) -> Text {
   "gap: {title(name, edition)}, {extent(edition, gap)}"

@@ -176,6 +176,23 @@ pub fn settle(readings: [Reading], remembered: Documents) -> Documents {
   documents
 }
 
+// Finds the newest committed edition that's older than `standing` and isn't a removal.
+pub fn older_entry(readings: [Reading], name: Name, standing: Edition) -> Entry? {
+  var newest: Edition? = none
+  for reading in readings {
+    place = committed_place(reading) else continue
+    if place.name != name or place.edition.is_removal { continue }
+    if not standing.outranks(place.edition) { continue }
+    if newest is some(known) and not place.edition.outranks(known) { continue }
+    newest = place.edition
+  }
+
+  var documents = Documents()
+  documents[name] = Entry(try newest)
+  place_pages(edit documents, readings)
+  documents.swap_remove(name)
+}
+
 // Whether a document's page is of no more use. While the document has a gap, its damaged and
 // older pages are kept, as they may be all that's left of that text.
 pub fn is_leftover(place: Place, slot: Slot, documents: Documents) -> Bool {

@@ -7,6 +7,7 @@ import ./entry { Entry, Gap }
 import ./label { Edition, Label, Name, body_size, cover }
 import ./page
 import ./scavenger { Survey }
+import ./settle
 import ./volume { Slot, Volume, WrongHint }
 
 pub type Cause = requested | no_directory | stale_directory | wrong_hint(Slot)
@@ -18,6 +19,7 @@ pub type Piece = text(List<u8>) | gap(Gap)
 pub data Document { edition: Edition, pieces: List<Piece> }
 
 pub data NoSuchDocument { name: Name }
+pub data NoOlderEdition { name: Name }
 
 // How an edit was asked for, which decides what it may replace.
 pub type EditMode = from_file | from_stdin | forced
@@ -162,6 +164,20 @@ pub fn Store.get(edit self, name: Name) -> Document {
   document
 }
 
+// The directory lists no older editions, so this reads every label. It doesn't scavenge, since that
+// could free the very pages that were asked for.
+pub fn Store.get_older(self, name: Name) -> Document {
+  @read_older(name) catch WrongHint(_) { @read_older(name) }
+}
+
+fn Store.read_older(self, name: Name) -> Document {
+  readings = @volume.scan()
+  documents = settle.settle(readings, @directory.documents)
+  standing = documents.get(name) else fail NoOlderEdition { name }
+  older = settle.older_entry(readings, name, standing.edition) else fail NoOlderEdition { name }
+  @read_entry(name, older)
+}
+
 spec fn gaps_in(pieces: [Piece]) -> List<Gap> {
   pieces.filter_map(piece => if piece is :gap(gap) { gap } else { none })
 }
@@ -197,7 +213,10 @@ fn Store.follow_hints(self, name: Name) -> Document? {
       and place.edition == entry.edition
   }
 
-  entry = try @directory.documents.get(name)
+  @read_entry(name, try @directory.documents.get(name))
+}
+
+fn Store.read_entry(self, name: Name, entry: Entry) -> Document {
   if entry.slots.get(cover) is some(slot) { _ = @volume.read(slot, entry.label_at(name, cover)) }
 
   var pieces = List<Piece>(), next = 1

@@ -476,34 +476,37 @@ test "a put is refused for text that only its own scavenge has found" {
   expect store.get("a").edition.number == 1
 }
 
-// A drive on which one slot is garbled, just after a given number of writes.
-type FailingSlot { slot: Slot, writes_left: Int }
+// A drive on which one slot is garbled, just after a given number of writes or of reads.
+type FailingSlot { slot: Slot, writes_left: Int = 0, reads_left: Int = 0 }
+
+fn garble(file: OpenFile, slot: Slot) {
+  _ = Disk.write_at(file, slot * 4096, List.filled(4096, u8(0x55)))
+}
 
 FailingSlot is Disk {
   fn write_at(edit self, file: OpenFile, at: Int, data: [u8]) -> Disk.write_at {
     answer = Disk.write_at(file, at, data)
     @writes_left -= 1
-    if @writes_left == 0 and Disk.size(file) is :ok(size) and @slot * 4096 < size {
-      _ = Disk.write_at(file, @slot * 4096, List.filled(4096, u8(0x55)))
-    }
+    if @writes_left == 0 { garble(file, @slot) }
+    answer
+  }
 
+  fn read_at_yielding(
+    edit self,
+    file: OpenFile,
+    at: Int,
+    edit into: [u8],
+  ) -> Disk.read_at_yielding {
+    answer = Disk.read_at_yielding(file, at, edit into)
+    @reads_left -= 1
+    if @reads_left == 0 { garble(file, @slot) }
     answer
   }
 
   forward open, open_like, open_to_change, open_above, save_target, draft, draft_in_turn, draft_like
-  forward create_to_replace, publish, copy_range, read_at, read_at_yielding, sync, sync_yielding
-
-  forward resize,
-    reserve,
-    truncate_and_reopen,
-    size,
-    stat_file,
-    lock,
-    is_locked,
-    sync_parent,
-    unlink
-
-  forward keep_open, free_space, close, real_path
+  forward create_to_replace, publish, copy_range, read_at, sync, sync_yielding, resize, reserve
+  forward truncate_and_reopen, size, stat_file, lock, is_locked, sync_parent, unlink, keep_open
+  forward free_space, close, real_path
 }
 
 test "a piped put that meets a bad page of its own, once it's under way, isn't refused" {
@@ -518,6 +521,18 @@ test "a piped put that meets a bad page of its own, once it's under way, isn't r
   }
 
   expect pieces_of("a") == whole(content)
+}
+
+test "a page of an older edition that goes bad just after the scan is a gap" {
+  create()
+  _ = put("a", "one")
+  earlier = copy Fs.files["s/pages"]
+  _ = put("a", "two")
+  slot = Fs.files["s/pages"].size / 4096 + 1
+  Fs.files["s/pages"].extend(earlier)
+  store = Store.open("s")
+  older = with Disk = FailingSlot { slot, reads_left: 1 } { store.get_older("a") }
+  expect older.edition.number == 1 and pages_of(older.pieces) == [none]
 }
 
 type Change = Int where 0 <= it < 40
