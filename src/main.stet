@@ -122,6 +122,16 @@ spec fn is_reported(name: Name, edition: Edition, gap: Gap) -> Bool {
 }
 
 fn get(folder: cli.File, name: Name, options: GetOptions) -> u8 {
+  claim if not options.older { Store.get_older never called }
+
+  // Salvage leaves the store just as it was.
+  claim if options.older {
+    io.File.write_at never called
+      and io.File.resize never called
+      and Disk.truncate_and_reopen never called
+      and io.save never called
+  }
+
   document =
     with_store(folder, store => if options.older { store.get_older(name) } else { store.get(name) })
   if options.older {

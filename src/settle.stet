@@ -176,10 +176,45 @@ pub fn settle(readings: [Reading], remembered: Documents) -> Documents {
   documents
 }
 
+// No committed edition from before `standing` is later than the chosen one, removals aside.
+spec fn passes_over_none(
+  readings: [Reading],
+  name: Name,
+  standing: Edition,
+  chosen: Edition?,
+) -> Bool {
+  every reading in readings {
+    if committed_place(reading) is some(place)
+        and place.name == name
+        and not place.edition.is_removal
+        and standing.is_later_than(place.edition) {
+      chosen is some(edition) and not place.edition.is_later_than(edition)
+    }
+  }
+}
+
 // Finds the newest committed edition that's older than `standing` and isn't a removal.
 pub fn older_entry(readings: [Reading], name: Name, standing: Edition) -> Entry? {
+  claim if result is some(older) {
+    is_committed_in(readings, name, older.edition)
+      and not older.edition.is_removal
+      and older.edition != standing
+      and not older.edition.is_later_than(standing)
+  }
+
+  claim passes_over_none(readings, name, standing, result?.edition)
+
+  // None of its undamaged pages is left out.
+  claim every reading in readings {
+    if result is some(older) and intact_place(reading) is some(place) and place.name == name {
+      place.edition != older.edition or older.slots.has(place.position)
+    }
+  }
+
   var newest: Edition? = none
-  for reading in readings {
+  for slot, reading in readings {
+    invariant passes_over_none(readings[..slot], name, standing, newest)
+
     place = committed_place(reading) else continue
     if place.name != name or place.edition.is_removal { continue }
     if not standing.outranks(place.edition) { continue }

@@ -171,6 +171,16 @@ pub fn Store.get_older(self, name: Name) -> Document {
 }
 
 fn Store.read_older(self, name: Name) -> Document {
+  // What's returned is one read of the edition before the one that stands.
+  claim if succeeds {
+    any Volume.scan returned readings {
+      settle.settle(readings, @directory.documents).get(name) is some(standing)
+        and settle.older_entry(readings, name, standing.edition) is some(older)
+        and result.edition == older.edition
+        and gaps_in(result.pieces) == older.gaps()
+    }
+  }
+
   readings = @volume.scan()
   documents = settle.settle(readings, @directory.documents)
   standing = documents.get(name) else fail NoOlderEdition { name }
@@ -217,6 +227,16 @@ fn Store.follow_hints(self, name: Name) -> Document? {
 }
 
 fn Store.read_entry(self, name: Name, entry: Entry) -> Document {
+  claim if succeeds {
+    result.edition == entry.edition
+      and gaps_in(result.pieces) == entry.gaps()
+      and every position, _ in entry.slots { is_checked(name, entry, position) }
+  }
+
+  claim before Volume.read(_, _, label) {
+    label is :document(place) and place.name == name and place.edition == entry.edition
+  }
+
   if entry.slots.get(cover) is some(slot) { _ = @volume.read(slot, entry.label_at(name, cover)) }
 
   var pieces = List<Piece>(), next = 1
