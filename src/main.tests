@@ -326,6 +326,20 @@ test "a lost cover is listed once, and isn't lost text" with scenarios {
   })
 }
 
+const loss_warning = "some slots have no label, so a document may be lost with no name left"
+
+test "a scavenge doesn't pass a store that has lost a document and its name" with scenarios {
+  with_tool(() => {
+    fill_slots(4, 2, 0xff)
+    remove_file("s/directory")
+    expect run_command("scavenge s") == CommandResult {
+      exit_code: 5,
+      stdout: "read 7 pages and found 1 document\nunreadable: slots 4-5\n",
+      stderr: notes([loss_warning]),
+    }
+  })
+}
+
 test "a document that has lost every page stays listed as a gap" with scenarios {
   with_tool(() => {
     write_file("s/pages", pages_file()[..4 * 4096])
