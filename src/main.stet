@@ -187,6 +187,13 @@ fn scavenge(folder: cli.File) -> u8 {
     }
   }
 
+  // A slot with no label may have held anything, so the store doesn't pass.
+  claim if succeeds and result == 0 {
+    any Store.check returned (survey, _) {
+      survey.unreadable.is_empty() and survey.blank.is_empty()
+    }
+  }
+
   (survey, is_saved) = with_store(folder, store => store.check())
   print_lines(report.survey_lines(survey))
   if not is_saved { file_failure } else if survey.has_lost_text() { text_is_missing } else { 0 }

@@ -54,7 +54,8 @@ pub fn Survey.new(readings: [Reading], remembered: Documents) -> Survey {
 
   // A slot with no label to believe is always listed.
   claim every slot, reading in readings {
-    if reading is :unreadable { result.unreadable.has(slot) }
+    (if reading is :unreadable { result.unreadable.has(slot) })
+      and if reading is :blank { result.blank.has(slot) }
   }
 
   // A committed page is only given up for a whole edition that's at least as new, by both its
