@@ -7,11 +7,9 @@
   If that scavenge wasn't asked for, the command still exits with 0. A file that was cut short looks
   the same, if it still has an older edition. The alternative is a gap until the document is put
   again, but then a restored backup couldn't be read.
-- **What if every page of a document is lost, and the directory too?** Nothing is left that names
-  it. The scavenger can only list the slots that have no label, and not even those if the file was
-  cut short. It exits with 0, and `get` says that there's no such document. If an older edition is
-  left, `get` prints that, and a `put` of the same text changes nothing, so the lost edition wins if
-  it returns. The alternative is to exit with 4 for as long as any slot is unreadable.
+- **What if a newer edition is wholly lost, and the directory too?** If an older edition is left,
+  `get` prints that, and a `put` of the same text changes nothing, so the lost edition wins if it
+  returns.
 - **Is the computer's clock good enough to say which edition is newest?** It matters only if an edit
   is made while an edition is hidden: none of its pages can be read, and the directory doesn't name
   it. If the clock was set back between the two, the hidden one wins when it returns, and the edit
@@ -27,6 +25,7 @@
 6. Without `--force`, a `put` never empties a document, or replaces one that's missing text from
    standard input.
 7. I get older text only by `--older`, and then from one committed edition, with every gap reported.
+8. `scavenge` exits with 0 only if no text is missing and every slot has a label.
 
 ## Other rules
 - A name has from 1 to 255 bytes, since it has to fit in a label. Names are compared byte for byte,
@@ -55,8 +54,9 @@
   editions as above, ties included. Any page counts, even a damaged one, a cover or one that a
   scavenge would free, so an edition with gaps or no text can hide a whole one that's older still.
 - A page with no readable label, or with labels of two owners, is never reused, and every scavenge
-  lists it. A power cut can leave some. A slot of zeros is listed once and then reused.
-- A lost cover is listed as a gap and made again. It has no text, so the exit code stays 0.
+  lists it, so `scavenge` never exits with 0 while it's there. A power cut can leave some. A slot of
+  zeros is listed once, by whichever command scavenges first, and then reused.
+- A lost cover is listed as a gap and made again. It has no text, so it's no reason to exit with 4.
 - A document that only the directory remembers stays listed, as one long gap, until it's put again
   or removed. So does a newer edition that has text, if all its slots are unreadable or blank.
 - A directory that can't be read, for any reason, counts as missing. It's never saved through a

@@ -59,6 +59,7 @@ const no_such_document: u8 = 1
 const put_is_refused: u8 = 2
 const file_failure: u8 = 3
 const text_is_missing: u8 = 4
+const label_is_missing: u8 = 5
 
 // Runs `work` on the store, and reports any scavenges that it needed, even if it fails. The store
 // is closed first, so that a slow reader of the output doesn't hold up other runs.
@@ -179,24 +180,34 @@ fn print_document(name: Name, document: Document, options: GetOptions) -> u8 {
   if gaps.is_empty() { 0 } else { text_is_missing }
 }
 
-fn scavenge(folder: cli.File) -> u8 {
-  claim if succeeds { result == 3 or io.save returned _ }
-  claim if succeeds and result != 3 {
-    any Store.check returned (survey, _) {
-      result == if survey.has_lost_text() { 4 } else { 0 }
-    }
-  }
+fn scavenge_exit_code(survey: Survey, is_saved: Bool) -> u8 {
+  claim (result == 3) == not is_saved
+  claim (result == 4) == (is_saved and survey.has_lost_text())
+  claim result == 0 or 3 <= result <= 5
 
   // A slot with no label may have held anything, so the store doesn't pass.
-  claim if succeeds and result == 0 {
-    any Store.check returned (survey, _) {
-      survey.unreadable.is_empty() and survey.blank.is_empty()
-    }
+  claim (result == 0)
+    == (is_saved and not survey.has_lost_text() and survey.unreadable.size + survey.blank.size == 0)
+
+  if not is_saved { return file_failure }
+  if survey.has_lost_text() { return text_is_missing }
+  if survey.unreadable.is_empty() and survey.blank.is_empty() { 0 } else { label_is_missing }
+}
+
+fn scavenge(folder: cli.File) -> u8 {
+  claim if succeeds { result == 3 or io.save returned _ }
+  claim if succeeds {
+    any Store.check returned (survey, is_saved) { result == scavenge_exit_code(survey, is_saved) }
   }
 
   (survey, is_saved) = with_store(folder, store => store.check())
   print_lines(report.survey_lines(survey))
-  if not is_saved { file_failure } else if survey.has_lost_text() { text_is_missing } else { 0 }
+  code = scavenge_exit_code(survey, is_saved)
+  if code == label_is_missing {
+    warn("some slots have no label, so a document may be lost with no name left")
+  }
+
+  code
 }
 
 fn run(command: Command) -> u8 {

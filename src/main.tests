@@ -313,20 +313,22 @@ test "a put is refused just when it would empty or pipe over text unforced" with
   })
 }
 
+const loss_warning = "some slots have no label, so a document may be lost with no name left"
+
 test "a lost cover is listed once, and isn't lost text" with scenarios {
   with_tool(() => {
     fill_slots(0, 1, 0)
-    expect run_command("scavenge s") == printed("""
+    stdout = """
       read 7 pages and found 2 documents
       gap: north, edition 1, the cover, which has no text
       blank: slot 0
 
-      """)
+      """
+    expect run_command("scavenge s")
+      == CommandResult { exit_code: 5, stdout, stderr: notes([loss_warning]) }
     expect run_command("scavenge s") == printed("read 8 pages and found 2 documents\n")
   })
 }
-
-const loss_warning = "some slots have no label, so a document may be lost with no name left"
 
 test "a scavenge doesn't pass a store that has lost a document and its name" with scenarios {
   with_tool(() => {
