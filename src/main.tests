@@ -453,6 +453,21 @@ test "pages from a backup outrank the directory, and the lost edition is reporte
   })
 }
 
+test "every edition that a restored backup lacks is listed" with scenarios {
+  with_tool(() => {
+    backup = pages_file()
+    for name in ["north", "south"] { _ = run_command("put s {name} cd") }
+    write_file("s/pages", backup)
+    stdout = """
+      read 7 pages and found 2 documents
+      gap: north, edition 2, all of it, so edition 1 stands
+      gap: south, edition 2, all of it, so edition 1 stands
+
+      """
+    expect run_command("scavenge s") == CommandResult { exit_code: 4, stdout }
+  })
+}
+
 test "a directory that can't be saved is a warning, but scavenge exits with 3" with scenarios {
   with_tool(() => {
     remove_file("s/directory")

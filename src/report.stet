@@ -83,6 +83,7 @@ fn gap_lines(name: Name, entry: Entry) -> List<Text> {
 
 pub fn survey_lines(survey: Survey) -> List<Text> {
   claim every name, entry in survey.documents { lists_gaps(result, name, entry) }
+  claim every lost in survey.lost_editions { result.has(lost_line(survey, lost.0, lost.1)) }
 
   pages = survey.slot_count.with_noun("page", "pages")
   count = survey.documents.count((_, entry) => not entry.edition.is_removal)
@@ -97,13 +98,16 @@ pub fn survey_lines(survey: Survey) -> List<Text> {
   lines + other_findings(survey)
 }
 
-fn other_findings(survey: Survey) -> List<Text> {
-  var lines = List<Text>()
-  for (name, edition) in survey.lost_editions {
-    standing = survey.documents[name].edition.number
-    lines.push("gap: {title(name, edition)}, all of it, so edition {standing} stands")
-  }
+fn lost_line(survey: Survey, name: Name, edition: Edition) -> Text {
+  standing = survey.documents[name].edition.number
+  "gap: {title(name, edition)}, all of it, so edition {standing} stands"
+}
 
+fn other_findings(survey: Survey) -> List<Text> {
+  claim every lost in survey.lost_editions { result.has(lost_line(survey, lost.0, lost.1)) }
+
+  var lines = List<Text>()
+  for (name, edition) in survey.lost_editions { lines.push(lost_line(survey, name, edition)) }
   if not survey.unreadable.is_empty() { lines.push("unreadable: {slot_runs(survey.unreadable)}") }
   if not survey.blank.is_empty() { lines.push("blank: {slot_runs(survey.blank)}") }
   if not survey.unsettled.is_empty() {

@@ -58,6 +58,13 @@ pub fn Survey.new(readings: [Reading], remembered: Documents) -> Survey {
       and if reading is :blank { result.blank.has(slot) }
   }
 
+  // So is every edition that the old directory had, if an older one now stands.
+  claim every name, known in remembered {
+    if known.edition.is_later_than(result.documents[name].edition) {
+      result.lost_editions.has((name, known.edition))
+    }
+  }
+
   // A committed page is only given up for a whole edition that's at least as new, by both its
   // time and its number.
   claim every hint in result.leftovers {
