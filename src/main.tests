@@ -332,13 +332,59 @@ test "a lost cover is listed once, and isn't lost text" with scenarios {
 
 test "a scavenge doesn't pass a store that has lost a document and its name" with scenarios {
   with_tool(() => {
-    fill_slots(4, 2, 0xff)
+    (byte, heading) = each((u8(0xff), "unreadable"), (u8(0), "blank"))
+    fill_slots(4, 2, byte)
     remove_file("s/directory")
     expect run_command("scavenge s") == CommandResult {
       exit_code: 5,
-      stdout: "read 7 pages and found 1 document\nunreadable: slots 4-5\n",
+      stdout: "read 7 pages and found 1 document\n{heading}: slots 4-5\n",
       stderr: notes([loss_warning]),
     }
+  })
+}
+
+// Reads a line such as "blank: slot 1, slots 4-6" back into its slots.
+fn listed_slots(output: Str, heading: Str) -> List<Int> {
+  var slots = List<Int>()
+  for line in output.lines() {
+    runs = line.strip_prefix("{heading}: ") else continue
+    for run in runs.split(',') {
+      ends = run.words().list()[1].split('-').filter_map(end => end.to_int())
+      for slot in ends[0]..=ends[ends.size - 1] { slots.push(slot) }
+    }
+  }
+
+  slots
+}
+
+type SlotState = labeled | blank | garbled
+
+test "whichever slots lose their labels, scavenge lists just those, and doesn't pass" (
+  states: [SlotState; 7],
+) with scenarios {
+  with_tool(() => {
+    remove_file("s/directory")
+    var blank = List<Int>(), garbled = List<Int>()
+    for slot, state in states {
+      if state is :blank { blank.push(slot) }
+      if state is :garbled { garbled.push(slot) }
+      if state is not :labeled {
+        fill_slots(slot, 1, if state is :blank { 0 } else { 0xff })
+      }
+    }
+
+    check = run_command("scavenge s")
+    expect listed_slots(check.stdout, "blank") == blank
+    expect listed_slots(check.stdout, "unreadable") == garbled
+
+    // Text is only known to be missing if another of its document's pages is left to say so.
+    is_gap_known = [states[0..4], states[4..6]].any(own => {
+      own.has(:labeled) and own[1..].any(state => state is not :labeled)
+    })
+
+    code = if is_gap_known { 4 } else if blank.is_empty() and garbled.is_empty() { 0 } else { 5 }
+    expect check.exit_code == code
+    expect check.stderr == if code == 5 { notes([loss_warning]) } else { "" }
   })
 }
 

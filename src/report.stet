@@ -65,6 +65,13 @@ fn slot_runs(slots: [Slot]) -> Text {
   runs.join(", ")
 }
 
+fn slots_line(heading: Str, slots: [Slot]) -> Text { "{heading}: {slot_runs(slots)}" }
+
+spec fn lists_unlabeled_slots(lines: [Text], survey: Survey) -> Bool {
+  (survey.unreadable.is_empty() or lines.has(slots_line("unreadable", survey.unreadable)))
+    and (survey.blank.is_empty() or lines.has(slots_line("blank", survey.blank)))
+}
+
 spec fn lists_gaps(lines: [Text], name: Name, entry: Entry) -> Bool {
   every gap in entry.gaps() { lines.has(gap_line(name, entry.edition, gap)) }
 }
@@ -84,6 +91,7 @@ fn gap_lines(name: Name, entry: Entry) -> List<Text> {
 pub fn survey_lines(survey: Survey) -> List<Text> {
   claim every name, entry in survey.documents { lists_gaps(result, name, entry) }
   claim every lost in survey.lost_editions { result.has(lost_line(survey, lost.0, lost.1)) }
+  claim lists_unlabeled_slots(result, survey)
 
   pages = survey.slot_count.with_noun("page", "pages")
   count = survey.documents.count((_, entry) => not entry.edition.is_removal)
@@ -105,21 +113,22 @@ fn lost_line(survey: Survey, name: Name, edition: Edition) -> Text {
 
 fn other_findings(survey: Survey) -> List<Text> {
   claim every lost in survey.lost_editions { result.has(lost_line(survey, lost.0, lost.1)) }
+  claim lists_unlabeled_slots(result, survey)
 
   var lines = List<Text>()
   for (name, edition) in survey.lost_editions { lines.push(lost_line(survey, name, edition)) }
-  if not survey.unreadable.is_empty() { lines.push("unreadable: {slot_runs(survey.unreadable)}") }
-  if not survey.blank.is_empty() { lines.push("blank: {slot_runs(survey.blank)}") }
+  if not survey.unreadable.is_empty() { lines.push(slots_line("unreadable", survey.unreadable)) }
+  if not survey.blank.is_empty() { lines.push(slots_line("blank", survey.blank)) }
   if not survey.unsettled.is_empty() {
-    lines.push("labels to mend: {slot_runs(survey.unsettled.map(hint => hint.slot))}")
+    lines.push(slots_line("labels to mend", survey.unsettled.map(hint => hint.slot)))
   }
 
   if not survey.replaced_unseen.is_empty() {
-    lines.push("replaced while unreadable, and kept: {slot_runs(survey.replaced_unseen)}")
+    lines.push(slots_line("replaced while unreadable, and kept", survey.replaced_unseen))
   }
 
   if not survey.leftovers.is_empty() {
-    lines.push("leftovers to free: {slot_runs(survey.leftovers.map(hint => hint.slot))}")
+    lines.push(slots_line("leftovers to free", survey.leftovers.map(hint => hint.slot)))
   }
 
   lines
