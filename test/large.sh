@@ -13,6 +13,8 @@ for plot in $(seq 1 20); do
 done
 for writer in $writers; do wait "$writer"; done
 
+cp register first
+cp store/pages backup
 echo "one more line" >> register
 "$PROGRAM" put store register register
 rm store/directory
@@ -25,6 +27,13 @@ code=0
 "$PROGRAM" scavenge store > report || code=$?
 test "$code" = 4
 test "$(grep '^gap' report)" = "gap: register, edition 2, page 1000, bytes 3068929-3072000"
+
+code=0
+"$PROGRAM" put store register < register || code=$?
+test "$code" = 2
+
+cat backup >> store/pages
+"$PROGRAM" get store register --older | cmp - first
 
 "$PROGRAM" remove store register
 test "$("$PROGRAM" get store 'plot 7')" = "plot 7"

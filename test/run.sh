@@ -9,3 +9,10 @@ seq 1 5000 > register
 
 rm store/directory
 "$PROGRAM" get store copy | cmp - register
+
+# A real pipe from a get that finds a gap is refused, and the good pages stay.
+dd if=/dev/zero of=store/pages bs=4096 seek=2 count=1 conv=notrunc 2> /dev/null
+code=0
+"$PROGRAM" get store register | sed s/1/2/ | "$PROGRAM" put store register || code=$?
+test "$code" = 2
+test "$("$PROGRAM" get store register --partial | tail -n 1)" = 5000
