@@ -1,19 +1,7 @@
 # Notes
 
 ## Open questions
-- **What if the directory remembers a newer edition than any label shows?** That happens when
-  `pages` is restored from a backup. Directories are only hints, so the labels win. The scavenge
-  that finds this lists the newer edition as a gap, once, and the older one is served from then on.
-  If that scavenge wasn't asked for, the command still exits with 0. A file that was cut short looks
-  the same, if it still has an older edition. The alternative is a gap until the document is put
-  again, but then a restored backup couldn't be read.
-- **What if a newer edition is wholly lost, and the directory too?** If an older edition is left,
-  `get` prints that, and a `put` of the same text changes nothing, so the lost edition wins if it
-  returns.
-- **Is the computer's clock good enough to say which edition is newest?** It matters only if an edit
-  is made while an edition is hidden: none of its pages can be read, and the directory doesn't name
-  it. If the clock was set back between the two, the hidden one wins when it returns, and the edit
-  can be lost. The alternative is to refuse edits while any slot is unreadable.
+None.
 
 ## Rules that must always hold
 1. Erasing every directory page loses no committed document.
@@ -21,10 +9,11 @@
 3. A page whose label names another owner is never overwritten.
 4. A missing page is always reported as a gap. I'm never given damaged or older text in its place.
 5. If an edit is cut short, I have the whole old edition or the whole new one. If it said that it
-   was done, I have the new one.
+   was done, I have the new one. After a whole slot is torn, the old one may need `--older`.
 6. Without `--force`, a `put` never empties a document, or replaces one that's missing text from
    standard input.
 7. I get older text only by `--older`, and then from one committed edition, with every gap reported.
+   That's text from before the edition that stands. README.md's limits say when a newer one is lost.
 8. `scavenge` exits with 0 only if no text is missing and every slot has a label.
 
 ## Other rules
@@ -44,8 +33,8 @@
   edition's time is never before that of the one it replaced. If both are the same, text outranks a
   removal, and then the longer text wins.
 - A document that's put while no label or directory names it starts again at edition 1. If its old
-  pages come back, every scavenge lists them and keeps them for `--older`, until the
-  document's edition number has passed theirs.
+  pages come back, every scavenge lists them and keeps them for salvage, until the document's
+  edition number has passed theirs.
 - Labels from the first release have no time, and count as the oldest. That release can't read the
   labels that are written now, and takes their pages to be unreadable.
 - While a document has a gap, its damaged and older pages are kept for salvage. The first scavenge
@@ -54,11 +43,12 @@
   editions as above, ties included. Any page counts, even a damaged one, a cover or one that a
   scavenge would free, so an edition with gaps or no text can hide a whole one that's older still.
 - A page with no readable label, or with labels of two owners, is never reused, and every scavenge
-  lists it, so `scavenge` never exits with 0 while it's there. A power cut can leave some. A slot of
-  zeros is listed once, by whichever command scavenges first, and then reused.
+  lists it. A power cut can leave some. A slot of zeros is listed once and then reused.
 - A lost cover is listed as a gap and made again. It has no text, so it's no reason to exit with 4.
 - A document that only the directory remembers stays listed, as one long gap, until it's put again
-  or removed. So does a newer edition that has text, if all its slots are unreadable or blank.
+  or removed. So does a newer edition that has text, if all its slots are unreadable or blank. A
+  removal or an empty edition that's lost in that way is reported once, and gives way to older
+  pages.
 - A directory that can't be read, for any reason, counts as missing. It's never saved through a
   symbolic link.
 - A page's read that fails is tried three times. Unreadable pages are tried again by `list`, and by
