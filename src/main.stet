@@ -197,7 +197,7 @@ fn scavenge_exit_code(survey: Survey, is_saved: Bool) -> u8 {
 fn scavenge(folder: cli.File) -> u8 {
   claim if succeeds { result == 3 or io.save returned _ }
   claim if succeeds {
-    any Store.check returned (survey, is_saved) { result == scavenge_exit_code(survey, is_saved) }
+    last Store.check returned (survey, is_saved) and result == scavenge_exit_code(survey, is_saved)
   }
 
   (survey, is_saved) = with_store(folder, store => store.check())

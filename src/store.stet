@@ -95,6 +95,7 @@ fn Store.scavenge_to_read(edit self, cause: Cause) -> ignorable Survey {
 // Scavenges whether or not a hint was wrong. Returns what it found, and whether it saved the
 // result.
 pub fn Store.check(edit self) -> (Survey, Bool) {
+  claim if succeeds and result.1 { io.save returned _ }
   claim if succeeds {
     any Volume.scan returned readings {
       identical(result.0, Survey(readings, old @directory.documents))

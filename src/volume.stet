@@ -95,6 +95,7 @@ pub fn Volume.scan(self) -> List<Reading> {
 
   var readings = List<Reading>()
   for first in 0..@slot_count() by pages_per_scan {
+    // Each slot before `first` has its own reading, however its chunk was read.
     invariant readings.size == min(first, @slot_count()) and are_readings_in_order(readings)
 
     count = min(pages_per_scan, @slot_count() - first)
