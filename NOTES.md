@@ -1,7 +1,8 @@
 # Notes
 
 ## Open questions
-None.
+1. Should `copy` exit with 3 if only TO's directory can't be saved? It does, as `scavenge` does,
+   since the ticket gives 3 for a file that can't be written. The documents are copied all the same.
 
 ## Rules that must always hold
 1. Erasing every directory page loses no committed document.
@@ -15,6 +16,12 @@ None.
 7. I get older text only by `--older`, and then from one committed edition, with every gap reported.
    That's text from before the edition that stands. README.md's limits say when a newer one is lost.
 8. `scavenge` exits with 0 only if no text is missing and every slot has a label.
+9. A copy never changes either of FROM's files, and `--dry-run` writes to neither store.
+10. A copy never costs TO committed text, except for a whole edition that's newer, and fills a gap
+    only from that very edition.
+11. If a copy exits with 0, TO has every document of FROM whole, at that edition or a newer one, even
+    after a power cut. If it's cut short, each document in TO has its old edition, or all that FROM
+    has of the new one.
 
 ## Other rules
 - A name has from 1 to 255 bytes, since it has to fit in a label. Names are compared byte for byte,
@@ -34,11 +41,12 @@ None.
   removal, and then the longer text wins.
 - A document that's put while no label or directory names it starts again at edition 1. If its old
   pages come back, every scavenge lists them and keeps them for salvage, until the document's
-  edition number has passed theirs.
+  edition number has passed theirs. So it is with an edition that a copy replaces by one whose
+  number is no higher, even if the two have the same time.
 - Labels from the first release have no time, and count as the oldest. That release can't read the
   labels that are written now, and takes their pages to be unreadable.
 - While a document has a gap, its damaged and older pages are kept for salvage. The first scavenge
-  after it's put again or removed frees them.
+  after it's put again, removed or made whole by a copy frees them.
 - `--older` reads every label, and goes by the edition that a scavenge would let stand. It ranks
   editions as above, ties included. Any page counts, even a damaged one, a cover or one that a
   scavenge would free, so an edition with gaps or no text can hide a whole one that's older still.
@@ -56,6 +64,17 @@ None.
 - A scavenge that wasn't asked for reports on standard error. The exit code is then that of the
   command's own work.
 - `get`, `list` and `scavenge` give their answers even on a drive that's full or read-only. A
-  directory that can't be saved is only a warning, except that `scavenge` exits with 3.
+  directory that can't be saved is only a warning, except that `scavenge` and `copy` exit with 3.
 - Free slots are reused, but the file only shrinks when they're at its end.
-- Commands on one store wait for each other.
+- Commands on one store wait for each other. A copy holds both of its stores until it's done.
+- A copy scavenges TO first, and again last if it changed a document. So it uses up TO's one listing
+  of a blank slot or a lost edition, but never FROM's. What it found in each store before it began
+  goes to standard error.
+- A copy's `gap:` lines leave out lost covers, which aren't text. They include an edition that only
+  TO's directory had, unless the copy brought that edition or a newer one.
+- A copy warns of each old edition that it keeps, unless that's a removal, which has no text.
+- Two folders are one store if they have the same `pages` file, even by a hard link.
+- A TO that's read-only makes `copy` exit with 3, even with nothing to do, or with `--dry-run`. A dry
+  run can't foresee any other failure to write, such as a full drive.
+- A copy stops with 3 at the first write that fails, or if a page that it has just checked goes bad.
+  It then prints the lines of the documents that it has finished, but no gaps and no count.
