@@ -35,17 +35,17 @@ spec fn is_standing_edition(label: Label, documents: Documents) -> Bool {
 }
 
 // No text is lost with this page. It isn't one that stands, and either its document has all its
-// text elsewhere, or its edition is later than any that stands, and so was never committed.
+// text elsewhere, or its edition outranks the one that stands, and so was never committed.
 spec fn is_spare(slot: Int, label: Label, documents: Documents) -> Bool {
   if label is :document(place) and documents.get(place.name) is some(standing) {
     standing.slots.get(place.position) != slot
-      and (standing.has_all_text() or place.edition.is_later_than(standing.edition))
+      and (standing.has_all_text() or place.edition.outranks(standing.edition))
   }
 }
 
 fn lost_editions(documents: Documents, remembered: Documents) -> List<(Name, Edition)> {
   remembered.filter_map((name, known) => {
-    if known.edition.is_later_than(documents[name].edition) { (name, known.edition) } else { none }
+    if known.edition.outranks(documents[name].edition) { (name, known.edition) } else { none }
   })
 }
 
@@ -60,7 +60,7 @@ pub fn Survey.new(readings: [Reading], remembered: Documents) -> Survey {
 
   // So is every edition that the old directory had, if an older one now stands.
   claim every name, known in remembered {
-    if known.edition.is_later_than(result.documents[name].edition) {
+    if known.edition.outranks(result.documents[name].edition) {
       result.lost_editions.has((name, known.edition))
     }
   }

@@ -63,3 +63,11 @@ test "an edition that only the directory remembers is reported" {
   survey = Survey(readings, Documents.of_pairs([("a", known)]))
   expect survey.lost_editions == [("a", edition(3))] and survey.has_lost_text()
 }
+
+test "so is one that only won a tie with the edition that now stands" {
+  readings = [page_of(1, 0), page_of(1, 1)].map(raw => page.decode(raw))
+  var known = Entry(Edition { ..edition(1), digest: 9 })
+  known.place(cover, 0)
+  survey = Survey(readings, Documents.of_pairs([("a", known)]))
+  expect survey.lost_editions == [("a", known.edition)]
+}

@@ -168,7 +168,7 @@ pub fn settle(readings: [Reading], remembered: Documents) -> Documents {
   var newest = newest_editions(readings)
   newest.retain((name, edition) => {
     known = remembered.get(name) else return true
-    not (known.edition.is_later_than(edition) and is_lost_in_place(known, readings))
+    not (known.edition.outranks(edition) and is_lost_in_place(known, readings))
   })
 
   var documents = standing_editions(newest, remembered)
@@ -238,12 +238,12 @@ pub fn is_leftover(place: Place, slot: Slot, documents: Documents) -> Bool {
 
   standing = documents.get(place.name) else return true
   if standing.slots.get(place.position) == slot { return false }
-  if place.edition.is_later_than(standing.edition) { return true }
+  if place.edition.outranks(standing.edition) { return true }
   standing.is_whole() and not was_replaced_unseen(place.edition, standing.edition)
 }
 
-// Whether the numbers show that `standing` was made while `edition` couldn't be read. Its author
-// didn't choose to give that text up, so it's kept for salvage.
+// Whether the numbers show that `standing` was made while `edition` couldn't be read, or was in
+// another store. Its author didn't choose to give that text up, so it's kept for salvage.
 pub fn was_replaced_unseen(edition: Edition, standing: Edition) -> Bool {
-  standing.is_later_than(edition) and edition.number >= standing.number
+  standing.outranks(edition) and edition.number >= standing.number
 }

@@ -76,3 +76,18 @@ test "an older page is kept until the newest edition is whole" {
   whole = settle(readings + [found(place(edition(2)))], Map())
   expect is_leftover(older, 0, whole) and not is_leftover(place(edition(2)), 3, whole)
 }
+
+// Two stores can each make an edition with the same time and number, and a copy brings them
+// together.
+test "the loser of a tie is kept, and doesn't stand in for a winner that's lost in place" {
+  (loser, winner) = (edition(2), edition(2, digest: 9))
+  whole = settle([found(place(loser)), found(place(winner))], Map())
+  expect not is_leftover(place(loser), 0, whole)
+  expect outcome([found(place(loser)), :unreadable], remembering(winner)) == (winner, none)
+}
+
+test "an abandoned draft that would have won a tie is let go, even beside a gap" {
+  draft = place(edition(2, digest: 9))
+  with_gap = settle([found(draft, :draft), found(place(edition(2), 0))], Map())
+  expect is_leftover(draft, 0, with_gap)
+}
