@@ -5,6 +5,8 @@
 //   2. Their back labels say "committed". The first to reach the disk commits the edition.
 //   3. Their front labels say so too, and then any one label can be lost.
 //   4. The old edition's pages become free.
+//
+// A copy from another store takes the same steps, with the pages that the other store has.
 import io
 import ./directory { Directory }
 import ./entry { Entry }
@@ -121,4 +123,50 @@ pub fn write_edition(
   commit_pages(edit volume, hints_of(name, entry))
   replaced = directory.documents.put(name, entry) else return
   release_pages(edit volume, edit directory.free, hints_of(name, replaced))
+}
+
+// Whether a copy of `newcomer` makes the old edition's pages free. If its number is no higher, it
+// wasn't made by editing that text, so nobody chose to give that text up.
+pub fn frees(newcomer: Entry, replaced: Edition) -> Bool {
+  newcomer.is_whole() and newcomer.edition.number > replaced.number
+}
+
+// Makes the edition that `theirs` lists in `source` the document's current one. If it's that
+// already, this only fills its gaps. It holds one page in memory at a time.
+pub fn copy_edition(
+  edit volume: Volume,
+  edit directory: Directory,
+  source: Volume,
+  name: Name,
+  theirs: Entry,
+) {
+  var entry = Entry(theirs.edition)
+  if directory.documents.get(name) is some(ours) and ours.edition == theirs.edition {
+    entry = copy ours
+  }
+
+  // The cover is made afresh, so that an edition with no page left can be copied too.
+  var positions = entry.fillable_from(theirs)
+  if not entry.slots.has(cover) { positions.insert(0, cover) }
+
+  var drafts = List<Hint>()
+  for at, slot in take_slots(volume, edit directory.free, positions.size) {
+    position = positions[at]
+    label = entry.label_at(name, position)
+    if position == cover {
+      write_draft(edit volume, slot, label, "")
+    } else {
+      (_, raw) = source.read(theirs.slots[position], label)
+      write_draft(edit volume, slot, label, page.body_of(raw))
+    }
+
+    entry.place(position, slot)
+    drafts.push(Hint { slot, label })
+  }
+
+  commit_pages(edit volume, drafts)
+  replaced = directory.documents.put(name, entry) else return
+  if frees(theirs, replaced.edition) {
+    release_pages(edit volume, edit directory.free, hints_of(name, replaced))
+  }
 }

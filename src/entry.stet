@@ -43,6 +43,11 @@ pub fn Entry.is_whole(self) -> Bool {
   @slots.size == @edition.last_position() + if @slots.has(cover) { 1 } else { 0 }
 }
 
+// Returns the positions, in order, of the text that `other` has and this entry lacks.
+pub fn Entry.fillable_from(self, other: Entry) -> List<Size> {
+  other.slots.keys().filter(position => position != cover and not @slots.has(position)).sorted()
+}
+
 // Returns the gaps in the text, in order. It takes no longer for a long gap than for a short one.
 pub fn Entry.gaps(self) -> List<Gap> {
   // Every missing page is in a gap, and no other page is.

@@ -8,7 +8,8 @@ import ./volume { Slot }
 pub type Documents = Map<Name, Entry>
 
 // Returns the place that a committed page claims, even if its text is damaged. One such page
-// shows that its edition was committed, since no label says so until all its pages are written.
+// shows that its edition was committed, since no label says so until all its pages are written, or
+// in a copy, all that are left.
 fn committed_place(reading: Reading) -> Place? {
   claim result == match reading {
     :labeled(Page { label: :document(place), stage: :needs(_) | :settled, .. }) => some(place)
