@@ -2,6 +2,7 @@
 import cli
 import io
 import system { Disk }
+import ./backup { Outcome, Progress, SameStore }
 import ./entry { Gap }
 import ./label { Edition, Name }
 import ./report
@@ -28,9 +29,15 @@ claim never uses files except [
   Disk.truncate_and_reopen,
 ]
 
-// Only an edit or a scavenge changes a page, and their claims say which labels they may name.
-claim never uses Volume.overwrite except [Store.try_change, Survey.repair, Store.publish]
-claim never uses Volume.cut_off except [Store.try_change, Survey.repair]
+// Only an edit, a copy or a scavenge changes a page, and their claims say which labels they name.
+claim never uses Volume.overwrite except [
+  Store.try_change,
+  Store.receive,
+  Survey.repair,
+  Store.publish,
+]
+
+claim never uses Volume.cut_off except [Store.try_change, Store.receive, Survey.repair]
 
 // Keeps documents in pages that name their owners, so that any directory can be rebuilt.
 type Command =
@@ -40,6 +47,7 @@ type Command =
   | list(store: cli.File)  // list the documents
   | remove(store: cli.File, name: Name)  // remove a document
   | scavenge(store: cli.File)  // rebuild the directory, and list any gaps
+  | copy(from: cli.File, to: cli.File)  // bring another store up to date, and fill its gaps
   | labels(store: cli.File)  // print each page's label, changing nothing
 
 data PutOptions {
@@ -57,9 +65,12 @@ GetOptions is cli.Cli
 
 const no_such_document: u8 = 1
 const put_is_refused: u8 = 2
+const stores_are_one: u8 = 2
 const file_failure: u8 = 3
 const text_is_missing: u8 = 4
 const label_is_missing: u8 = 5
+
+const label_warning = "some slots have no label, so a document may be lost with no name left"
 
 // Runs `work` on the store, and reports any scavenges that it needed, even if it fails. The store
 // is closed first, so that a slow reader of the output doesn't hold up other runs.
@@ -203,10 +214,53 @@ fn scavenge(folder: cli.File) -> u8 {
   (survey, is_saved) = with_store(folder, store => store.check())
   print_lines(report.survey_lines(survey))
   code = scavenge_exit_code(survey, is_saved)
-  if code == label_is_missing {
-    warn("some slots have no label, so a document may be lost with no name left")
+  if code == label_is_missing { warn(label_warning) }
+  code
+}
+
+fn warn_of_findings(folder: cli.File, found: Survey?) {
+  survey = found else return
+
+  // The first line only counts what was read.
+  for line in report.survey_lines(survey)[1..] {
+    warn("in {folder.text()}, before the copy: {line}")
+  }
+}
+
+fn print_progress(from: cli.File, to: cli.File, progress: Progress) {
+  warn_of_findings(from, progress.source)
+  warn_of_findings(to, progress.target)
+  for step in progress.done {
+    if step.action is :bring(some(kept)) {
+      warn("{report.title(step.name, kept)}, is replaced, but its text stays for get --older")
+    }
   }
 
+  print_lines(progress.done.map(step => report.step_line(step)))
+}
+
+fn copy_exit_code(outcome: Outcome, gaps: [Text]) -> u8 {
+  if outcome.unsaved_reason is not none { return file_failure }
+  if not gaps.is_empty() { return text_is_missing }
+  if outcome.is_source_labeled { 0 } else { label_is_missing }
+}
+
+// Nothing is printed until both stores are closed, so that a slow reader doesn't hold them.
+fn copy_store(from: cli.File, to: cli.File) -> u8 {
+  var progress = Progress {}
+  outcome = backup.run(from.path(), to.path(), edit progress) catch e {
+    print_progress(from, to, progress)
+    fail e
+  }
+
+  print_progress(from, to, progress)
+  gaps = report.missing_text_lines(outcome)
+  changed = progress.done.count(step => step.is_change())
+  print_lines(gaps)
+  print_lines(["changed {changed.with_noun("document", "documents")}"])
+  if outcome.unsaved_reason is some(reason) { warn("the directory wasn't saved: {reason}") }
+  code = copy_exit_code(outcome, gaps)
+  if code == label_is_missing { warn(label_warning) }
   code
 }
 
@@ -221,6 +275,7 @@ fn run(command: Command) -> u8 {
     }
     :remove(folder, name) => with_store(folder, store => store.remove(name))
     :scavenge(folder) => return scavenge(folder)
+    :copy(from, to) => return copy_store(from, to)
     :labels(folder) => {
       readings = Volume.open(store.pages_in(folder.path())).scan()
       io.with_stdout(
@@ -250,6 +305,10 @@ fn main() -> u8 {
       RefusedPut(refused) => {
         warn(report.refusal_text(refused))
         put_is_refused
+      }
+      SameStore(_) => {
+        warn("FROM and TO are the same store")
+        stores_are_one
       }
       WrongHint(wrong) => io.report(file_failure, "sexton: {wrong}")
       io.Error(error) => io.report(file_failure, "sexton: {error}")

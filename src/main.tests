@@ -788,3 +788,146 @@ test "two commands at once act as if one ran after the other" (
   set_time_limit(300s)
   with_tool(() => check_concurrent(first.arguments, second.arguments, reads: reads))
 }
+
+// The same start, with a copy of "s" in "t", in the same slots.
+fn with_backup(scene: fn()) {
+  with_tool(() => {
+    _ = run_command("init t")
+    expect run_command("copy s t")
+      == printed("north: copied edition 1\nsouth: copied edition 1\nchanged 2 documents\n")
+    scene()
+  })
+}
+
+fn files_of(store: Str) -> List<List<u8>?> {
+  ["pages", "directory"].map(name => read_file_bytes("{store}/{name}"))
+}
+
+// Changes the slot that `labels` describes in these words.
+fn alter_page(store: Str, description: Str, change: fn(edit [u8])) {
+  labels = run_command("labels {store}").stdout.lines().map(line => "{line}")
+  slot = labels.find_where(line => line.contains(description)) else panic("no {description}")
+  var pages = read_file_bytes("{store}/pages") else panic("the store was made")
+  change(edit pages[slot * 4096..(slot + 1) * 4096])
+  write_file("{store}/pages", pages)
+}
+
+fn garble(store: Str, description: Str) { alter_page(store, description, raw => raw.fill(0xff)) }
+
+test "a copy brings edits and removals, and leaves what's newer or only in TO" with scenarios {
+  with_backup(() => {
+    for command in [
+      "put s north cd", "remove s south", "put s east ab", "copy s t", "put t east cd",
+    ] {
+      expect run_command(command).exit_code == 0
+    }
+
+    for command in ["put t west ab", "put s south ab", "put s north ab", "remove s north"] {
+      expect run_command(command).exit_code == 0
+    }
+
+    expect run_command("copy s t") == printed("""
+      east: kept newer edition 2
+      north: removed at edition 4
+      south: copied edition 3
+      changed 2 documents
+
+      """)
+    expect run_command("get t north") == refused(1, "no document is named north")
+    expect run_command("get t south") == printed(three_pages("a", "b"))
+    expect run_command("get t east") == printed(three_pages("c", "d"))
+    expect run_command("get t west") == printed(three_pages("a", "b"))
+    expect run_command("get t north --older").exit_code == 1
+  })
+}
+
+test "two damaged stores make each other whole" with scenarios {
+  with_backup(() => {
+    for part in ["page 1", "page 2"] { garble("s", "north, edition 1, {part}") }
+    garble("t", "north, edition 1, page 3")
+    expect run_command("copy s t") == CommandResult {
+      exit_code: 5,
+      stdout: "north: filled 1 page of edition 1\nchanged 1 document\n",
+      stderr: notes([
+        "in s, before the copy: gap: north, edition 1, pages 1-2, bytes 1-6144",
+        "in s, before the copy: unreadable: slots 1-2",
+        "in t, before the copy: gap: north, edition 1, page 3, bytes 6145-6148",
+        "in t, before the copy: unreadable: slot 3",
+        loss_warning,
+      ]),
+    }
+
+    expect run_command("copy t s").stdout
+      == "north: filled 2 pages of edition 1\nchanged 1 document\n"
+    expect run_command("get {each("s", "t")} north") == printed(three_pages("a", "b"))
+  })
+}
+
+test "a newcomer with a gap is copied, and the old text stays until it's whole" with scenarios {
+  with_backup(() => {
+    for command in ["put s north cd", "init u", "copy s u"] { _ = run_command(command) }
+    garble("s", "north, edition 2, page 2")
+    answer = run_command("copy s t")
+    gap = "gap: north, edition 2, page 2, bytes 3073-6144"
+    expect answer.exit_code == 4
+    expect answer.stdout == "north: copied edition 2\n{gap}\nchanged 1 document\n"
+    expect answer.stderr.ends_with(notes([
+      "north, edition 1, is replaced, but its text stays for get --older",
+    ]))
+
+    expect run_command("scavenge t").exit_code == 4
+    expect run_command("get t north --older").stdout == three_pages("a", "b")
+    expect run_command("copy u t").exit_code == 0
+    expect run_command("get t north") == printed(three_pages("c", "d"))
+    expect run_command("get t north --older").exit_code == 1
+  })
+}
+
+test "a copy needs two stores, and makes none" with scenarios {
+  with_tool(() => {
+    before = files_of("s")
+    file_details.make_symlink("s", "link")
+    io.make_folders("twin")
+    file_details.make_hard_link("s/pages", "twin/pages")
+    for other in ["s", "./s/", "link", "twin"] {
+      expect run_command("copy s {other}") == refused(2, "FROM and TO are the same store")
+    }
+
+    io.make_folders("unplugged")
+    io.make_folders("odd/pages")
+    for other in ["nowhere", "unplugged", "ab", "odd"] {
+      for command in ["copy s {other}", "copy {other} s"] {
+        answer = run_command(command)
+        expect answer.exit_code == 3 and answer.stdout == ""
+      }
+    }
+
+    expect run_command("copy nowhere nowhere").exit_code == 3
+    expect files_of("s") == before and io.list_names("unplugged").is_empty()
+    expect not io.exists("nowhere")
+  })
+}
+
+test "FROM may be read-only, but TO may not" with scenarios {
+  with_backup(() => {
+    _ = run_command("put s north cd")
+    remove_file("s/directory")
+    file_details.chmod("s/pages", 0o444)
+    before = files_of("s")
+    expect run_command("copy s t") == printed("north: copied edition 2\nchanged 1 document\n")
+    expect run_command("copy t s") == refused(3, "\"s/pages\": access is denied")
+    expect files_of("s") == before
+  })
+}
+
+test "a copy that can't save TO's directory does its work, and exits with 3" with scenarios {
+  with_backup(() => {
+    _ = run_command("put s north cd")
+    before = files_of("s")
+    remove_file("t/directory")
+    file_details.make_symlink(each("../s/pages", "../s/directory"), "t/directory")
+    answer = run_command("copy s t")
+    expect answer.exit_code == 3 and answer.stderr.contains("the directory wasn't saved")
+    expect run_command("get t north").stdout == three_pages("c", "d") and files_of("s") == before
+  })
+}

@@ -1,9 +1,12 @@
 // The words that the command prints.
 import printf
+import ./backup { Outcome }
 import ./entry { Entry, Gap }
 import ./label { Edition, Label, Name, body_size, cover }
 import ./page { Reading }
+import ./plan { Step }
 import ./scavenger { Survey }
+import ./settle { Documents }
 import ./store { Cause, RefusedPut }
 import ./volume { Slot }
 
@@ -90,7 +93,10 @@ fn gap_lines(name: Name, entry: Entry) -> List<Text> {
 
 pub fn survey_lines(survey: Survey) -> List<Text> {
   claim every name, entry in survey.documents { lists_gaps(result, name, entry) }
-  claim every lost in survey.lost_editions { result.has(lost_line(survey, lost.0, lost.1)) }
+  claim every lost in survey.lost_editions {
+    result.has(lost_line(survey.documents, lost.0, lost.1))
+  }
+
   claim lists_unlabeled_slots(result, survey)
 
   pages = survey.slot_count.with_noun("page", "pages")
@@ -106,17 +112,23 @@ pub fn survey_lines(survey: Survey) -> List<Text> {
   lines + other_findings(survey)
 }
 
-fn lost_line(survey: Survey, name: Name, edition: Edition) -> Text {
-  standing = survey.documents[name].edition.number
+fn lost_line(documents: Documents, name: Name, edition: Edition) -> Text {
+  standing = documents[name].edition.number
   "gap: {title(name, edition)}, all of it, so edition {standing} stands"
 }
 
 fn other_findings(survey: Survey) -> List<Text> {
-  claim every lost in survey.lost_editions { result.has(lost_line(survey, lost.0, lost.1)) }
+  claim every lost in survey.lost_editions {
+    result.has(lost_line(survey.documents, lost.0, lost.1))
+  }
+
   claim lists_unlabeled_slots(result, survey)
 
   var lines = List<Text>()
-  for (name, edition) in survey.lost_editions { lines.push(lost_line(survey, name, edition)) }
+  for (name, edition) in survey.lost_editions {
+    lines.push(lost_line(survey.documents, name, edition))
+  }
+
   if not survey.unreadable.is_empty() { lines.push(slots_line("unreadable", survey.unreadable)) }
   if not survey.blank.is_empty() { lines.push(slots_line("blank", survey.blank)) }
   if not survey.unsettled.is_empty() {
@@ -129,6 +141,33 @@ fn other_findings(survey: Survey) -> List<Text> {
 
   if not survey.leftovers.is_empty() {
     lines.push(slots_line("leftovers to free", survey.leftovers.map(hint => hint.slot)))
+  }
+
+  lines
+}
+
+pub fn step_line(step: Step) -> Text {
+  edition = "edition {step.edition.number}"
+  deed = match step.action {
+    :bring(_) if step.edition.is_removal => "removed at {edition}"
+    :bring(_) => "copied {edition}"
+    :fill(pages) => "filled {pages.with_noun("page", "pages")} of {edition}"
+    :keep_newer => "kept newer {edition}"
+  }
+
+  "{shown(step.name)}: {deed}"
+}
+
+// The lines of a scavenge's report that are about text, for the target of a copy.
+pub fn missing_text_lines(outcome: Outcome) -> List<Text> {
+  var lines = List<Text>()
+  for name in outcome.documents.keys().sorted() {
+    entry = outcome.documents[name]
+    for gap in entry.gaps() { lines.push(gap_line(name, entry.edition, gap)) }
+  }
+
+  for (name, edition) in outcome.lost_editions {
+    lines.push(lost_line(outcome.documents, name, edition))
   }
 
   lines

@@ -60,8 +60,15 @@ pub fn Store.create(folder: Path) -> Store {
 }
 
 // Other runs wait until the Store is dropped.
-pub fn Store.open(folder: Path) -> Store {
-  volume = Volume.open(pages_in(folder))
+pub fn Store.open(folder: Path) -> Store { with_directory(Volume.open(pages_in(folder)), folder) }
+
+pub fn Store.open_to_read(folder: Path) -> Store {
+  with_directory(Volume.open_to_read(pages_in(folder)), folder)
+}
+
+pub fn Store.check_writable(self) { @volume.check_writable() }
+
+fn with_directory(take volume: Volume, folder: Path) -> Store {
   directory_path = directory_in(folder)
 
   // It's only a hint, so the documents can be read without it, whatever is wrong with it.
@@ -106,15 +113,19 @@ pub fn Store.check(edit self) -> (Survey, Bool) {
   (survey, @unsaved_reason is none)
 }
 
+// Checks every page as a scavenge does, but changes nothing.
+pub fn Store.inspect(self) -> Survey { Survey(@volume.scan(), @directory.documents) }
+
 fn Store.survey(edit self, cause: Cause) -> Survey {
   @trust = :doubted(cause)
-  survey = Survey(@volume.scan(), @directory.documents)
+  survey = @inspect()
   @directory = Directory { documents: survey.documents }
   @scavenges.push(Scavenge { cause, survey })
   survey
 }
 
-fn Store.repair(edit self, survey: Survey) {
+// The rest of a scavenge, for a survey of the pages as they are now.
+pub fn Store.repair(edit self, survey: Survey) {
   @directory = survey.repair(edit @volume)
   @publish()
 }
@@ -411,4 +422,17 @@ fn Store.try_change(
   edits.write_edition(edit @volume, edit @directory, name, edition, content)
   @publish()
   edition
+}
+
+// Copies the edition that `theirs` lists in `source`, or fills its gaps from there. A run of these
+// begins and ends with a `repair`, so the directory is right, and isn't saved for each document.
+pub fn Store.receive(edit self, source: Store, name: Name, theirs: Entry) {
+  // The anchor goes first, as in an edit.
+  if @trust is :anchored(label) {
+    anchor = Hint { slot: @directory.anchor, label }
+    @trust = :doubted(:stale_directory)
+    edits.release_pages(edit @volume, edit @directory.free, [anchor])
+  }
+
+  edits.copy_edition(edit @volume, edit @directory, source.volume, name, theirs)
 }

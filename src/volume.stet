@@ -1,5 +1,6 @@
 // The file of pages. Whatever the caller believes about a slot, its label is checked here before
 // the slot is read or overwritten.
+import file_details
 import io
 import system { Disk, FsError }
 import ./label { Label }
@@ -41,6 +42,15 @@ pub fn Volume.open(path: Path) -> Volume {
     io.open(path)
   }
 
+  locked(file, write_refusal)
+}
+
+// The same, but nothing can be written through it, and it lets in other runs that can't write.
+pub fn Volume.open_to_read(path: Path) -> Volume {
+  locked(file_details.open_regular_file(path), write_refusal: :read_only)
+}
+
+fn locked(take file: io.File, write_refusal: FsError?) -> Volume {
   // Only a run that may write can take the exclusive lock.
   file.lock(shared: write_refusal is not none)
   size = file.size()
@@ -127,7 +137,7 @@ pub fn Volume.read(self, slot: Slot, label: Label) -> (Page, List<u8>) {
   (found, raw)
 }
 
-fn Volume.check_writable(self) {
+pub fn Volume.check_writable(self) {
   if @write_refusal is some(reason) { fail @file.error(reason) }
 }
 
