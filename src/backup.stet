@@ -40,11 +40,23 @@ fn open_both(from: Path, to: Path) -> (Store, Store) {
   (Store.open_to_read(from), target)
 }
 
-fn still_lost(lost: [(Name, Edition)], documents: Documents) -> List<(Name, Edition)> {
-  lost.filter(((name, edition)) => edition.outranks(documents[name].edition))
+// `lost` has the editions that the target's scavenges found to be lost, which the copy may have
+// brought back.
+fn Outcome.new(
+  offered: Survey,
+  documents: Documents,
+  lost: [(Name, Edition)],
+  unsaved_reason: Text?,
+) -> Outcome {
+  Outcome {
+    documents,
+    lost_editions: lost.filter(((name, edition)) => edition.outranks(documents[name].edition)),
+    is_source_labeled: offered.unreadable.is_empty() and offered.blank.is_empty(),
+    unsaved_reason,
+  }
 }
 
-pub fn run(from: Path, to: Path, edit progress: Progress) -> Outcome {
+pub fn run(from: Path, to: Path, is_dry_run: Bool, edit progress: Progress) -> Outcome {
   (source, opened) = open_both(from, to)
   var target = opened
   target.check_writable()
@@ -52,9 +64,16 @@ pub fn run(from: Path, to: Path, edit progress: Progress) -> Outcome {
   progress.source = offered
   progress.target = before
 
+  planned = plan.steps(offered.documents, before.documents)
+  if is_dry_run {
+    progress.done = planned
+    foreseen = plan.foresee(offered.documents, before.documents, planned)
+    return Outcome(offered, foreseen, before.lost_editions, unsaved_reason: none)
+  }
+
   // This finishes or undoes a copy that was cut short, and puts all that stands on the disk.
   target.repair(before)
-  for step in plan.steps(offered.documents, before.documents) {
+  for step in planned {
     if step.is_change() {
       target.receive(source, step.name, offered.documents[step.name])
     }
@@ -62,20 +81,14 @@ pub fn run(from: Path, to: Path, edit progress: Progress) -> Outcome {
     progress.done.push(step)
   }
 
-  // A second scavenge checks what was written, and frees the damaged and older pages of documents
-  // that are now whole. Otherwise the next copy would have that to do.
-  var documents = before.documents, lost = before.lost_editions
-  if progress.done.any(step => step.is_change()) {
-    after = target.inspect()
-    target.repair(after)
-    documents = after.documents
-    lost.extend(after.lost_editions)
+  if not planned.any(step => step.is_change()) {
+    return Outcome(offered, before.documents, before.lost_editions, target.unsaved_reason)
   }
 
-  Outcome {
-    documents,
-    lost_editions: still_lost(lost, documents),
-    is_source_labeled: offered.unreadable.is_empty() and offered.blank.is_empty(),
-    unsaved_reason: target.unsaved_reason,
-  }
+  // A second scavenge checks what was written, and frees the damaged and older pages of documents
+  // that are now whole. Otherwise the next copy would have that to do.
+  after = target.inspect()
+  target.repair(after)
+  lost = before.lost_editions + after.lost_editions
+  Outcome(offered, after.documents, lost, target.unsaved_reason)
 }

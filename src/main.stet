@@ -47,7 +47,7 @@ type Command =
   | list(store: cli.File)  // list the documents
   | remove(store: cli.File, name: Name)  // remove a document
   | scavenge(store: cli.File)  // rebuild the directory, and list any gaps
-  | copy(from: cli.File, to: cli.File)  // bring another store up to date, and fill its gaps
+  | copy(from: cli.File, to: cli.File, CopyOptions)  // update another store, and fill its gaps
   | labels(store: cli.File)  // print each page's label, changing nothing
 
 data PutOptions {
@@ -59,9 +59,14 @@ data GetOptions {
   older: Bool,    // print the newest edition that's left from before the current one
 }
 
+data CopyOptions {
+  dry_run: Bool,  // print what would happen, and write to neither store
+}
+
 Command is cli.Cli
 PutOptions is cli.Cli
 GetOptions is cli.Cli
+CopyOptions is cli.Cli
 
 const no_such_document: u8 = 1
 const put_is_refused: u8 = 2
@@ -246,9 +251,9 @@ fn copy_exit_code(outcome: Outcome, gaps: [Text]) -> u8 {
 }
 
 // Nothing is printed until both stores are closed, so that a slow reader doesn't hold them.
-fn copy_store(from: cli.File, to: cli.File) -> u8 {
+fn copy_store(from: cli.File, to: cli.File, options: CopyOptions) -> u8 {
   var progress = Progress {}
-  outcome = backup.run(from.path(), to.path(), edit progress) catch e {
+  outcome = backup.run(from.path(), to.path(), options.dry_run, edit progress) catch e {
     print_progress(from, to, progress)
     fail e
   }
@@ -275,7 +280,7 @@ fn run(command: Command) -> u8 {
     }
     :remove(folder, name) => with_store(folder, store => store.remove(name))
     :scavenge(folder) => return scavenge(folder)
-    :copy(from, to) => return copy_store(from, to)
+    :copy(from, to, options) => return copy_store(from, to, options)
     :labels(folder) => {
       readings = Volume.open(store.pages_in(folder.path())).scan()
       io.with_stdout(

@@ -915,7 +915,8 @@ test "FROM may be read-only, but TO may not" with scenarios {
     file_details.chmod("s/pages", 0o444)
     before = files_of("s")
     expect run_command("copy s t") == printed("north: copied edition 2\nchanged 1 document\n")
-    expect run_command("copy t s") == refused(3, "\"s/pages\": access is denied")
+    expect run_command(each("copy t s", "copy t s --dry-run"))
+      == refused(3, "\"s/pages\": access is denied")
     expect files_of("s") == before
   })
 }
@@ -929,5 +930,107 @@ test "a copy that can't save TO's directory does its work, and exits with 3" wit
     answer = run_command("copy s t")
     expect answer.exit_code == 3 and answer.stderr.contains("the directory wasn't saved")
     expect run_command("get t north").stdout == three_pages("c", "d") and files_of("s") == before
+  })
+}
+
+test "the ticket's cases" with scenarios {
+  scenarios.run(main, autostart: false, () => {
+    for store in ["s", "t", "u"] { write_file("{store}/pages", "") }
+    text = "Ada Byron, 1815-1852\n"
+    expect run_command("put s p", input: text).stdout == "p is at edition 1\n"
+    expect run_command("copy s t") == printed("p: copied edition 1\nchanged 1 document\n")
+    write_file("s/pages", "scribble")
+    gap = "gap: p, edition 1, page 1, bytes 1-21"
+    cases: List<(Str, Int, Text)> = [
+      ("copy s u", 4, "p: copied edition 1\n{gap}\nchanged 1 document\n"),
+      ("copy t s", 0, "p: filled 1 page of edition 1\nchanged 1 document\n"),
+      ("get s p", 0, text),
+      ("remove s p", 0, ""),
+      ("copy s t --dry-run", 5, "p: removed at edition 2\nchanged 1 document\n"),
+      ("copy t s", 0, "p: kept newer edition 2\nchanged 0 documents\n"),
+    ]
+    for (command, exit_code, stdout) in cases {
+      answer = run_command(command)
+      expect answer.exit_code == exit_code and answer.stdout == stdout
+      expect answer.stderr.contains(loss_warning) == (exit_code == 5)
+    }
+  })
+}
+
+// Copies "s" into "t", and checks what holds of every copy: the dry run says the same and writes
+// nothing, "s" doesn't change, and a second copy has no document's page to write.
+fn checked_copy() -> CommandResult {
+  (source, target) = (files_of("s"), files_of("t"))
+  rehearsal = run_command("copy s t --dry-run")
+  expect files_of("t") == target
+  answer = run_command("copy s t")
+  expect answer == rehearsal
+
+  pages = document_pages("t")
+  expect run_command("copy s t").stdout.ends_with("changed 0 documents\n")
+  expect document_pages("t") == pages and files_of("s") == source
+  answer
+}
+
+fn document_pages(store: Str) -> List<(Int, List<u8>)> {
+  pages = read_file_bytes("{store}/pages") else panic("the store was made")
+  var found = List<(Int, List<u8>)>()
+  for slot in 0..pages.size / 4096 {
+    raw = pages[slot * 4096..(slot + 1) * 4096]
+    if page.decode(raw) is :labeled(page.Page { label: :document(_), .. }) {
+      found.push((slot, copy raw))
+    }
+  }
+
+  found
+}
+
+test "a copy finds damage that TO's directory doesn't know of, and a lost cover isn't a gap"
+    with scenarios {
+  with_backup(() => {
+    alter_page("t", "north, edition 1, page 2", raw => { raw[512] ^= 1 })
+    alter_page("t", "south, edition 1, cover", raw => raw.fill(0))
+    answer = checked_copy()
+    expect answer.exit_code == 0
+    expect answer.stdout == "north: filled 1 page of edition 1\nchanged 1 document\n"
+    expect answer.stderr.contains("in t, before the copy: gap: south, edition 1, the cover")
+    expect answer.stderr.contains("in t, before the copy: blank: slot 4\n")
+    expect run_command("scavenge t").stdout.lines().size == 1
+  })
+}
+
+test "an edition that only TO's directory had is a gap, unless the copy brings it" with scenarios {
+  with_backup(() => {
+    backup = read_file_bytes("t/pages") else panic("the store was made")
+    for command in ["put s north cd", "copy s t", "put t south cd", "put s west ab"] {
+      _ = run_command(command)
+    }
+
+    write_file("t/pages", backup)
+    garble("s", "west, edition 1, page 3")
+    answer = checked_copy()
+    expect answer.exit_code == 4 and answer.stdout == """
+      north: copied edition 2
+      west: copied edition 1
+      gap: west, edition 1, page 3, bytes 6145-6148
+      gap: south, edition 2, all of it, so edition 1 stands
+      changed 2 documents
+
+      """
+  })
+}
+
+test "if both stores were edited, the later edit wins, and the other's text stays" with scenarios {
+  with_backup(() => {
+    for text in each(["Bea\n"], ["Bess\n", "Bea\n"]) { _ = run_command("put t south", input: text) }
+    wait(1s)
+    (edit_of_s, deed) = each(("put s south cd", "copied"), ("remove s south", "removed at"))
+    _ = run_command(edit_of_s)
+    answer = checked_copy()
+    expect answer.exit_code == 0 and answer.stderr.contains("its text stays for get --older")
+    expect answer.stdout == "south: {deed} edition 2\nchanged 1 document\n"
+    expect run_command("scavenge t").exit_code == 0
+    expect run_command("get t south") == run_command("get s south")
+    expect run_command("get t south --older").stdout == "Bea\n"
   })
 }

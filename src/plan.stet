@@ -36,3 +36,21 @@ fn step_for(name: Name, theirs: Entry, target: Documents) -> Step? {
 pub fn steps(source: Documents, target: Documents) -> List<Step> {
   source.keys().sorted().filter_map(name => step_for(name, source[name], target))
 }
+
+// Returns what would stand in the target after these steps, for a dry run. Its editions and gaps
+// are right, but a page that's yet to be copied is listed at its slot in the source.
+pub fn foresee(source: Documents, take target: Documents, planned: [Step]) -> Documents {
+  for step in planned {
+    theirs = source[step.name]
+    match step.action {
+      :bring(_) => target[step.name] = theirs
+      :fill(_) => {
+        edit ours = target[step.name]
+        for position in ours.fillable_from(theirs) { ours.place(position, theirs.slots[position]) }
+      }
+      :keep_newer => {}
+    }
+  }
+
+  target
+}
