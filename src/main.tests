@@ -1034,3 +1034,137 @@ test "if both stores were edited, the later edit wins, and the other's text stay
     expect run_command("get t south --older").stdout == "Bea\n"
   })
 }
+
+// An edition of "west", with the state of its cover and of each page of its text, if that's there.
+data StrayEdition { version: Version, states: [PageState?; 4] }
+
+fn pages_of(editions: [StrayEdition]) -> List<StrayPage> {
+  var strays = List<StrayPage>()
+  for StrayEdition { version, states } in editions {
+    for position in 0..=version.letters.size {
+      state = states[position] else continue
+      strays.push(StrayPage { version, choice: u8(position), state })
+    }
+  }
+
+  strays
+}
+
+// The edition of "west" that stands in a store, and which of its pages of text are lost.
+data Holding { version: Version, is_lost: List<Bool> }
+
+fn holding_of(strays: [StrayPage]) -> Holding? {
+  version = try Version.all.last_where(version => {
+    strays.any(stray => stray.version == version and stray.state is not :draft)
+  })
+
+  good = strays.filter(stray => stray.version == version and stray.state is not :damaged)
+  is_lost =
+    List.filled_by(version.letters.size, at => good.all(stray => stray.position() != at + 1))
+  Holding { version, is_lost }
+}
+
+// What the ticket says of a copy. `kept` is TO's old edition, if its text has to stay.
+data CopyModel { after: Holding?, deed: Text? = none, changed: Int = 0, kept: Holding? = none }
+
+fn copy_model(from: Holding?, to: Holding?) -> CopyModel {
+  theirs = from else return CopyModel { after: to }
+  number = theirs.version.number
+  deed = if theirs.version.is_removal {
+    "removed at edition {number}"
+  } else {
+    "copied edition {number}"
+  }
+
+  ours = to else return CopyModel { after: theirs, deed, changed: 1 }
+  if Int(ours.version) > Int(theirs.version) {
+    return CopyModel { after: ours, deed: "kept newer edition {ours.version.number}" }
+  }
+
+  if Int(ours.version) < Int(theirs.version) {
+    is_freed = not theirs.is_lost.has(true) and number > ours.version.number
+    kept = if is_freed or ours.version.is_removal { none } else { to }
+    return CopyModel { after: theirs, deed, changed: 1, kept }
+  }
+
+  is_lost = List.filled_by(ours.is_lost.size, at => ours.is_lost[at] and theirs.is_lost[at])
+  filled = ours.is_lost.count(lost => lost) - is_lost.count(lost => lost)
+  if filled == 0 { return CopyModel { after: ours } }
+  fill = "filled {filled} page{if filled == 1 { "" } else { "s" }} of edition {number}"
+  CopyModel { after: Holding { ..ours, is_lost }, deed: fill, changed: 1 }
+}
+
+fn Holding.gaps(self) -> GapModel { gap_model(@version.pages(), @is_lost) }
+
+fn CopyModel.stdout(self) -> Text {
+  var stdout = if @deed is some(deed) { "west: {deed}\n" } else { "" }
+  if @after is some(held) {
+    for extent in held.gaps().extents {
+      stdout.add("gap: west, edition {held.version.number}, {extent}\n")
+    }
+  }
+
+  stdout + if @changed == 1 { "changed 1 document\n" } else { "changed 0 documents\n" }
+}
+
+// `unlabeled` is the byte that fills one more slot of the source, if any does.
+fn check_copy_of(source: [StrayPage], target: [StrayPage], unlabeled: u8?) {
+  extra = if unlabeled is some(byte) { List.filled(4096, byte) } else { [] }
+  write_file("s/pages", source.flat_map(stray => stray.bytes()) + extra)
+  write_file("t/pages", target.flat_map(stray => stray.bytes()))
+  model = copy_model(holding_of(source), holding_of(target))
+  answer = checked_copy()
+  expect answer.stdout == model.stdout()
+  has_gap = model.after is some(held) and held.is_lost.has(true)
+  expect answer.exit_code == if has_gap { 4 } else if unlabeled is none { 0 } else { 5 }
+  expect answer.stderr.contains("--older") == (model.kept is not none)
+
+  remove_file("t/directory")
+  reading = run_command("get t west --partial")
+  if model.after is some(held) and not held.version.is_removal {
+    expect reading.stdout == held.gaps().partial
+  } else {
+    expect reading.exit_code == 1
+  }
+
+  if model.kept is some(held) {
+    expect run_command("get t west --older --partial").stdout == held.gaps().partial
+  }
+
+  // Whatever the model says, committed text only goes for an edition that's whole and newer.
+  left = document_pages("t").map(((_, raw)) => copy page.body_of(raw))
+  for stray in target {
+    if stray.state is not :committed or left.has(copy page.body_of(stray.bytes())) { continue }
+    expect model.after is some(held) and not has_gap and Int(held.version) > Int(stray.version)
+  }
+}
+
+test "whatever pages two stores have, a copy agrees with a plain model" (
+  source: List<StrayEdition>,
+  target: List<StrayEdition>,
+  unlabeled: u8?,
+) with scenarios {
+  scenarios.run(main, autostart: false, () => {
+    check_copy_of(pages_of(source), pages_of(target), unlabeled)
+  })
+}
+
+test "a copy agrees with the model for every pair of editions, whole or not" with scenarios {
+  set_time_limit(300s)
+  scenarios.run(main, autostart: false, () => {
+    whole: [PageState?; 4] = [:committed, :committed, :committed, :committed]
+    source = StrayEdition {
+      version: each(Version.all),
+      states: each(whole, [none, :committed, :damaged, :draft]),
+    }
+
+    target = StrayEdition {
+      version: each(Version.all),
+      states: each(whole, [:committed, :damaged, none, none]),
+    }
+
+    // The target may also have the drafts of a copy that was cut short.
+    drafts = StrayEdition { ..source, states: each([none; 4], [:draft, :draft, :draft, :draft]) }
+    check_copy_of(pages_of([source]), pages_of([target, drafts]), unlabeled: none)
+  })
+}
