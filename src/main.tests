@@ -5,6 +5,7 @@ import server/scenarios {
   run_command, wait, write_file,
 }
 import system { OpenFile }
+import tasks
 import ./label { Edition, Label, Place }
 import ./page
 
@@ -1166,5 +1167,106 @@ test "a copy agrees with the model for every pair of editions, whole or not" wit
     // The target may also have the drafts of a copy that was cut short.
     drafts = StrayEdition { ..source, states: each([none; 4], [:draft, :draft, :draft, :draft]) }
     check_copy_of(pages_of([source]), pages_of([target, drafts]), unlabeled: none)
+  })
+}
+
+// What has happened to "north" since the backup was made.
+type Drift = edited | edited_and_damaged | removed | damaged_in_backup
+
+test "whatever fails, a document is copied whole or not at all" with scenarios {
+  set_time_limit(300s)
+  drift = each(Drift.all)
+  with_backup(() => {
+    if drift is :edited | :edited_and_damaged { _ = run_command("put s north cd") }
+    match drift {
+      :edited => {}
+      :edited_and_damaged => garble("s", "north, edition 2, page 2")
+      :removed => _ = run_command("remove s north")
+      :damaged_in_backup => alter_page("t", "north, edition 1, page 2", raw => { raw[512] ^= 1 })
+    }
+
+    // `list` only shows the gaps that have been found, so find them before the state is recorded.
+    _ = run_command("scavenge t")
+    check_all_or_nothing("copy s t", reads: ["list t", "get t north --partial", "get t south"])
+  })
+}
+
+// Leaves "s" with a new document, an edit and a removal that "t" lacks.
+fn edit_three_documents() {
+  for command in ["put s east ab", "put s north cd", "remove s south"] {
+    expect run_command(command).exit_code == 0
+  }
+}
+
+fn texts_in(store: Str) -> List<(Int, Text)> {
+  ["east", "north", "south"].map(name => {
+    answer = run_command("get {store} {name}")
+    (answer.exit_code, answer.stdout)
+  })
+}
+
+fn expect_old_or_new(before: [(Int, Text)], after: [(Int, Text)]) {
+  for at, text in texts_in("t") { expect text == before[at] or text == after[at] }
+}
+
+test "whatever fails, each document is old or new, and a copy that passes lasts" with scenarios {
+  set_time_limit(300s)
+  reads_first = each(false, true)
+  with_backup(() => {
+    edit_three_documents()
+    (before, after, source) = (texts_in("t"), texts_in("s"), files_of("s"))
+    is_done = simulate(() => run_command("copy s t")).exit_code == 0
+    if not is_done {
+      if reads_first { expect_old_or_new(before, after) }
+      expect run_command("copy s t").exit_code == 0
+    }
+
+    scenarios.power_loss()
+    expect texts_in("t") == after and files_of("s") == source
+  })
+}
+
+test "a copy that fills TO lists what it finished, and the next one does the rest" with scenarios {
+  with_backup(() => {
+    edit_three_documents()
+    (before, after) = (texts_in("t"), texts_in("s"))
+    free_bytes = each(0..8) * 3000
+    main_host().edit_disk(disk => { disk.free_bytes = free_bytes })
+    first = run_command("copy s t")
+    expect first.exit_code == 3
+    expect_old_or_new(before, after)
+
+    main_host().edit_disk(disk => { disk.free_bytes = 1_000_000 })
+    second = run_command("copy s t")
+    expect second.exit_code == 0 and texts_in("t") == after
+    expect (first.stdout + second.stdout).starts_with(
+      "east: copied edition 1\nnorth: copied edition 2\nsouth: removed at edition 2\nchanged "
+    )
+  })
+}
+
+test "a copy and another command at once act as if one ran after the other" with scenarios {
+  set_time_limit(300s)
+  (first, second) = each(
+    ("copy s t", "copy t s"),
+    ("copy t s", "copy s t"),
+    ("copy s t", "copy s t"),
+    ("copy s t", "put s north ab"),
+    ("copy s t", "remove t west"),
+    ("put s north ab", "copy s t"),
+  )
+  with_backup(() => {
+    for command in ["put s north cd", "put t west ab"] { _ = run_command(command) }
+    check_concurrent(first, second, reads: ["list s", "list t", "get t north"])
+  })
+}
+
+test "three copies in a ring all finish" with scenarios {
+  set_time_limit(300s)
+  with_backup(() => {
+    _ = run_command("init u")
+    commands = ["copy s t", "copy t u", "copy u s"]
+    answers = simulate(only: [], () => tasks.map_index(3, at => run_command(commands[at])))
+    expect answers.all(answer => answer.exit_code == 0)
   })
 }
