@@ -1,10 +1,12 @@
 // Copies one store, the source, into another, the target.
 import io
+import system { Disk }
 import ./label { Edition, Name }
 import ./plan { Step }
 import ./scavenger { Survey }
 import ./settle { Documents }
 import ./store { Store }
+import ./volume { Volume }
 
 pub data SameStore {}
 
@@ -19,6 +21,10 @@ pub data Outcome {
   lost_editions: List<(Name, Edition)>,
   is_source_labeled: Bool,
   unsaved_reason: Text?,
+}
+
+pub spec fn Outcome.has_all_text(self) -> Bool {
+  @lost_editions.size == 0 and every _, entry in @documents { entry.has_all_text() }
 }
 
 fn pages_stat(folder: Path) -> io.Stat {
@@ -57,6 +63,22 @@ fn Outcome.new(
 }
 
 pub fn run(from: Path, to: Path, is_dry_run: Bool, edit progress: Progress) -> Outcome {
+  // Only the target is opened for writing.
+  claim before Store.open(folder) { folder == to }
+  claim never uses io.open_to_write except [Store.open]
+
+  claim if is_dry_run {
+    io.File.write_at never called
+      and io.File.resize never called
+      and Disk.truncate_and_reopen never called
+      and io.save never called
+  }
+
+  // A copy that succeeds has synced the target, even with nothing to do, and after its last write.
+  claim if succeeds and not is_dry_run {
+    io.File.sync returned _ and after Volume.overwrite returned _ { io.File.sync returned _ }
+  }
+
   (source, opened) = open_both(from, to)
   var target = opened
   target.check_writable()

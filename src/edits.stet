@@ -131,6 +131,21 @@ pub fn frees(newcomer: Entry, replaced: Edition) -> Bool {
   newcomer.is_whole() and newcomer.edition.number > replaced.number
 }
 
+// The text was read undamaged from a page with this very label.
+spec fn is_read_text(label: Label, text: [u8]) -> Bool {
+  last Volume.read(_, _, asked) returned (_, raw) and asked == label and text == page.body_of(raw)
+}
+
+spec fn has_draft(name: Name, edition: Edition, position: Int) -> Bool {
+  any write_draft(_, _, label, _) returned _ { label.is_page_of(name, edition, position) }
+}
+
+spec fn has_page(directory: Directory, name: Name, edition: Edition, position: Size) -> Bool {
+  directory.documents.get(name) is some(ours)
+    and ours.edition == edition
+    and ours.slots.has(position)
+}
+
 // Makes the edition that `theirs` lists in `source` the document's current one. If it's that
 // already, this only fills its gaps. It holds one page in memory at a time.
 pub fn copy_edition(
@@ -140,6 +155,31 @@ pub fn copy_edition(
   name: Name,
   theirs: Entry,
 ) {
+  // Each page is of that very edition, and has the text that was read under the same label.
+  claim before write_draft(_, _, label, text) {
+    label is :document(place)
+      and place.name == name
+      and place.edition == theirs.edition
+      and (place.position == cover or is_read_text(label, text))
+  }
+
+  // No label says "committed" until all that the source has is on the disk.
+  claim before Volume.stamp {
+    (every position, _ in theirs.slots {
+      has_page(old directory, name, theirs.edition, position)
+        or has_draft(name, theirs.edition, position)
+    }) and after write_draft returned _ { io.File.sync returned _ }
+  }
+
+  // The old edition is only freed for a whole one with a higher number, once that's committed.
+  claim before release_pages {
+    commit_pages returned _
+      and are_stamps_synced()
+      and theirs.has_all_text()
+      and (old directory).documents.get(name) is some(ours)
+      and theirs.edition.number > ours.edition.number
+  }
+
   var entry = Entry(theirs.edition)
   if directory.documents.get(name) is some(ours) and ours.edition == theirs.edition {
     entry = copy ours
@@ -151,6 +191,8 @@ pub fn copy_edition(
 
   var drafts = List<Hint>()
   for at, slot in take_slots(volume, edit directory.free, positions.size) {
+    invariant every done in positions[..at] { has_draft(name, theirs.edition, done) }
+
     position = positions[at]
     label = entry.label_at(name, position)
     if position == cover {

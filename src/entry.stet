@@ -45,6 +45,11 @@ pub fn Entry.is_whole(self) -> Bool {
 
 // Returns the positions, in order, of the text that `other` has and this entry lacks.
 pub fn Entry.fillable_from(self, other: Entry) -> List<Size> {
+  claim every position: Size {
+    result.has(position)
+      == (position >= 1 and other.slots.has(position) and not @slots.has(position))
+  }
+
   other.slots.keys().filter(position => position != cover and not @slots.has(position)).sorted()
 }
 

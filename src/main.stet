@@ -252,6 +252,21 @@ fn copy_exit_code(outcome: Outcome, gaps: [Text]) -> u8 {
 
 // Nothing is printed until both stores are closed, so that a slow reader doesn't hold them.
 fn copy_store(from: cli.File, to: cli.File, options: CopyOptions) -> u8 {
+  claim before backup.run(is_dry_run: is_dry_run) { is_dry_run == options.dry_run }
+  claim if succeeds {
+    last backup.run returned outcome
+      and result
+        == if outcome.unsaved_reason is not none {
+          3
+        } else if not outcome.has_all_text() {
+          4
+        } else if outcome.is_source_labeled {
+          0
+        } else {
+          5
+        }
+  }
+
   var progress = Progress {}
   outcome = backup.run(from.path(), to.path(), options.dry_run, edit progress) catch e {
     print_progress(from, to, progress)

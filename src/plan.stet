@@ -15,8 +15,30 @@ pub data Step { name: Name, edition: Edition, action: Action }
 
 pub fn Step.is_change(self) -> Bool { @action is not :keep_newer }
 
+// The target has nothing to gain from `theirs`: it has all of that text, or an edition that's no
+// older.
+spec fn is_up_to_date(target: Documents, name: Name, theirs: Entry) -> Bool {
+  target.get(name) is some(ours)
+    and if ours.edition == theirs.edition {
+      every position, _ in theirs.slots { position == 0 or ours.slots.has(position) }
+    } else {
+      not theirs.edition.is_later_than(ours.edition)
+    }
+}
+
+pub spec fn would_go_back(target: Documents, name: Name, theirs: Entry) -> Bool {
+  target.get(name) is some(ours) and ours.edition.is_later_than(theirs.edition)
+}
+
 // Returns none if there's nothing to do or to say.
 fn step_for(name: Name, theirs: Entry, target: Documents) -> Step? {
+  claim if result is some(step) { step.name == name }
+  claim if result is some(step) and step.is_change() {
+    not would_go_back(target, name, theirs)
+  } else {
+    is_up_to_date(target, name, theirs)
+  }
+
   edition = theirs.edition
   ours = target.get(name) else return Step { name, edition, action: :bring(none) }
   if ours.edition == edition {
@@ -34,6 +56,18 @@ fn step_for(name: Name, theirs: Entry, target: Documents) -> Step? {
 
 // Returns the steps in the order of their names.
 pub fn steps(source: Documents, target: Documents) -> List<Step> {
+  // No document goes back to an older edition.
+  claim every step in result {
+    source.get(step.name) is some(theirs)
+      and not (step.is_change() and would_go_back(target, step.name, theirs))
+  }
+
+  // No newer edition is passed over, and no page that could fill a gap.
+  claim every name, theirs in source {
+    is_up_to_date(target, name, theirs)
+      or any step in result { step.name == name and step.is_change() }
+  }
+
   source.keys().sorted().filter_map(name => step_for(name, source[name], target))
 }
 

@@ -79,6 +79,12 @@ spec fn lists_gaps(lines: [Text], name: Name, entry: Entry) -> Bool {
   every gap in entry.gaps() { lines.has(gap_line(name, entry.edition, gap)) }
 }
 
+fn text_gap_lines(name: Name, entry: Entry) -> List<Text> {
+  claim lists_gaps(result, name, entry) and result.is_empty() == entry.has_all_text()
+
+  entry.gaps().map(gap => gap_line(name, entry.edition, gap))
+}
+
 fn gap_lines(name: Name, entry: Entry) -> List<Text> {
   claim lists_gaps(result, name, entry)
 
@@ -87,8 +93,7 @@ fn gap_lines(name: Name, entry: Entry) -> List<Text> {
     lines.push("gap: {title(name, entry.edition)}, the cover, which has no text")
   }
 
-  for gap in entry.gaps() { lines.push(gap_line(name, entry.edition, gap)) }
-  lines
+  lines + text_gap_lines(name, entry)
 }
 
 pub fn survey_lines(survey: Survey) -> List<Text> {
@@ -160,17 +165,21 @@ pub fn step_line(step: Step) -> Text {
 
 // The lines of a scavenge's report that are about text, for the target of a copy.
 pub fn missing_text_lines(outcome: Outcome) -> List<Text> {
-  var lines = List<Text>()
-  for name in outcome.documents.keys().sorted() {
-    entry = outcome.documents[name]
-    for gap in entry.gaps() { lines.push(gap_line(name, entry.edition, gap)) }
-  }
+  claim every name, entry in outcome.documents { lists_gaps(result, name, entry) }
+  claim result.is_empty() == outcome.has_all_text()
 
-  for (name, edition) in outcome.lost_editions {
-    lines.push(lost_line(outcome.documents, name, edition))
+  var lines = List<Text>()
+  names = outcome.documents.keys().sorted()
+  for at, name in names {
+    invariant every done in names[..at] { lists_gaps(lines, done, outcome.documents[done]) }
+    invariant lines.is_empty()
+      == every done in names[..at] { outcome.documents[done].has_all_text() }
+
+    lines.append(text_gap_lines(name, outcome.documents[name]))
   }
 
   lines
+    + outcome.lost_editions.map(((name, edition)) => lost_line(outcome.documents, name, edition))
 }
 
 fn label_text(label: Label) -> Text {

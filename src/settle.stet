@@ -30,7 +30,7 @@ fn intact_place(reading: Reading) -> Place? {
 fn newest_editions(readings: [Reading]) -> Map<Name, Edition> {
   claim every reading in readings {
     if committed_place(reading) is some(place) {
-      result.get(place.name) is some(newest) and not place.edition.is_later_than(newest)
+      result.get(place.name) is some(newest) and not place.edition.outranks(newest)
     }
   }
 
@@ -142,7 +142,7 @@ pub fn settle(readings: [Reading], remembered: Documents) -> Documents {
   // Whatever is remembered, no committed document is lost, or goes back to an older edition.
   claim every reading in readings {
     if committed_place(reading) is some(place) {
-      edition_of(result, place.name) is some(edition) and not place.edition.is_later_than(edition)
+      edition_of(result, place.name) is some(edition) and not place.edition.outranks(edition)
     }
   }
 
@@ -159,7 +159,7 @@ pub fn settle(readings: [Reading], remembered: Documents) -> Documents {
   // Older text never takes the place of text that's lost where the directory said it was.
   claim every name, known in remembered {
     if known.edition.size > 0 and has_no_label_left(known, readings) {
-      edition_of(result, name) is some(edition) and not known.edition.is_later_than(edition)
+      edition_of(result, name) is some(edition) and not known.edition.outranks(edition)
     }
   }
 

@@ -427,6 +427,16 @@ fn Store.try_change(
 // Copies the edition that `theirs` lists in `source`, or fills its gaps from there. A run of these
 // begins and ends with a `repair`, so the directory is right, and isn't saved for each document.
 pub fn Store.receive(edit self, source: Store, name: Name, theirs: Entry) {
+  // No page of another document is given up or written over.
+  claim before Volume.overwrite(holder: holder) { may_edit(name, holder) }
+  claim before Volume.cut_off(holders: holders) {
+    every holder in holders { may_edit(name, holder) }
+  }
+
+  claim if succeeds {
+    after Volume.overwrite returned _ { io.File.sync returned _ }
+  }
+
   // The anchor goes first, as in an edit.
   if @trust is :anchored(label) {
     anchor = Hint { slot: @directory.anchor, label }
