@@ -73,7 +73,8 @@
 - A copy's `gap:` lines leave out lost covers, which aren't text. They include an edition that only
   TO's directory had, unless the copy brought that edition or a newer one.
 - A copy warns of each old edition that it keeps, unless that's a removal, which has no text.
-- Two folders are one store if they have the same `pages` file, even by a hard link.
+- Two folders are one store if they have the same `pages` file, even by a hard link. If `pages`
+  is a symbolic link that leads out of its folder, no command may open it, so `copy` exits with 3.
 - A TO that's read-only makes `copy` exit with 3, even with nothing to do, or with `--dry-run`. A dry
   run can't foresee any other failure to write, such as a full drive.
 - A copy stops with 3 at the first write that fails, or if a page that it has just checked goes bad.
