@@ -1,8 +1,9 @@
 # Notes
 
 ## Open questions
-1. Should `copy` exit with 3 if only TO's directory can't be saved? It does, as `scavenge` does,
-   since the ticket gives 3 for a file that can't be written. The documents are copied all the same.
+1. Should `--clear` also free a slot with two labels that disagree, if one of them names a committed
+   edition that a scavenge would keep? It leaves that slot and says why. Freeing it would break rule
+   3, and rule 13 too: if a power cut tore the write, the label that's left would be believed.
 
 ## Rules that must always hold
 1. Erasing every directory page loses no committed document.
@@ -22,6 +23,9 @@
 11. If a copy exits with 0, TO has every document of FROM whole, at that edition or a newer one, even
     after a power cut. If it's cut short, each document in TO has its old edition, or all that FROM
     has of the new one.
+12. No unreadable slot is freed unless I give `--clear`, and none while text is missing.
+13. After `--clear`, every document reads as it would after a plain scavenge, even if the power is
+    cut.
 
 ## Other rules
 - A name has from 1 to 255 bytes, since it has to fit in a label. Names are compared byte for byte,
@@ -50,8 +54,15 @@
 - `--older` reads every label, and goes by the edition that a scavenge would let stand. It ranks
   editions as above, ties included. Any page counts, even a damaged one, a cover or one that a
   scavenge would free, so an edition with gaps or no text can hide a whole one that's older still.
-- A page with no readable label, or with labels of two owners, is never reused, and every scavenge
-  lists it. A power cut can leave some. A slot of zeros is listed once and then reused.
+- A page that the drive can't read, that has no readable label, or that has labels of two owners, is
+  unreadable. Every scavenge lists it, and it isn't reused, until `--clear` frees it. A power cut
+  can leave some. A slot of zeros is listed once and then reused.
+- `--clear` finishes a plain scavenge and prints its report before it frees a slot, so a run that's
+  cut short can't hide damage. If that scavenge can't save the directory, it clears nothing.
+- For `--clear`, text is missing whenever a plain scavenge would exit with 4. That includes a lost
+  edition that's reported only once.
+- `--clear` stops with 3, and prints no count, if a slot that it listed turns out to have a label
+  after all, or if one that it has written still can't be read.
 - A lost cover is listed as a gap and made again. It has no text, so it's no reason to exit with 4.
 - A document that only the directory remembers stays listed, as one long gap, until it's put again
   or removed. So does a newer edition that has text, if all its slots are unreadable or blank. A
@@ -66,7 +77,8 @@
 - `get`, `list` and `scavenge` give their answers even on a drive that's full or read-only. A
   directory that can't be saved is only a warning, except that `scavenge` and `copy` exit with 3.
 - Free slots are reused, but the file only shrinks when they're at its end.
-- Commands on one store wait for each other. A copy holds both of its stores until it's done.
+- Commands on one store wait for each other. A copy holds both of its stores until it's done, and a
+  `--clear` that finds no text missing holds its store while it prints its report.
 - A copy scavenges TO first, and again last if it changed a document. So it uses up TO's one listing
   of a blank slot or a lost edition, but never FROM's. What it found in each store before it began
   goes to standard error.
