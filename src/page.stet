@@ -55,6 +55,13 @@ fn tag_on(raw: [u8], side: Side) -> Tag? {
   bytes.try_decode_at<Tag>(sector, edit at)
 }
 
+// Returns what each side says, whether or not it can be believed.
+pub fn tags_on(raw: [u8]) -> List<Tag> {
+  require raw.size == page_size
+
+  Side.all.filter_map(side => tag_on(raw, side))
+}
+
 // Returns a page's body, with the zeros that pad it.
 pub fn body_of(raw: [u8]) -> [u8] {
   require raw.size == page_size

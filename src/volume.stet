@@ -3,7 +3,7 @@
 import file_details
 import io
 import system { Disk, FsError }
-import ./label { Label }
+import ./label { Label, Tag }
 import ./page { Page, Reading, page_size }
 
 // Where a page lies in the file, counted in pages.
@@ -162,7 +162,10 @@ pub fn Volume.overwrite(edit self, slot: Slot, holder: Label, data: [u8], offset
 
   @check_writable()
   check_holder(@file, slot, holder)
-  at = slot * page_size + offset
+  @write(slot * page_size + offset, data)
+}
+
+fn Volume.write(edit self, at: Size, data: [u8]) {
   @unsynced.push((at, data.size))
   @file.write_at(at, data) catch e {
     @undo_growth() catch _ {}  // The first failure is the one to report.
@@ -182,6 +185,21 @@ pub fn Volume.stamp(edit self, slot: Slot, label: Label) {
 // Frees a slot that's vacant or is labeled `holder`.
 pub fn Volume.release(edit self, slot: Slot, holder: Label) {
   @overwrite(slot, holder, page.encode(:free, "", is_committed: true))
+}
+
+// Returns the labels in an unreadable slot. It has none, or else two that disagree. Fails if the
+// slot now holds a page that can be read.
+pub fn Volume.disputed_tags(self, slot: Slot) -> List<Tag> {
+  raw = read_slots(@file, slot, 1) else return []
+  if page.decode(raw) is :labeled(_) { fail WrongHint { slot } }
+  page.tags_on(raw)
+}
+
+// Frees a slot that's still unreadable, and has no label but those in `given_up`.
+pub fn Volume.clear(edit self, slot: Slot, given_up: [Tag]) {
+  @check_writable()
+  if @disputed_tags(slot).any(tag => not given_up.has(tag)) { fail WrongHint { slot } }
+  @write(slot * page_size, page.encode(:free, "", is_committed: true))
 }
 
 // Cuts off the slots from `first` on. Each has to be vacant or have its label in `holders`.

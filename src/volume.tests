@@ -101,6 +101,35 @@ test "a page that the drive can't read is neither handed out, overwritten nor cu
   expect Fs.files["pages"] == page_of("a")
 }
 
+test "a slot is cleared if it's garbled, cut short, or can't be read by the drive" {
+  var volume = volume_of([List.filled(page_size, u8(1)), page_of("a"), page_of("b"), [1]])
+  with Disk = BadSectors { slots: [1] } {
+    for slot in [0, 1, 3] { volume.clear(slot, []) }
+  }
+
+  expect volume.scan() == [settled(:free), settled(:free), settled(label_of("b")), settled(:free)]
+}
+
+test "a slot isn't cleared if it holds a page, even a damaged one with one label" {
+  var raw = page_of("a")
+  raw[..each(0, 512, 3584)].fill(1)
+  var volume = volume_of([raw])
+  expect volume.clear(0, each([], page.tags_on(raw))) fails WrongHint { slot: 0 }
+  expect Fs.files["pages"] == raw
+}
+
+test "a slot with two owners is cleared only if both are given up" {
+  mixed = concat([page_of("a")[..512], page_of("b")[512..]])
+  var volume = volume_of([mixed])
+  tags = volume.disputed_tags(0)
+  expect tags.map(tag => copy tag.label) == [label_of("a"), label_of("b")]
+  expect volume.clear(0, each(tags[..0], tags[..1], tags[1..])) fails WrongHint { slot: 0 }
+  expect Fs.files["pages"] == mixed
+
+  volume.clear(0, tags)
+  expect volume.scan() == [settled(:free)]
+}
+
 test "a last page that's cut short has a slot, and keeps its owner" {
   volume = volume_of([page_of("a"), page_of("b").first_items(514)])
   expect volume.scan() == [
