@@ -11,7 +11,14 @@ import ./store { Document, EditMode, NoOlderEdition, NoSuchDocument, RefusedPut,
 import ./volume { Volume, WrongHint }
 
 // Pages change only by way of the functions that check them first, or that undo a failed write.
-claim never uses io.File.write_at except [Volume.overwrite, volume.rewrite, io.save, io.save_new]
+claim never uses io.File.write_at except [
+  Volume.overwrite,
+  Volume.clear,
+  volume.rewrite,
+  io.save,
+  io.save_new,
+]
+
 claim never uses io.File.resize except [Volume.cut_off]
 claim never uses Disk.truncate_and_reopen except [Volume.undo_growth]
 claim never uses io.save except [Store.publish]
@@ -34,10 +41,12 @@ claim never uses Volume.overwrite except [
   Store.try_change,
   Store.receive,
   Survey.repair,
+  Store.clear,
   Store.publish,
 ]
 
-claim never uses Volume.cut_off except [Store.try_change, Store.receive, Survey.repair]
+claim never uses Volume.cut_off except [Store.try_change, Store.receive, Survey.repair, Store.clear]
+claim never uses Volume.clear except [Store.clear]
 
 // Keeps documents in pages that name their owners, so that any directory can be rebuilt.
 type Command =
@@ -46,7 +55,7 @@ type Command =
   | get(store: cli.File, name: Name, GetOptions)  // print a document
   | list(store: cli.File)  // list the documents
   | remove(store: cli.File, name: Name)  // remove a document
-  | scavenge(store: cli.File)  // rebuild the directory, and list any gaps
+  | scavenge(store: cli.File, ScavengeOptions)  // rebuild the directory, and list any gaps
   | copy(from: cli.File, to: cli.File, CopyOptions)  // update another store, and fill its gaps
   | labels(store: cli.File)  // print each page's label, changing nothing
 
@@ -59,6 +68,10 @@ data GetOptions {
   older: Bool,    // print the newest edition that's left from before the current one
 }
 
+data ScavengeOptions {
+  clear: Bool,  // also free the unreadable slots, unless text is missing; this can't be undone
+}
+
 data CopyOptions {
   dry_run: Bool,  // print what would happen, and write to neither store
 }
@@ -66,6 +79,7 @@ data CopyOptions {
 Command is cli.Cli
 PutOptions is cli.Cli
 GetOptions is cli.Cli
+ScavengeOptions is cli.Cli
 CopyOptions is cli.Cli
 
 const no_such_document: u8 = 1
@@ -210,14 +224,38 @@ fn scavenge_exit_code(survey: Survey, is_saved: Bool) -> u8 {
   if survey.unreadable.is_empty() and survey.blank.is_empty() { 0 } else { label_is_missing }
 }
 
-fn scavenge(folder: cli.File) -> u8 {
+// Returns whether the directory was saved afterward.
+fn clear_slots(take store: Store, survey: Survey) -> Bool {
+  proved require not survey.has_lost_text()
+
+  // The report goes out first. If the run were cut short, no later one could list these slots.
+  print_lines(report.survey_lines(survey))
+  cleared = store.clear(survey)
+  is_saved = store.unsaved_reason is none
+  close(store)
+  if is_saved { print_lines([report.cleared_line(cleared.size)]) }
+  is_saved
+}
+
+fn scavenge(folder: cli.File, options: ScavengeOptions) -> u8 {
   claim if succeeds { result == 3 or io.save returned _ }
   claim if succeeds {
     last Store.check returned (survey, is_saved) and result == scavenge_exit_code(survey, is_saved)
   }
 
-  (survey, is_saved) = with_store(folder, store => store.check())
-  print_lines(report.survey_lines(survey))
+  var store = Store.open(folder.path())
+  (survey, is_saved) = store.check()
+  if options.clear and is_saved and not survey.has_lost_text() {
+    if not clear_slots(store, survey) { return file_failure }
+  } else {
+    close(store)
+    print_lines(report.survey_lines(survey))
+    if options.clear and survey.has_lost_text() {
+      warn("nothing was cleared, as text is missing")
+      if is_saved { print_lines([report.cleared_line(0)]) }
+    }
+  }
+
   code = scavenge_exit_code(survey, is_saved)
   if code == label_is_missing { warn(label_warning) }
   code
@@ -294,7 +332,7 @@ fn run(command: Command) -> u8 {
       print_lines(entries.map(((name, entry)) => report.list_line(name, entry)))
     }
     :remove(folder, name) => with_store(folder, store => store.remove(name))
-    :scavenge(folder) => return scavenge(folder)
+    :scavenge(folder, options) => return scavenge(folder, options)
     :copy(from, to, options) => return copy_store(from, to, options)
     :labels(folder) => {
       readings = Volume.open(store.pages_in(folder.path())).scan()

@@ -1270,3 +1270,145 @@ test "three copies in a ring all finish" with scenarios {
     expect answers.all(answer => answer.exit_code == 0)
   })
 }
+
+const refusal_to_clear = "nothing was cleared, as text is missing"
+
+// The answer of a scavenge that lists a slot with no label, and finds no text missing.
+fn warned(stdout: Text) -> CommandResult {
+  CommandResult { exit_code: 5, stdout, stderr: notes([loss_warning]) }
+}
+
+test "the ticket's cases for --clear" with scenarios {
+  scenarios.run(main, autostart: false, () => {
+    write_file("s/pages", "scribble")
+    write_file("t/pages", "")
+    expect run_command("scavenge s --clear")
+      == warned("read 1 page and found 0 documents\nunreadable: slot 0\ncleared 1 slot\n")
+    expect run_command("scavenge s --clear")
+      == printed("read 1 page and found 0 documents\ncleared 0 slots\n")
+    expect run_command("put t p", input: "Ada Byron, 1815-1852\n") == CommandResult {
+      stdout: "p is at edition 1\n",
+      stderr: notes([
+        "scavenging, as the directory was missing or damaged",
+        "read 0 pages and found 0 documents",
+      ]),
+    }
+
+    expect run_command("copy t s") == printed("p: copied edition 1\nchanged 1 document\n")
+
+    write_file("s/pages", "scribble")
+    stdout = """
+      read 1 page and found 1 document
+      gap: p, edition 1, the cover, which has no text
+      gap: p, edition 1, page 1, bytes 1-21
+      unreadable: slot 0
+      cleared 0 slots
+
+      """
+    expect run_command("scavenge s --clear")
+      == CommandResult { exit_code: 4, stdout, stderr: notes([refusal_to_clear]) }
+
+    healing = run_command("copy t s")
+    expect healing.exit_code == 0
+    expect healing.stdout == "p: filled 1 page of edition 1\nchanged 1 document\n"
+    expect run_command("scavenge s --clear")
+      == warned("read 4 pages and found 1 document\nunreadable: slot 0\ncleared 1 slot\n")
+    expect run_command("copy s t") == printed("changed 0 documents\n")
+  })
+}
+
+// The same start, but slots 1 and 2 of "s" are unreadable, and its gap has been filled from "t".
+fn with_healed_store(scene: fn()) {
+  with_backup(() => {
+    fill_slots(1, 2, 0xff)
+    expect run_command("copy t s").exit_code == 0
+    scene()
+  })
+}
+
+const healed_report = "read 9 pages and found 2 documents\nunreadable: slots 1-2\n"
+
+test "only --clear frees unreadable slots, and they're then reused" with scenarios {
+  with_healed_store(() => {
+    for command in ["scavenge s", "copy t s", "list s"] { _ = run_command(command) }
+    expect run_command("scavenge s") == warned(healed_report)
+    expect run_command("scavenge s --clear") == warned("{healed_report}cleared 2 slots\n")
+
+    // The directory is right, so neither of these has to scavenge.
+    expect run_command("list s").stderr == ""
+    expect run_command("put s west", input: "Bea\n") == printed("west is at edition 1\n")
+    expect run_command("labels s").stdout.lines()[1..3].join("; ")
+      == "1\twest, edition 1, cover; 2\twest, edition 1, page 1 of 1"
+    expect run_command("scavenge s") == printed("read 9 pages and found 3 documents\n")
+  })
+}
+
+test "a lost cover doesn't stop --clear, and blank slots aren't counted" with scenarios {
+  with_tool(() => {
+    fill_slots(0, 1, 0xff)
+    fill_slots(4, 1, 0)
+    expect run_command("scavenge s --clear") == warned("""
+      read 7 pages and found 2 documents
+      gap: north, edition 1, the cover, which has no text
+      gap: south, edition 1, the cover, which has no text
+      unreadable: slot 0
+      blank: slot 4
+      cleared 1 slot
+
+      """)
+    expect run_command("scavenge s") == printed("read 9 pages and found 2 documents\n")
+  })
+}
+
+test "an edition that only the directory had stops --clear" with scenarios {
+  with_healed_store(() => {
+    backup = pages_file()
+    _ = run_command(each("put s north cd", "remove s north"))
+    write_file("s/pages", backup)
+    answer = run_command("scavenge s --clear")
+    expect answer.exit_code == 4 and answer.stderr == notes([refusal_to_clear])
+    expect answer.stdout.ends_with("edition 1 stands\nunreadable: slots 1-2\ncleared 0 slots\n")
+    expect pages_file() == backup
+  })
+}
+
+fn restore_files(files: [List<u8>?]) {
+  for at, name in ["pages", "directory"] {
+    if files[at] is some(saved) { write_file("s/{name}", saved) } else { remove_file("s/{name}") }
+  }
+}
+
+test "whatever is damaged, --clear differs from a plain scavenge only in the unreadable slots" (
+  damages: [SlotState?; 9],
+  strays: List<StrayEdition>,
+  keeps_directory: Bool,
+) with scenarios {
+  with_healed_store(() => {
+    for slot, state in damages {
+      if state is some(:blank) { fill_slots(slot, 1, 0) }
+      if state is some(:garbled) { fill_slots(slot, 1, 0xff) }
+    }
+
+    write_file("s/pages", pages_file() + pages_of(strays).flat_map(stray => stray.bytes()))
+    if not keeps_directory { remove_file("s/directory") }
+    damaged = files_of("s")
+    plain = run_command("scavenge s")
+    (scavenged, documents, view) = (files_of("s"), document_pages("s"), reader_view())
+
+    restore_files(damaged)
+    answer = run_command("scavenge s --clear")
+    expect answer.exit_code == plain.exit_code
+    if plain.exit_code == 4 {
+      expect answer.stdout == "{plain.stdout}cleared 0 slots\n"
+      expect answer.stderr == notes([refusal_to_clear]) and files_of("s") == scavenged
+      return
+    }
+
+    count = listed_slots(plain.stdout, "unreadable").size
+    expect answer.stdout
+      == "{plain.stdout}cleared {count} slot{if count == 1 { "" } else { "s" }}\n"
+    expect answer.stderr == plain.stderr
+    expect document_pages("s") == documents and reader_view() == view
+    expect run_command("scavenge s").exit_code == 0
+  })
+}

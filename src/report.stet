@@ -151,6 +151,8 @@ fn other_findings(survey: Survey) -> List<Text> {
   lines
 }
 
+pub fn cleared_line(count: Size) -> Text { "cleared {count.with_noun("slot", "slots")}" }
+
 pub fn step_line(step: Step) -> Text {
   edition = "edition {step.edition.number}"
   deed = match step.action {

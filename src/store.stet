@@ -130,6 +130,37 @@ pub fn Store.repair(edit self, survey: Survey) {
   @publish()
 }
 
+// Frees the unreadable slots that a scavenge has just listed, and returns them.
+pub fn Store.clear(edit self, survey: Survey) -> List<Slot> {
+  proved require not survey.has_lost_text()
+
+  // A page that has come back may show that text is missing, so all are read before any is written.
+  for slot in survey.unreadable { _ = @volume.disputed_tags(slot) }
+  if survey.unreadable.is_empty() { return [] }
+
+  @release_anchor()
+  for slot in survey.unreadable { @volume.clear(slot, []) }
+  @volume.sync()
+
+  // A write doesn't cure every bad sector.
+  for slot in survey.unreadable { _ = @volume.read(slot, :free) }
+
+  @directory.unreadable.clear()
+  @directory.free.extend(survey.unreadable)
+  edits.release_pages(edit @volume, edit @directory.free, [])
+  @publish()
+  survey.unreadable
+}
+
+// This goes before any other change, so that the next run scavenges if this one stops.
+fn Store.release_anchor(edit self) {
+  if @trust is :anchored(label) {
+    anchor = Hint { slot: @directory.anchor, label }
+    @trust = :doubted(:stale_directory)
+    edits.release_pages(edit @volume, edit @directory.free, [anchor])
+  }
+}
+
 // Anchors the directory and saves it. Every change to the pages ends with this.
 fn Store.publish(edit self) {
   claim before Volume.overwrite(holder: holder) { holder is :free }
@@ -437,12 +468,6 @@ pub fn Store.receive(edit self, source: Store, name: Name, theirs: Entry) {
     after Volume.overwrite returned _ { io.File.sync returned _ }
   }
 
-  // The anchor goes first, as in an edit.
-  if @trust is :anchored(label) {
-    anchor = Hint { slot: @directory.anchor, label }
-    @trust = :doubted(:stale_directory)
-    edits.release_pages(edit @volume, edit @directory.free, [anchor])
-  }
-
+  @release_anchor()
   edits.copy_edition(edit @volume, edit @directory, source.volume, name, theirs)
 }
