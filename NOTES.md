@@ -1,9 +1,9 @@
 # Notes
 
 ## Open questions
-1. Should `--clear` also free a slot with two labels that disagree, if one of them names a committed
-   edition that a scavenge would keep? It leaves that slot and says why. Freeing it would break rule
-   3, and rule 13 too: if a power cut tore the write, the label that's left would be believed.
+1. Should `--clear` also free a slot with two labels that disagree, if one of them names a page
+   that a scavenge would keep? It leaves that slot and says why. Freeing it would break rule 3, and
+   rule 13 too: if a power cut tore the write, the label that's left would be believed.
 
 ## Rules that must always hold
 1. Erasing every directory page loses no committed document.

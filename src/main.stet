@@ -230,10 +230,11 @@ fn clear_slots(take store: Store, survey: Survey) -> Bool {
 
   // The report goes out first. If the run were cut short, no later one could list these slots.
   print_lines(report.survey_lines(survey))
-  cleared = store.clear(survey)
+  clearing = store.clear(survey)
   is_saved = store.unsaved_reason is none
   close(store)
-  if is_saved { print_lines([report.cleared_line(cleared.size)]) }
+  for slot, place in clearing.kept { warn(report.uncleared_text(slot, place)) }
+  if is_saved { print_lines([report.cleared_line(clearing.count)]) }
   is_saved
 }
 

@@ -1412,3 +1412,56 @@ test "whatever is damaged, --clear differs from a plain scavenge only in the unr
     expect run_command("scavenge s").exit_code == 0
   })
 }
+
+// A slot that has the front label of one page, and the rest of another.
+fn disputed(front: [u8], back: [u8]) -> List<u8> { concat([front[..512], back[512..]]) }
+
+test "--clear keeps a slot that names a lost edition, until that document is put" with scenarios {
+  with_healed_store(() => {
+    _ = run_command("put t west", input: "Bea\n")
+    west = copy document_pages("t")[7].1
+    south = copy pages_file()[5 * 4096..6 * 4096]
+    slot = each(disputed(west, south), disputed(south, west))
+    write_file("s/pages", pages_file() + slot)
+    kept =
+      "slot 9 wasn't cleared, as one of its two labels names west, edition 1, which may be lost"
+    for (listed, count) in [("slots 1-2, slot 9", 2), ("slot 9", 0)] {
+      expect run_command("scavenge s --clear") == CommandResult {
+        exit_code: 5,
+        stdout: "read 10 pages and found 2 documents\nunreadable: {listed}\ncleared {count} slots\n",
+        stderr: notes([kept, loss_warning]),
+      }
+    }
+
+    expect pages_file()[9 * 4096..] == slot
+    _ = run_command("copy t s")
+    expect run_command("scavenge s --clear").stdout.ends_with("slot 9\ncleared 1 slot\n")
+    expect run_command("scavenge s").exit_code == 0
+  })
+}
+
+test "a slot with two labels is cleared just if a scavenge would free a page with either"
+    with scenarios {
+  set_time_limit(300s)
+  scenarios.run(main, autostart: false, () => {
+    version = each(Version.all)
+    states: [PageState?; 4] = [:committed, :committed, :committed, :committed]
+    standing = pages_of([StrayEdition { version, states }]).flat_map(stray => stray.bytes())
+    stray = StrayPage { version: each(Version.all), choice: 0, state: each(:committed, :draft) }
+    slot = disputed(stray.bytes(), page.encode(:directory(0, 0), "", is_committed: true))
+    write_file("s/pages", standing + slot)
+    answer = run_command("scavenge s --clear")
+    is_cleared = answer.stdout.ends_with("cleared 1 slot\n")
+    expect answer.exit_code == 5 and pages_file().contains(slot) == not is_cleared
+
+    // Here a torn write has left just the one label.
+    write_file("s/pages", standing + disputed(stray.bytes(), List.filled(4096, u8(0))))
+    remove_file("s/directory")
+    _ = run_command("scavenge s")
+    if stray.version == version {
+      expect is_cleared
+    } else {
+      expect is_cleared == (document_pages("s").flat_map(((_, raw)) => copy raw) == standing)
+    }
+  })
+}

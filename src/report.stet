@@ -2,7 +2,7 @@
 import printf
 import ./backup { Outcome }
 import ./entry { Entry, Gap }
-import ./label { Edition, Label, Name, body_size, cover }
+import ./label { Edition, Label, Name, Place, body_size, cover }
 import ./page { Reading }
 import ./plan { Step }
 import ./scavenger { Survey }
@@ -152,6 +152,11 @@ fn other_findings(survey: Survey) -> List<Text> {
 }
 
 pub fn cleared_line(count: Size) -> Text { "cleared {count.with_noun("slot", "slots")}" }
+
+pub fn uncleared_text(slot: Slot, place: Place) -> Text {
+  owner = title(place.name, place.edition)
+  "slot {slot} wasn't cleared, as one of its two labels names {owner}, which may be lost"
+}
 
 pub fn step_line(step: Step) -> Text {
   edition = "edition {step.edition.number}"

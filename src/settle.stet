@@ -1,7 +1,7 @@
 // The scavenger's decisions: given every label, which edition of each document stands, which page
 // holds each of its positions, and which pages can go.
 import ./entry { Entry }
-import ./label { Edition, Name, Place }
+import ./label { Edition, Name, Place, Tag }
 import ./page { Page, Reading }
 import ./volume { Slot }
 
@@ -247,4 +247,17 @@ pub fn is_leftover(place: Place, slot: Slot, documents: Documents) -> Bool {
 // another store. Its author didn't choose to give that text up, so it's kept for salvage.
 pub fn was_replaced_unseen(edition: Edition, standing: Edition) -> Bool {
   standing.outranks(edition) and edition.number >= standing.number
+}
+
+// Returns the place that one of a slot's two disputed labels names, unless a scavenge would free a
+// page that had this label alone. A torn write over the other label would leave just such a page.
+pub fn place_to_keep(tag: Tag, documents: Documents) -> Place? {
+  :document(place) = tag.label else return none
+  is_kept = match documents.get(place.name) {
+    some(standing) if not place.edition.outranks(standing.edition) =>
+      was_replaced_unseen(place.edition, standing.edition)
+    else => tag.is_committed
+  }
+
+  if is_kept { place } else { none }
 }

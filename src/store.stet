@@ -4,7 +4,7 @@ import xxh
 import ./directory { Directory }
 import ./edits { Hint }
 import ./entry { Entry, Gap }
-import ./label { Edition, Label, Name, body_size, cover }
+import ./label { Edition, Label, Name, Place, Tag, body_size, cover }
 import ./page
 import ./scavenger { Survey }
 import ./settle
@@ -12,6 +12,9 @@ import ./volume { Slot, Volume, WrongHint }
 
 pub type Cause = requested | no_directory | stale_directory | wrong_hint(Slot)
 pub data Scavenge { cause: Cause, survey: Survey }
+
+// How many unreadable slots were freed, and those that weren't, with the place that a label names.
+pub data Clearing { count: Size, kept: Map<Slot, Place> }
 
 pub type Piece = text(List<u8>) | gap(Gap)
 
@@ -130,26 +133,34 @@ pub fn Store.repair(edit self, survey: Survey) {
   @publish()
 }
 
-// Frees the unreadable slots that a scavenge has just listed, and returns them.
-pub fn Store.clear(edit self, survey: Survey) -> List<Slot> {
+// Frees the unreadable slots that a scavenge has just listed.
+pub fn Store.clear(edit self, survey: Survey) -> Clearing {
   proved require not survey.has_lost_text()
 
   // A page that has come back may show that text is missing, so all are read before any is written.
-  for slot in survey.unreadable { _ = @volume.disputed_tags(slot) }
-  if survey.unreadable.is_empty() { return [] }
+  var spare = Map<Slot, List<Tag>>(), kept = Map<Slot, Place>()
+  for slot in survey.unreadable {
+    tags = @volume.disputed_tags(slot)
+    match tags.filter_map(tag => settle.place_to_keep(tag, survey.documents)).first() {
+      some(place) => kept[slot] = place
+      none => spare[slot] = tags
+    }
+  }
+
+  if spare.is_empty() { return Clearing { count: 0, kept } }
 
   @release_anchor()
-  for slot in survey.unreadable { @volume.clear(slot, []) }
+  for slot, tags in spare { @volume.clear(slot, tags) }
   @volume.sync()
 
   // A write doesn't cure every bad sector.
-  for slot in survey.unreadable { _ = @volume.read(slot, :free) }
+  for slot, _ in spare { _ = @volume.read(slot, :free) }
 
-  @directory.unreadable.clear()
-  @directory.free.extend(survey.unreadable)
+  @directory.unreadable = kept.keys()
+  @directory.free.append(spare.keys())
   edits.release_pages(edit @volume, edit @directory.free, [])
   @publish()
-  survey.unreadable
+  Clearing { count: spare.size, kept }
 }
 
 // This goes before any other change, so that the next run scavenges if this one stops.
