@@ -1465,3 +1465,70 @@ test "a slot with two labels is cleared just if a scavenge would free a page wit
     }
   })
 }
+
+test "whatever fails, --clear loses no text, hides no damage, and can be finished" with scenarios {
+  set_time_limit(300s)
+  with_healed_store(() => {
+    view = reader_view()
+    answer = simulate(() => run_command("scavenge s --clear"))
+    is_done = answer.stdout.contains("cleared")
+    if is_done { expect answer.stdout == "{healed_report}cleared 2 slots\n" }
+    is_output_lost = answer.stderr.contains("standard output")
+    was_stopped = answer.exit_code is 137 | 143
+    if not was_stopped {
+      expect answer.exit_code == if is_done and not is_output_lost { 5 } else { 3 }
+    }
+
+    scenarios.power_loss()
+    expect reader_view() == view
+    again = run_command("scavenge s --clear")
+    listed = listed_slots(answer.stdout + again.stdout, "unreadable")
+    expect listed.has(1) and listed.has(2)
+    if is_done { expect again.exit_code == 0 }
+    expect run_command("scavenge s").exit_code == 0 and reader_view() == view
+  })
+}
+
+test "--clear exits with 3 and prints no count if any of its writes fails" with scenarios {
+  set_time_limit(300s)
+  with_healed_store(() => {
+    changes = each(0..=30)
+    mode = file_details.metadata("s/directory", follow: false)?.mode
+    main_host().edit_disk(disk => { disk.failing_changes = [changes] })
+    answer = run_command("scavenge s --clear")
+    var has_failed = false
+    main_host().edit_disk(disk => { has_failed = disk.failing_changes.is_empty() })
+
+    // A save goes on if all that fails is copying the old file's mode, which is no write.
+    if file_details.metadata("s/directory", follow: false)?.mode != mode { has_failed = false }
+    expect answer.exit_code == if has_failed { 3 } else { 5 }
+    expect answer.stdout == healed_report + if has_failed { "" } else { "cleared 2 slots\n" }
+
+    // The last choice is past the last write, so none is left out.
+    if changes == 30 { expect not has_failed }
+  })
+}
+
+test "--clear frees nothing in a store whose directory can't be saved" with scenarios {
+  with_healed_store(() => {
+    has_gap = each(false, true)
+    if has_gap { fill_slots(5, 1, 0xff) }
+    if each(true, false) {
+      file_details.chmod("s/pages", 0o444)
+    } else {
+      remove_file("s/directory")
+      file_details.make_symlink("pages", "s/directory")
+    }
+
+    answer = run_command("scavenge s --clear")
+    expect answer.exit_code == 3 and not answer.stdout.contains("cleared")
+    expect answer.stderr.contains(refusal_to_clear) == has_gap
+    expect pages_file()[4096..3 * 4096].all(byte => byte == 0xff)
+  })
+}
+
+test "--clear and another command at once act as if one ran after the other" with scenarios {
+  set_time_limit(300s)
+  other = each("scavenge s --clear", "put s west cd", "remove s north", "copy s t")
+  with_healed_store(() => check_concurrent("scavenge s --clear", other, reads: reads))
+}

@@ -574,3 +574,79 @@ test "an edit survives a fault, and then another in the recovery" (
   io.remove("s/directory")
   expect pieces_of("a") == found and pieces_of("b") == whole(before)
 }
+
+fn check_and_clear() -> Size {
+  var store = Store.open("s")
+  (survey, is_saved) = store.check()
+  if not is_saved or survey.has_lost_text() { fail io.error("s", :other) }
+  store.clear(survey).count
+}
+
+fn page_in(slot: Slot) -> List<u8> { copy Fs.files["s/pages"][slot * 4096..(slot + 1) * 4096] }
+
+test "clearing changes no document, whatever fails, and another run finishes it" (
+  first: Fault,
+  second: Fault,
+  erases_directory: Bool,
+) {
+  create()
+  for name in ["a", "b"] { _ = put(name, "one") }
+  (old_a, old_b) = (page_in(1), page_in(3))
+  _ = put("a", "two")
+  remove("b")
+  check()
+  store = Store.open("s")
+  standing = store.directory.documents["a"]
+  current = page_in(standing.slots[1])
+  newer = Entry(Edition { ..standing.edition, number: 3 })
+  lost = page.encode(newer.label_at("a", 1), "new", is_committed: true)
+  garbage = List.filled(4096, u8(0x55))
+
+  // Only the last of these has to be kept.
+  var pages = copy Fs.files["s/pages"]
+  for (front, back) in [(garbage, garbage), (old_a, old_b), (old_b, current), (old_a, lost)] {
+    pages.extend(concat([front[..512], back[512..]]))
+  }
+
+  io.save("s/pages", pages + garbage)
+  Disk.garbles_torn_writes = true
+  for fault in [first, second] {
+    _ = survives(fault, () => { _ = check_and_clear() })
+  }
+
+  if erases_directory { io.remove("s/directory") }
+  expect pieces_of("a") == whole("two") and pieces_of("b") is none
+  _ = check_and_clear()
+  expect Store.open("s").inspect().unreadable == [pages.size / 4096 - 1]
+}
+
+test "nothing is cleared if a page has come back since the scavenge" {
+  create()
+  _ = put("a", "text")
+  healthy = page_in(1)
+  Fs.files["s/directory"] = []
+  Fs.files["s/pages"][..2 * 4096].fill(0x55)
+  var store = Store.open("s")
+  (survey, _) = store.check()
+  expect survey.unreadable == [0, 1] and not survey.has_lost_text()
+
+  Fs.files["s/pages"][4096..2 * 4096].copy_from(healthy)
+  before = copy Fs.files["s/pages"]
+  expect store.clear(survey) fails WrongHint { slot: 1 }
+  expect Fs.files["s/pages"] == before
+}
+
+test "a slot that's still unreadable after it's written doesn't count as cleared" {
+  create()
+  for name in ["a", "b", "c"] { _ = put(name, "") }
+  Fs.files["s/pages"][..2 * 4096].fill(0x55)
+  var store = Store.open("s")
+  (survey, _) = store.check()
+
+  // The anchor is freed first, so the third write is that of slot 1.
+  with Disk = FailingSlot { slot: 1, writes_left: 3 } {
+    expect store.clear(survey) fails WrongHint { slot: 1 }
+  }
+
+  expect store.inspect().unreadable == [1]
+}
