@@ -1,5 +1,6 @@
 #!/bin/sh
 # Backs up 300 documents and one of 100 MB, damages both stores, and heals each from the other.
+# Then it clears the unreadable slots, so that both pass again.
 set -eu
 
 "$PROGRAM" init archive
@@ -45,7 +46,19 @@ test "$code" = 5
 test "$(cksum usb/pages usb/directory)" = "$before"
 "$PROGRAM" scavenge new
 
-for store in archive new; do
+# So does clearing a healed store, which fails one last time.
+for store in archive usb; do
+  unreadable=$("$PROGRAM" labels "$store" | grep -c 'unreadable$')
+  test "$unreadable" = 30
+  code=0
+  "$PROGRAM" scavenge "$store" --clear > report 2> /dev/null || code=$?
+  test "$code" = 5
+  test "$(tail -n 1 report)" = "cleared 30 slots"
+  "$PROGRAM" scavenge "$store"
+done
+test "$("$PROGRAM" copy archive usb)" = "changed 0 documents"
+
+for store in archive usb new; do
   "$PROGRAM" get "$store" register | cmp - register
   for row in $(seq 1 300); do
     if [ "$row" -le 280 ]; then seq "$row" 3000; else echo "edited"; fi > expected
