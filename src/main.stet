@@ -241,7 +241,19 @@ fn clear_slots(take store: Store, survey: Survey) -> Bool {
 fn scavenge(folder: cli.File, options: ScavengeOptions) -> u8 {
   claim if succeeds { result == 3 or io.save returned _ }
   claim if succeeds {
-    last Store.check returned (survey, is_saved) and result == scavenge_exit_code(survey, is_saved)
+    last Store.check returned (survey, is_saved)
+      and result
+        == if clear_slots returned false { 3 } else { scavenge_exit_code(survey, is_saved) }
+  }
+
+  // Slots are only cleared on request, by a scavenge that lists them and finds no text missing.
+  claim if not options.clear { clear_slots never called }
+  claim before Volume.clear(_, slot, _) {
+    options.clear
+      and last Store.check returned (survey, true)
+      and survey.lost_editions.size == 0
+      and (every _, entry in survey.documents { entry.has_all_text() })
+      and survey.unreadable.has(slot)
   }
 
   var store = Store.open(folder.path())
@@ -324,6 +336,8 @@ fn copy_store(from: cli.File, to: cli.File, options: CopyOptions) -> u8 {
 }
 
 fn run(command: Command) -> u8 {
+  claim before Volume.clear { command is :scavenge(_, options) and options.clear }
+
   match command {
     :init(folder) => close(Store.create(folder.path()))
     :put(folder, name, file, options) => return put(folder, name, file, options)

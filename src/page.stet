@@ -58,6 +58,9 @@ fn tag_on(raw: [u8], side: Side) -> Tag? {
 // Returns what each side says, whether or not it can be believed.
 pub fn tags_on(raw: [u8]) -> List<Tag> {
   require raw.size == page_size
+  claim every side: Side {
+    if tag_on(raw, side) is some(tag) { result.has(tag) }
+  }
 
   Side.all.filter_map(side => tag_on(raw, side))
 }

@@ -249,9 +249,21 @@ pub fn was_replaced_unseen(edition: Edition, standing: Edition) -> Bool {
   standing.outranks(edition) and edition.number >= standing.number
 }
 
+// If this label came to be believed, no document would appear, and none would have a new edition.
+pub spec fn is_harmless(tag: Tag, documents: Documents) -> Bool {
+  if tag.is_committed and tag.label is :document(place) {
+    documents.get(place.name) is some(standing)
+      and not place.edition.outranks(standing.edition)
+      and standing.edition.made_at >= place.edition.made_at
+      and standing.edition.number >= place.edition.number
+  }
+}
+
 // Returns the place that one of a slot's two disputed labels names, unless a scavenge would free a
 // page that had this label alone. A torn write over the other label would leave just such a page.
 pub fn place_to_keep(tag: Tag, documents: Documents) -> Place? {
+  claim if result is none { is_harmless(tag, documents) }
+
   :document(place) = tag.label else return none
   is_kept = match documents.get(place.name) {
     some(standing) if not place.edition.outranks(standing.edition) =>

@@ -137,9 +137,32 @@ pub fn Store.repair(edit self, survey: Survey) {
 pub fn Store.clear(edit self, survey: Survey) -> Clearing {
   proved require not survey.has_lost_text()
 
+  // Only slots that were listed are cleared, and a torn write can't leave a label that would win.
+  claim before Volume.clear(_, slot, given_up) {
+    survey.unreadable.has(slot)
+      and every tag in given_up { settle.is_harmless(tag, survey.documents) }
+  }
+
+  // Beyond those, it only deals in free pages and the anchor.
+  claim before Volume.overwrite(holder: holder) { holder is not :document(_) }
+  claim before Volume.cut_off(holders: holders) {
+    every holder in holders { holder is not :document(_) }
+  }
+
+  // Each listed slot is cleared and on the disk, or else it's returned as kept.
+  claim if succeeds {
+    every slot in survey.unreadable { result.kept.has(slot) or Volume.clear(_, slot, _) returned _ }
+  }
+
+  claim if succeeds {
+    after Volume.clear returned _ { io.File.sync returned _ }
+  }
+
   // A page that has come back may show that text is missing, so all are read before any is written.
   var spare = Map<Slot, List<Tag>>(), kept = Map<Slot, Place>()
-  for slot in survey.unreadable {
+  for at, slot in survey.unreadable {
+    invariant every done in survey.unreadable[..at] { kept.has(done) or spare.has(done) }
+
     tags = @volume.disputed_tags(slot)
     match tags.filter_map(tag => settle.place_to_keep(tag, survey.documents)).first() {
       some(place) => kept[slot] = place
@@ -150,7 +173,12 @@ pub fn Store.clear(edit self, survey: Survey) -> Clearing {
   if spare.is_empty() { return Clearing { count: 0, kept } }
 
   @release_anchor()
-  for slot, tags in spare { @volume.clear(slot, tags) }
+  for slot, tags in spare {
+    invariant every done, _ in spare { _rest.has(done) or Volume.clear(_, done, _) returned _ }
+
+    @volume.clear(slot, tags)
+  }
+
   @volume.sync()
 
   // A write doesn't cure every bad sector.

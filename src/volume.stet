@@ -197,6 +197,15 @@ pub fn Volume.disputed_tags(self, slot: Slot) -> List<Tag> {
 
 // Frees a slot that's still unreadable, and has no label but those in `given_up`.
 pub fn Volume.clear(edit self, slot: Slot, given_up: [Tag]) {
+  claim before io.File.write_at(_, at, written) {
+    at == slot * page_size
+      and written.size == page_size
+      and last read_slots(_, slot, 1) returned answer
+      and if answer is some(raw) {
+        page.decode(raw) is not :labeled(_) and every tag in page.tags_on(raw) { given_up.has(tag) }
+      }
+  }
+
   @check_writable()
   if @disputed_tags(slot).any(tag => not given_up.has(tag)) { fail WrongHint { slot } }
   @write(slot * page_size, page.encode(:free, "", is_committed: true))
