@@ -57,8 +57,8 @@
 - A page that the drive can't read, that has no readable label, or that has labels of two owners, is
   unreadable. Every scavenge lists it, and it isn't reused, until `--clear` frees it. A power cut
   can leave some. A slot of zeros is listed once and then reused.
-- `--clear` finishes a plain scavenge and prints its report before it frees a slot, so a run that's
-  cut short can't hide damage. If that scavenge can't save the directory, it clears nothing.
+- `--clear` finishes a plain scavenge and prints its report before it clears a slot, so a run that's
+  cut short can't hide one. If that scavenge can't save the directory, it clears nothing.
 - For `--clear`, text is missing whenever a plain scavenge would exit with 4. That includes a lost
   edition that's reported only once.
 - `--clear` stops with 3, and prints no count, if a slot that it listed turns out to have a label
