@@ -1,5 +1,6 @@
 // These tests run the real main on a simulated machine.
 import file_details
+import json { Json }
 import server/scenarios {
   CommandResult, check_all_or_nothing, check_concurrent, main_host, read_file_bytes, remove_file,
   run_command, wait, write_file,
@@ -15,12 +16,17 @@ fn three_pages(first: Str, second: Str) -> Text {
 }
 
 // The store starts with "north" in slots 0 to 3, "south" in 4 and 5, and the anchor in 6.
+fn make_store() {
+  write_file("ab", three_pages("a", "b"))
+  write_file("cd", three_pages("c", "d"))
+  expect run_command("init s") == CommandResult {}
+  expect run_command("put s north ab") == printed("north is at edition 1\n")
+  expect run_command("put s south", input: "Ada\n") == printed("south is at edition 1\n")
+}
+
 fn with_tool(scene: fn()) {
-  files: List<(Str, [u8])> = [("ab", three_pages("a", "b")), ("cd", three_pages("c", "d"))]
-  scenarios.run(main, autostart: false, files: files, () => {
-    expect run_command("init s") == CommandResult {}
-    expect run_command("put s north ab") == printed("north is at edition 1\n")
-    expect run_command("put s south", input: "Ada\n") == printed("south is at edition 1\n")
+  scenarios.run(main, autostart: false, () => {
+    make_store()
     scene()
   })
 }
@@ -1531,4 +1537,85 @@ test "--clear and another command at once act as if one ran after the other" wit
   set_time_limit(300s)
   other = each("scavenge s --clear", "put s west cd", "remove s north", "copy s t")
   with_healed_store(() => check_concurrent("scavenge s --clear", other, reads: reads))
+}
+
+// In each run, this slot can be read just so many times.
+data WeakSlot { slot: Size, good_reads: Int = 0 }
+
+// A drive on which some slots of one store fail to read.
+data AgingDrive { store: Text, slots: List<WeakSlot> }
+
+AgingDrive is Json
+
+fn AgingDrive.holds(self, file: OpenFile) -> Bool {
+  pages = io.stat("./{@store}/pages") catch _ { none } else return false
+  Disk.stat_file(file) is :ok(opened) and opened.is_same_file(pages)
+}
+
+AgingDrive is Disk {
+  fn read_at_yielding(
+    edit self,
+    file: OpenFile,
+    at: Int,
+    edit into: [u8],
+  ) -> Disk.read_at_yielding {
+    if not @holds(file) { return Disk.read_at_yielding(file, at, edit into) }
+    (first, end) = (at / 4096, (at + into.size).ceil_div(4096))
+    if @slots.any(weak => first <= weak.slot < end and weak.good_reads == 0) {
+      return :failed(:other)
+    }
+
+    for edit weak in @slots {
+      if first <= weak.slot < end { weak.good_reads -= 1 }
+    }
+
+    Disk.read_at_yielding(file, at, edit into)
+  }
+
+  forward open, open_like, open_to_change, open_above, save_target, draft, draft_in_turn, draft_like
+  forward create_to_replace, publish, copy_range, read_at, write_at, sync, sync_yielding, resize
+  forward reserve, truncate_and_reopen, size, stat_file, lock, is_locked, sync_parent, unlink
+  forward keep_open, free_space, close, real_path
+}
+
+fn aging_main() -> u8 {
+  drive = json.decode<AgingDrive>(io.read_text("drive")) catch _ { panic("the scene wrote it") }
+  with Disk = take drive { main() }
+}
+
+// These slots fail from now on, and all others work.
+fn weaken(store: Str, slots: [WeakSlot]) {
+  write_file("drive", json.encode(AgingDrive { store, slots }))
+}
+
+// The same start as `with_tool`, for a scene that calls `weaken`.
+fn with_aging_drive(scene: fn()) {
+  scenarios.run(aging_main, autostart: false, () => {
+    weaken("s", [])
+    make_store()
+    scene()
+  })
+}
+
+fn unread_note(slot: Size) -> Text {
+  "slot {slot} wasn't cleared, as the drive can't read it, and it may still hold a page"
+}
+
+test "--clear leaves a document that the drive can't read today" with scenarios {
+  with_aging_drive(() => {
+    _ = run_command("put s west", input: "Bea\n")
+    remove_file("s/directory")
+    weaken("s", [WeakSlot { slot: 4 }, WeakSlot { slot: 5 }])
+    report = "read 9 pages and found 2 documents\nunreadable: slots 4-5\n"
+    expect run_command("scavenge s --clear") == CommandResult {
+      exit_code: 5,
+      stdout: "{report}cleared 0 slots\n",
+      stderr: notes([unread_note(4), unread_note(5), loss_warning]),
+    }
+
+    expect run_command("scavenge s") == warned(report)
+    weaken("s", [])
+    expect run_command("list s").stdout.contains("south\tedition 1\t4 bytes\twhole\n")
+    expect run_command("get s south") == printed("Ada\n")
+  })
 }
