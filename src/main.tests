@@ -1619,3 +1619,31 @@ test "--clear leaves a document that the drive can't read today" with scenarios 
     expect run_command("get s south") == printed("Ada\n")
   })
 }
+
+// A scan reads a slot once, and --clear reads it twice more before it writes there.
+type ReadCount = Int where 0 <= it <= 2
+
+test "whenever a slot stops reading, --clear leaves it, says so, and clears the rest" (
+  good_reads: [ReadCount?; 3],
+) with scenarios {
+  with_aging_drive(() => {
+    write_file("s/pages", pages_file() + List.filled(3 * 4096, u8(0xff)))
+    var weak = List<WeakSlot>()
+    for at, count in good_reads {
+      if count is some(times) { weak.push(WeakSlot { slot: 7 + at, good_reads: times }) }
+    }
+
+    weaken("s", weak)
+    left = weak.map(one => one.slot)
+    answer = run_command("scavenge s --clear")
+    expect answer.exit_code == 5
+    expect answer.stdout.ends_with("cleared {(3 - left.size).with_noun("slot", "slots")}\n")
+    reasons = left.map(slot => "sexton: {unread_note(slot)}\n").join("")
+    expect answer.stderr == reasons + notes([loss_warning])
+    for slot in left {
+      expect pages_file()[slot * 4096..(slot + 1) * 4096].all(byte => byte == 0xff)
+    }
+
+    expect listed_slots(run_command("scavenge s").stdout, "unreadable") == left
+  })
+}

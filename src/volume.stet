@@ -200,10 +200,9 @@ pub fn Volume.clear(edit self, slot: Slot, given_up: [Tag]) {
   claim before io.File.write_at(_, at, written) {
     at == slot * page_size
       and written.size == page_size
-      and last read_slots(_, slot, 1) returned answer
-      and if answer is some(raw) {
-        page.decode(raw) is not :labeled(_) and every tag in page.tags_on(raw) { given_up.has(tag) }
-      }
+      and last read_slots(_, slot, 1) returned some(raw)
+      and page.decode(raw) is not :labeled(_)
+      and every tag in page.tags_on(raw) { given_up.has(tag) }
   }
 
   @check_writable()
