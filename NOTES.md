@@ -1,9 +1,7 @@
 # Notes
 
 ## Open questions
-1. Should `--clear` also free a slot with two labels that disagree, if one of them names a page
-   that a scavenge would keep? It leaves that slot and says why. Freeing it would break rule 3, and
-   rule 13 too: if a power cut tore the write, the label that's left would be believed.
+None.
 
 ## Rules that must always hold
 1. Erasing every directory page loses no committed document.
@@ -26,6 +24,7 @@
 12. No unreadable slot is freed unless I give `--clear`, and none while text is missing.
 13. After `--clear`, every document reads as it would after a plain scavenge, even if the power is
     cut.
+14. A slot whose read fails is never cleared.
 
 ## Other rules
 - A name has from 1 to 255 bytes, since it has to fit in a label. Names are compared byte for byte,
@@ -61,6 +60,8 @@
   cut short can't hide one. If that scavenge can't save the directory, it clears nothing.
 - For `--clear`, text is missing whenever a plain scavenge would exit with 4. That includes a lost
   edition that's reported only once.
+- `--clear` goes by its own two reads of a slot. It leaves one that fails either of them, and clears
+  one that only failed in the scan, if it now reads and has no label.
 - `--clear` stops with 3, and prints no count, if a slot that it listed turns out to have a label
   after all, or if one that it has written still can't be read.
 - A lost cover is listed as a gap and made again. It has no text, so it's no reason to exit with 4.

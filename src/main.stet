@@ -233,7 +233,10 @@ fn clear_slots(take store: Store, survey: Survey) -> Bool {
   clearing = store.clear(survey)
   is_saved = store.unsaved_reason is none
   close(store)
-  for slot, place in clearing.kept { warn(report.uncleared_text(slot, place)) }
+  for slot in clearing.kept.keys().sorted() {
+    warn(report.uncleared_text(slot, clearing.kept[slot]))
+  }
+
   if is_saved { print_lines([report.cleared_line(clearing.count)]) }
   is_saved
 }

@@ -7,6 +7,7 @@ import server/scenarios {
 }
 import system { OpenFile }
 import tasks
+import ./directory { Directory }
 import ./label { Edition, Label, Place }
 import ./page
 
@@ -1644,6 +1645,9 @@ test "whenever a slot stops reading, --clear leaves it, says so, and clears the 
       expect pages_file()[slot * 4096..(slot + 1) * 4096].all(byte => byte == 0xff)
     }
 
+    // The directory still has them, for `list` to try again.
+    saved = read_file_bytes("s/directory") else panic("it was saved")
+    expect Directory.from_pages(saved).map(((_, found)) => found.unreadable.sorted()) == left
     expect listed_slots(run_command("scavenge s").stdout, "unreadable") == left
   })
 }

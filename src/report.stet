@@ -2,12 +2,12 @@
 import printf
 import ./backup { Outcome }
 import ./entry { Entry, Gap }
-import ./label { Edition, Label, Name, Place, body_size, cover }
+import ./label { Edition, Label, Name, body_size, cover }
 import ./page { Reading }
 import ./plan { Step }
 import ./scavenger { Survey }
 import ./settle { Documents }
-import ./store { Cause, RefusedPut }
+import ./store { Cause, Obstacle, RefusedPut }
 import ./volume { Slot }
 
 // A name may have a line break or an escape code in it.
@@ -153,9 +153,14 @@ fn other_findings(survey: Survey) -> List<Text> {
 
 pub fn cleared_line(count: Size) -> Text { "cleared {count.with_noun("slot", "slots")}" }
 
-pub fn uncleared_text(slot: Slot, place: Place) -> Text {
-  owner = title(place.name, place.edition)
-  "slot {slot} wasn't cleared, as one of its two labels names {owner}, which may be lost"
+pub fn uncleared_text(slot: Slot, obstacle: Obstacle) -> Text {
+  reason = match obstacle {
+    :failed_read => "the drive can't read it, and it may still hold a page"
+    :names(place) =>
+      "one of its two labels names {title(place.name, place.edition)}, which may be lost"
+  }
+
+  "slot {slot} wasn't cleared, as {reason}"
 }
 
 pub fn step_line(step: Step) -> Text {

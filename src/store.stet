@@ -13,8 +13,11 @@ import ./volume { Slot, Volume, WrongHint }
 pub type Cause = requested | no_directory | stale_directory | wrong_hint(Slot)
 pub data Scavenge { cause: Cause, survey: Survey }
 
-// How many unreadable slots were freed, and those that weren't, with the place that a label names.
-pub data Clearing { count: Size, kept: Map<Slot, Place> }
+// Why an unreadable slot isn't freed: the drive can't read it, or a label there names this place.
+pub type Obstacle = failed_read | names(Place)
+
+// How many unreadable slots were freed, and those that weren't.
+pub data Clearing { count: Size, kept: Map<Slot, Obstacle> }
 
 pub type Piece = text(List<u8>) | gap(Gap)
 
@@ -133,6 +136,10 @@ pub fn Store.repair(edit self, survey: Survey) {
   @publish()
 }
 
+spec fn is_cleared_or_among(slot: Slot, kept: Map<Slot, Obstacle>) -> Bool {
+  kept.has(slot) or Volume.clear(_, slot, _) returned true
+}
+
 // Frees the unreadable slots that a scavenge has just listed.
 pub fn Store.clear(edit self, survey: Survey) -> Clearing {
   proved require not survey.has_lost_text()
@@ -151,7 +158,7 @@ pub fn Store.clear(edit self, survey: Survey) -> Clearing {
 
   // Each listed slot is cleared and on the disk, or else it's returned as kept.
   claim if succeeds {
-    every slot in survey.unreadable { result.kept.has(slot) or Volume.clear(_, slot, _) returned _ }
+    every slot in survey.unreadable { is_cleared_or_among(slot, result.kept) }
   }
 
   claim if succeeds {
@@ -159,13 +166,17 @@ pub fn Store.clear(edit self, survey: Survey) -> Clearing {
   }
 
   // A page that has come back may show that text is missing, so all are read before any is written.
-  var spare = Map<Slot, List<Tag>>(), kept = Map<Slot, Place>()
+  var spare = Map<Slot, List<Tag>>(), kept = Map<Slot, Obstacle>()
   for at, slot in survey.unreadable {
     invariant every done in survey.unreadable[..at] { kept.has(done) or spare.has(done) }
 
-    tags = @volume.disputed_tags(slot)
+    tags = @volume.disputed_tags(slot) else {
+      kept[slot] = :failed_read
+      continue
+    }
+
     match tags.filter_map(tag => settle.place_to_keep(tag, survey.documents)).first() {
-      some(place) => kept[slot] = place
+      some(place) => kept[slot] = :names(place)
       none => spare[slot] = tags
     }
   }
@@ -173,22 +184,23 @@ pub fn Store.clear(edit self, survey: Survey) -> Clearing {
   if spare.is_empty() { return Clearing { count: 0, kept } }
 
   @release_anchor()
+  var cleared = List<Slot>()
   for slot, tags in spare {
-    invariant every done, _ in spare { _rest.has(done) or Volume.clear(_, done, _) returned _ }
+    invariant every done in survey.unreadable { _rest.has(done) or is_cleared_or_among(done, kept) }
 
-    @volume.clear(slot, tags)
+    if @volume.clear(slot, tags) { cleared.push(slot) } else { kept[slot] = :failed_read }
   }
 
   @volume.sync()
 
   // A write doesn't cure every bad sector.
-  for slot, _ in spare { _ = @volume.read(slot, :free) }
+  for slot in cleared { _ = @volume.read(slot, :free) }
 
   @directory.unreadable = kept.keys()
-  @directory.free.append(spare.keys())
+  @directory.free.extend(cleared)
   edits.release_pages(edit @volume, edit @directory.free, [])
   @publish()
-  Clearing { count: spare.size, kept }
+  Clearing { count: cleared.size, kept }
 }
 
 // This goes before any other change, so that the next run scavenges if this one stops.

@@ -187,16 +187,18 @@ pub fn Volume.release(edit self, slot: Slot, holder: Label) {
   @overwrite(slot, holder, page.encode(:free, "", is_committed: true))
 }
 
-// Returns the labels in an unreadable slot. It has none, or else two that disagree. Fails if the
-// slot now holds a page that can be read.
-pub fn Volume.disputed_tags(self, slot: Slot) -> List<Tag> {
-  raw = read_slots(@file, slot, 1) else return []
+// Returns the labels in an unreadable slot, or none if the drive can't read it. It has no label, or
+// else two that disagree. Fails if the slot now holds a page that can be read.
+pub fn Volume.disputed_tags(self, slot: Slot) -> List<Tag>? {
+  raw = try read_slots(@file, slot, 1)
   if page.decode(raw) is :labeled(_) { fail WrongHint { slot } }
   page.tags_on(raw)
 }
 
-// Frees a slot that's still unreadable, and has no label but those in `given_up`.
-pub fn Volume.clear(edit self, slot: Slot, given_up: [Tag]) {
+// Frees a slot that's still unreadable, and has no label but those in `given_up`. Returns false,
+// and leaves it, if the drive can't read it.
+pub fn Volume.clear(edit self, slot: Slot, given_up: [Tag]) -> Bool {
+  claim if succeeds { result == io.File.write_at returned _ }
   claim before io.File.write_at(_, at, written) {
     at == slot * page_size
       and written.size == page_size
@@ -206,8 +208,10 @@ pub fn Volume.clear(edit self, slot: Slot, given_up: [Tag]) {
   }
 
   @check_writable()
-  if @disputed_tags(slot).any(tag => not given_up.has(tag)) { fail WrongHint { slot } }
+  tags = @disputed_tags(slot) else return false
+  if tags.any(tag => not given_up.has(tag)) { fail WrongHint { slot } }
   @write(slot * page_size, page.encode(:free, "", is_committed: true))
+  true
 }
 
 // Cuts off the slots from `first` on. Each has to be vacant or have its label in `holders`.

@@ -90,24 +90,22 @@ test "each reading is that of its own slot, wherever the bad sectors are" {
   })
 }
 
-test "a page that the drive can't read is neither handed out, overwritten nor cut off" {
+test "a page that the drive can't read is neither handed out, overwritten, cut off nor cleared" {
   var volume = volume_of([page_of("a")])
   with Disk = BadSectors { slots: [0] } {
     expect volume.read(0, label_of("a")) fails WrongHint { slot: 0 }
     expect volume.release(0, label_of("a")) fails WrongHint { slot: 0 }
     expect volume.cut_off(0, [label_of("a")]) fails WrongHint { slot: 0 }
+    expect not volume.clear(0, [])
   }
 
   expect Fs.files["pages"] == page_of("a")
 }
 
-test "a slot is cleared if it's garbled, cut short, or can't be read by the drive" {
-  var volume = volume_of([List.filled(page_size, u8(1)), page_of("a"), page_of("b"), [1]])
-  with Disk = BadSectors { slots: [1] } {
-    for slot in [0, 1, 3] { volume.clear(slot, []) }
-  }
-
-  expect volume.scan() == [settled(:free), settled(:free), settled(label_of("b")), settled(:free)]
+test "a slot is cleared if it's garbled or cut short" {
+  var volume = volume_of([List.filled(page_size, u8(1)), page_of("b"), [1]])
+  for slot in [0, 2] { expect volume.clear(slot, []) }
+  expect volume.scan() == [settled(:free), settled(label_of("b")), settled(:free)]
 }
 
 test "a slot isn't cleared if it holds a page, even a damaged one with one label" {
@@ -121,12 +119,12 @@ test "a slot isn't cleared if it holds a page, even a damaged one with one label
 test "a slot with two owners is cleared only if both are given up" {
   mixed = concat([page_of("a")[..512], page_of("b")[512..]])
   var volume = volume_of([mixed])
-  tags = volume.disputed_tags(0)
+  tags = volume.disputed_tags(0) else panic("the drive works")
   expect tags.map(tag => copy tag.label) == [label_of("a"), label_of("b")]
   expect volume.clear(0, each(tags[..0], tags[..1], tags[1..])) fails WrongHint { slot: 0 }
   expect Fs.files["pages"] == mixed
 
-  volume.clear(0, tags)
+  expect volume.clear(0, tags)
   expect volume.scan() == [settled(:free)]
 }
 
