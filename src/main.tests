@@ -2,8 +2,8 @@
 import file_details
 import json { Json }
 import server/scenarios {
-  CommandResult, check_all_or_nothing, check_concurrent, main_host, read_file_bytes, remove_file,
-  run_command, wait, write_file,
+  CommandResult, check_all_or_nothing, check_concurrent, main_host, move_clock, read_file_bytes,
+  remove_file, run_command, wait, write_file,
 }
 import system { OpenFile }
 import tasks
@@ -1649,5 +1649,62 @@ test "whenever a slot stops reading, --clear leaves it, says so, and clears the 
     saved = read_file_bytes("s/directory") else panic("it was saved")
     expect Directory.from_pages(saved).map(((_, found)) => found.unreadable.sorted()) == left
     expect listed_slots(run_command("scavenge s").stdout, "unreadable") == left
+  })
+}
+
+const ten_years = 24h * 3652
+
+fn replaced_note(title: Str) -> Text { "{title}, is replaced, but its text stays for get --older" }
+
+// Every later edition of "south" gets the wrong date from this one, which is edition 2.
+fn put_south_with_a_wrong_clock() {
+  move_clock(ten_years)
+  expect run_command("put s south", input: "one\n").exit_code == 0
+  move_clock(0s - ten_years)
+}
+
+test "after a put with the clock far ahead, the monthly copies erase no edit" with scenarios {
+  with_backup(() => {
+    put_south_with_a_wrong_clock()
+    saved = files_of("s")
+    for text in ["two\n", "three\n"] { _ = run_command("put s south", input: text) }
+    _ = run_command("copy s t")
+    restore_files(saved)
+    _ = run_command("put s south", input: "a month's new work\n")
+
+    expect run_command("copy s t") == printed("south: kept newer edition 4\nchanged 0 documents\n")
+    expect run_command("copy t s") == CommandResult {
+      stdout: "south: copied edition 4\nchanged 1 document\n",
+      stderr: notes([replaced_note("south, edition 3")]),
+    }
+
+    check = run_command("scavenge s")
+    expect check.exit_code == 0 and check.stdout.contains("and kept: slots 4-5\n")
+    expect run_command("get s south") == printed("three\n")
+    expect run_command("get s south --older").stdout == "a month's new work\n"
+  })
+}
+
+test "hidden pages that are dated ahead of the clock erase no edit as they return" with scenarios {
+  with_tool(() => {
+    put_south_with_a_wrong_clock()
+    hidden = copy pages_file()[6 * 4096..8 * 4096]
+    remove_file("s/directory")
+    fill_slots(6, 2, 0xff)
+    expect run_command("put s south", input: "last\n").stdout == "south is at edition 1\n"
+
+    var pages = pages_file()
+    pages[6 * 4096..8 * 4096].copy_from(hidden)
+    write_file("s/pages", pages)
+    expect run_command("scavenge s").stdout.contains("and kept: slots 4-5\n")
+    expect run_command("get s south") == printed("one\n")
+
+    // An edit frees just the edition that it replaces.
+    expect run_command(each("put s south ab", "remove s south")).exit_code == 0
+    expect run_command("scavenge s").stdout.contains("and kept: slots 4-5\n")
+    expect run_command("get s south --older").stdout == "last\n"
+
+    move_clock(ten_years)
+    expect run_command("scavenge s").stdout.contains("leftovers to free: slots 4-5\n")
   })
 }
