@@ -684,16 +684,23 @@ test "whichever write is torn, the whole old text or the whole new text can be p
 }
 
 // Editions of "west", from the oldest to the newest. Where a number falls, that edition was made
-// while the others were unreadable. The two that tie are ranked by their sizes.
-table Version | number: Int | seconds: Int | letters: Str | is_removal: Bool {
-  first       | 1           | 1            | "ab"         | false
-  second      | 2           | 2            | "cde"        | false
-  removal     | 3           | 3            | ""           | true
-  made_unseen | 1           | 4            | "f"          | false
-  tied        | 1           | 4            | "gh"         | false
-  emptied     | 2           | 5            | ""           | false
-  last_gone   | 2           | 6            | ""           | true
+// while the others were unreadable. The two that tie are ranked by their sizes. Days count from the
+// start of 1970.
+table Version | number: Int | day: Int | letters: Str | is_removal: Bool {
+  first       | 1           | 1        | "ab"         | false
+  second      | 2           | 2        | "cde"        | false
+  removal     | 3           | 3        | ""           | true
+  made_unseen | 1           | 4        | "f"          | false
+  tied        | 1           | 4        | "gh"         | false
+  emptied     | 2           | 5        | ""           | false
+  last_gone   | 2           | 6        | ""           | true
 }
+
+// From before the first Version was made, until the last one was.
+type Day = Int where 0 <= it <= 6
+
+// Sets the clock to noon on that day. A scene does this once.
+fn set_clock(today: Day) { move_clock(Moment.epoch() + 24h * today + 12h - Clock.now()) }
 
 // Each letter fills a page.
 fn Version.pages(self) -> List<Text> { @letters.char_list().map(letter => "{letter}".repeat(3072)) }
@@ -709,7 +716,7 @@ fn StrayPage.bytes(self) -> List<u8> {
     size: @version.letters.size * 3072,
     digest: 0,
     is_removal: @version.is_removal,
-    made_at: Moment.from_seconds(@version.seconds),
+    made_at: Moment.epoch() + 24h * @version.day,
   }
 
   label = Label.document(Place { name: "west", edition, position: @position() })
@@ -1075,7 +1082,7 @@ fn holding_of(strays: [StrayPage]) -> Holding? {
 // What the ticket says of a copy. `kept` is TO's old edition, if its text has to stay.
 data CopyModel { after: Holding?, deed: Text? = none, changed: Int = 0, kept: Holding? = none }
 
-fn copy_model(from: Holding?, to: Holding?) -> CopyModel {
+fn copy_model(from: Holding?, to: Holding?, today: Day) -> CopyModel {
   theirs = from else return CopyModel { after: to }
   number = theirs.version.number
   deed = if theirs.version.is_removal {
@@ -1090,7 +1097,8 @@ fn copy_model(from: Holding?, to: Holding?) -> CopyModel {
   }
 
   if Int(ours.version) < Int(theirs.version) {
-    is_freed = not theirs.is_lost.has(true) and number > ours.version.number
+    is_freed =
+      not theirs.is_lost.has(true) and number > ours.version.number and theirs.version.day <= today
     kept = if is_freed or ours.version.is_removal { none } else { to }
     return CopyModel { after: theirs, deed, changed: 1, kept }
   }
@@ -1116,11 +1124,12 @@ fn CopyModel.stdout(self) -> Text {
 }
 
 // `unlabeled` is the byte that fills one more slot of the source, if any does.
-fn check_copy_of(source: [StrayPage], target: [StrayPage], unlabeled: u8?) {
+fn check_copy_of(source: [StrayPage], target: [StrayPage], unlabeled: u8?, today: Day) {
+  set_clock(today)
   extra = if unlabeled is some(byte) { List.filled(4096, byte) } else { [] }
   write_file("s/pages", source.flat_map(stray => stray.bytes()) + extra)
   write_file("t/pages", target.flat_map(stray => stray.bytes()))
-  model = copy_model(holding_of(source), holding_of(target))
+  model = copy_model(holding_of(source), holding_of(target), today)
   answer = checked_copy()
   expect answer.stdout == model.stdout()
   has_gap = model.after is some(held) and held.is_lost.has(true)
@@ -1139,21 +1148,65 @@ fn check_copy_of(source: [StrayPage], target: [StrayPage], unlabeled: u8?) {
     expect run_command("get t west --older --partial").stdout == held.gaps().partial
   }
 
-  // Whatever the model says, committed text only goes for an edition that's whole and newer.
+  expect_no_text_erased(target, model.after, today)
+}
+
+// Whatever a model says, committed text only leaves "t" for an edition that's whole and newer, and
+// whose date has come.
+fn expect_no_text_erased(before: [StrayPage], winner: Holding?, today: Day) {
   left = document_pages("t").map(((_, raw)) => copy page.body_of(raw))
-  for stray in target {
+  for stray in before {
     if stray.state is not :committed or left.has(copy page.body_of(stray.bytes())) { continue }
-    expect model.after is some(held) and not has_gap and Int(held.version) > Int(stray.version)
+    expect winner is some(held)
+      and not held.is_lost.has(true)
+      and Int(held.version) > Int(stray.version)
+      and held.version.day <= today
   }
+}
+
+type Scavenging = asked_for | clearing | by_list | by_get | by_another_put
+
+test "whatever the clock says, no scavenge erases text for an edition whose date hasn't come" (
+  editions: List<StrayEdition>,
+  today: Day,
+  how: Scavenging,
+) with scenarios {
+  scenarios.run(main, autostart: false, () => {
+    set_clock(today)
+    strays = pages_of(editions)
+    write_file("t/pages", strays.flat_map(stray => stray.bytes()))
+    answer = run_command(match how {
+      :asked_for => "scavenge t"
+      :clearing => "scavenge t --clear"
+      :by_list => "list t"
+      :by_get => "get t west"
+      :by_another_put => "put t east"
+    })
+
+    winner = holding_of(strays)
+    expect_no_text_erased(strays, winner, today)
+    held = winner else return
+    kept = listed_slots(
+      answer.stdout + answer.stderr.replace("sexton: ", ""),
+      "replaced while unreadable, and kept",
+    )
+
+    for slot, stray in strays {
+      if Int(stray.version) >= Int(held.version) { continue }
+      is_doubted = held.version.day > today and not stray.version.is_removal
+      expect kept.has(slot) == (is_doubted or stray.version.number >= held.version.number)
+    }
+  })
 }
 
 test "whatever pages two stores have, a copy agrees with a plain model" (
   source: List<StrayEdition>,
   target: List<StrayEdition>,
   unlabeled: u8?,
+  today: Day,
 ) with scenarios {
   scenarios.run(main, autostart: false, () => {
-    check_copy_of(pages_of(source), pages_of(target), unlabeled)
+    check_copy_of(pages_of(source), pages_of(target), unlabeled, today)
   })
 }
 
@@ -1173,7 +1226,18 @@ test "a copy agrees with the model for every pair of editions, whole or not" wit
 
     // The target may also have the drafts of a copy that was cut short.
     drafts = StrayEdition { ..source, states: each([none; 4], [:draft, :draft, :draft, :draft]) }
-    check_copy_of(pages_of([source]), pages_of([target, drafts]), unlabeled: none)
+    check_copy_of(pages_of([source]), pages_of([target, drafts]), unlabeled: none, today: 6)
+  })
+}
+
+test "a copy agrees with the model for every pair of editions, if the clock is behind"
+    with scenarios {
+  set_time_limit(300s)
+  scenarios.run(main, autostart: false, () => {
+    states: [PageState?; 4] = [:committed, :committed, :committed, :committed]
+    source = pages_of([StrayEdition { version: each(Version.all), states }])
+    target = pages_of([StrayEdition { version: each(Version.all), states }])
+    check_copy_of(source, target, unlabeled: none, today: each(1, 4))
   })
 }
 
@@ -1451,6 +1515,7 @@ test "a slot with two labels is cleared just if a scavenge would free a page wit
     with scenarios {
   set_time_limit(300s)
   scenarios.run(main, autostart: false, () => {
+    set_clock(each(1, 6))
     version = each(Version.all)
     states: [PageState?; 4] = [:committed, :committed, :committed, :committed]
     standing = pages_of([StrayEdition { version, states }]).flat_map(stray => stray.bytes())
