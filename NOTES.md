@@ -25,6 +25,8 @@ None.
 13. After `--clear`, every document reads as it would after a plain scavenge, even if the power is
     cut.
 14. A slot whose read fails is never cleared.
+15. While the edition that stands is dated later than the clock, no copy or scavenge frees committed
+    text that it beats.
 
 ## Other rules
 - A name has from 1 to 255 bytes, since it has to fit in a label. Names are compared byte for byte,
@@ -46,10 +48,14 @@ None.
   pages come back, every scavenge lists them and keeps them for salvage, until the document's
   edition number has passed theirs. So it is with an edition that a copy replaces by one whose
   number is no higher, even if the two have the same time.
+- What's kept for a date that's still to come is listed on the same line, `replaced while
+  unreadable, and kept`. That takes in drafts, whose committed pages may be hidden, but not a
+  removal, which has no text. `--clear` leaves a slot with two labels if one names such a page. A
+  copy reads the clock once, when it has both stores.
 - Labels from the first release have no time, and count as the oldest. That release can't read the
   labels that are written now, and takes their pages to be unreadable.
 - While a document has a gap, its damaged and older pages are kept for salvage. The first scavenge
-  after it's put again, removed or made whole by a copy frees them.
+  after it's put again, removed or made whole by a copy frees them, unless rule 15 keeps them.
 - `--older` reads every label, and goes by the edition that a scavenge would let stand. It ranks
   editions as above, ties included. Any page counts, even a damaged one, a cover or one that a
   scavenge would free, so an edition with gaps or no text can hide a whole one that's older still.

@@ -82,11 +82,14 @@ pub fn run(from: Path, to: Path, is_dry_run: Bool, edit progress: Progress) -> O
   (source, opened) = open_both(from, to)
   var target = opened
   target.check_writable()
-  (offered, before) = (source.inspect(), target.inspect())
+
+  // Every step goes by this one time, so that a later one can't free what an earlier one kept.
+  now = Clock.now()
+  (offered, before) = (source.inspect(now), target.inspect(now))
   progress.source = offered
   progress.target = before
 
-  planned = plan.steps(offered.documents, before.documents)
+  planned = plan.steps(offered.documents, before.documents, now)
   if is_dry_run {
     progress.done = planned
     foreseen = plan.foresee(offered.documents, before.documents, planned)
@@ -97,7 +100,7 @@ pub fn run(from: Path, to: Path, is_dry_run: Bool, edit progress: Progress) -> O
   target.repair(before)
   for step in planned {
     if step.is_change() {
-      target.receive(source, step.name, offered.documents[step.name])
+      target.receive(source, step.name, offered.documents[step.name], now)
     }
 
     progress.done.push(step)
@@ -109,7 +112,7 @@ pub fn run(from: Path, to: Path, is_dry_run: Bool, edit progress: Progress) -> O
 
   // A second scavenge checks what was written, and frees the damaged and older pages of documents
   // that are now whole. Otherwise the next copy would have that to do.
-  after = target.inspect()
+  after = target.inspect(now)
   target.repair(after)
   lost = before.lost_editions + after.lost_editions
   Outcome(offered, after.documents, lost, target.unsaved_reason)

@@ -127,8 +127,10 @@ pub fn write_edition(
 
 // Whether a copy of `newcomer` makes the old edition's pages free. If its number is no higher, it
 // wasn't made by editing that text, so nobody chose to give that text up.
-pub fn frees(newcomer: Entry, replaced: Edition) -> Bool {
-  newcomer.is_whole() and newcomer.edition.number > replaced.number
+pub fn frees(newcomer: Entry, replaced: Edition, now: Moment) -> Bool {
+  newcomer.is_whole()
+    and newcomer.edition.number > replaced.number
+    and not replaced.may_be_newer_than(newcomer.edition, now)
 }
 
 // The text was read undamaged from a page with this very label.
@@ -154,6 +156,7 @@ pub fn copy_edition(
   source: Volume,
   name: Name,
   theirs: Entry,
+  now: Moment,
 ) {
   // Each page is of that very edition, and has the text that was read under the same label.
   claim before write_draft(_, _, label, text) {
@@ -172,12 +175,14 @@ pub fn copy_edition(
   }
 
   // The old edition is only freed for a whole one with a higher number, once that's committed.
+  // Its text is never freed for one whose date is still to come.
   claim before release_pages {
     commit_pages returned _
       and are_stamps_synced()
       and theirs.has_all_text()
       and (old directory).documents.get(name) is some(ours)
       and theirs.edition.number > ours.edition.number
+      and (theirs.edition.made_at <= now or ours.edition.is_removal)
   }
 
   var entry = Entry(theirs.edition)
@@ -208,7 +213,7 @@ pub fn copy_edition(
 
   commit_pages(edit volume, drafts)
   replaced = directory.documents.put(name, entry) else return
-  if frees(theirs, replaced.edition) {
+  if frees(theirs, replaced.edition, now) {
     release_pages(edit volume, edit directory.free, hints_of(name, replaced))
   }
 }

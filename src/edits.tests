@@ -68,7 +68,7 @@ fn source_of(number: Int, lost: [Slot] = []) -> (Volume, Entry) {
 
 fn copy_from(edit volume: Volume, edit directory: Directory, number: Int, lost: [Slot] = []) {
   (source, theirs) = source_of(number, lost)
-  copy_edition(edit volume, edit directory, source, "a", theirs)
+  copy_edition(edit volume, edit directory, source, "a", theirs, Clock.now())
   expect settle.settle(volume.scan(), Map()) == directory.documents
 }
 
@@ -102,6 +102,13 @@ test "a page that has gone bad since the scan stops a copy before it commits" {
   write(edit volume, edit directory, "a", 1, pages: 1)
   (source, theirs) = source_of(2)
   Fs.files["source"][3 * page_size + 512] ^= 1
-  expect copy_edition(edit volume, edit directory, source, "a", theirs) fails WrongHint { slot: 3 }
+  expect copy_edition(
+    edit volume,
+    edit directory,
+    source,
+    "a",
+    theirs,
+    Clock.now(),
+  ) fails WrongHint { slot: 3 }
   expect settle.settle(volume.scan(), Map())["a"].edition.number == 1
 }

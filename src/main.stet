@@ -3,6 +3,7 @@ import cli
 import io
 import system { Disk }
 import ./backup { Outcome, Progress, SameStore }
+import ./edits
 import ./entry { Gap }
 import ./label { Edition, Name }
 import ./report
@@ -47,6 +48,10 @@ claim never uses Volume.overwrite except [
 
 claim never uses Volume.cut_off except [Store.try_change, Store.receive, Survey.repair, Store.clear]
 claim never uses Volume.clear except [Store.clear]
+
+// What's kept for a date that's still to come is decided by the clock itself.
+claim before Survey.new(now: now) { Clock.now returned now }
+claim before edits.copy_edition(now: now) { Clock.now returned now }
 
 // Keeps documents in pages that name their owners, so that any directory can be rebuilt.
 type Command =

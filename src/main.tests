@@ -1737,10 +1737,18 @@ test "after a put with the clock far ahead, the monthly copies erase no edit" wi
     restore_files(saved)
     _ = run_command("put s south", input: "a month's new work\n")
 
-    expect run_command("copy s t") == printed("south: kept newer edition 4\nchanged 0 documents\n")
+    // The backup has kept edition 1, which also lost to the wrong date.
+    expect run_command("copy s t") == CommandResult {
+      stdout: "south: kept newer edition 4\nchanged 0 documents\n",
+      stderr: notes(["in t, before the copy: replaced while unreadable, and kept: slots 4-5"]),
+    }
+
     expect run_command("copy t s") == CommandResult {
       stdout: "south: copied edition 4\nchanged 1 document\n",
-      stderr: notes([replaced_note("south, edition 3")]),
+      stderr: notes([
+        "in t, before the copy: replaced while unreadable, and kept: slots 4-5",
+        replaced_note("south, edition 3"),
+      ]),
     }
 
     check = run_command("scavenge s")

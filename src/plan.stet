@@ -31,7 +31,7 @@ pub spec fn would_go_back(target: Documents, name: Name, theirs: Entry) -> Bool 
 }
 
 // Returns none if there's nothing to do or to say.
-fn step_for(name: Name, theirs: Entry, target: Documents) -> Step? {
+fn step_for(name: Name, theirs: Entry, target: Documents, now: Moment) -> Step? {
   claim if result is some(step) { step.name == name }
   claim if result is some(step) and step.is_change() {
     not would_go_back(target, name, theirs)
@@ -50,12 +50,12 @@ fn step_for(name: Name, theirs: Entry, target: Documents) -> Step? {
     return Step { name, edition: ours.edition, action: :keep_newer }
   }
 
-  keeps_text = not ours.edition.is_removal and not edits.frees(theirs, ours.edition)
+  keeps_text = not ours.edition.is_removal and not edits.frees(theirs, ours.edition, now)
   Step { name, edition, action: :bring(if keeps_text { ours.edition } else { none }) }
 }
 
 // Returns the steps in the order of their names.
-pub fn steps(source: Documents, target: Documents) -> List<Step> {
+pub fn steps(source: Documents, target: Documents, now: Moment) -> List<Step> {
   // No document goes back to an older edition.
   claim every step in result {
     source.get(step.name) is some(theirs)
@@ -68,7 +68,7 @@ pub fn steps(source: Documents, target: Documents) -> List<Step> {
       or any step in result { step.name == name and step.is_change() }
   }
 
-  source.keys().sorted().filter_map(name => step_for(name, source[name], target))
+  source.keys().sorted().filter_map(name => step_for(name, source[name], target, now))
 }
 
 // Returns what would stand in the target after these steps, for a dry run. Its editions and gaps

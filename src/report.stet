@@ -140,8 +140,8 @@ fn other_findings(survey: Survey) -> List<Text> {
     lines.push(slots_line("labels to mend", survey.unsettled.map(hint => hint.slot)))
   }
 
-  if not survey.replaced_unseen.is_empty() {
-    lines.push(slots_line("replaced while unreadable, and kept", survey.replaced_unseen))
+  if not survey.kept.is_empty() {
+    lines.push(slots_line("replaced while unreadable, and kept", survey.kept))
   }
 
   if not survey.leftovers.is_empty() {

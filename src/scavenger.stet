@@ -11,6 +11,7 @@ import ./volume { Slot, Volume }
 pub type Survey {
   pub readonly documents: Documents,
   pub readonly slot_count: Size,
+  pub readonly checked_at: Moment,
   // Editions that the old directory had, and that are newer than any that the labels show.
   pub readonly lost_editions: List<(Name, Edition)>,
   pub readonly free: List<Slot> = [],
@@ -21,12 +22,13 @@ pub type Survey {
   pub readonly unsettled: List<Hint> = [],
   // Abandoned drafts, and pages that lost to another claim.
   pub readonly leftovers: List<Hint> = [],
-  // Pages that lost to an edition that was made while they couldn't be read. They aren't freed.
-  pub readonly replaced_unseen: List<Slot> = [],
+  // Pages that lost to another edition, but are kept for salvage.
+  pub readonly kept: List<Slot> = [],
 }
   claim every hint in @anchors { hint.label is :directory(_, _) }
   claim every hint in @unsettled { is_standing_edition(hint.label, @documents) }
   claim every hint in @leftovers { is_spare(hint.slot, hint.label, @documents) }
+  claim every hint in @leftovers { not loses_to_future(hint.label, @documents, @checked_at) }
 
 spec fn is_standing_edition(label: Label, documents: Documents) -> Bool {
   label is :document(place)
@@ -43,14 +45,24 @@ spec fn is_spare(slot: Int, label: Label, documents: Documents) -> Bool {
   }
 }
 
+// The page has text that lost to an edition whose date is still to come.
+spec fn loses_to_future(label: Label, documents: Documents, now: Moment) -> Bool {
+  label is :document(place)
+    and not place.edition.is_removal
+    and documents.get(place.name) is some(standing)
+    and standing.edition.outranks(place.edition)
+    and standing.edition.made_at > now
+}
+
 fn lost_editions(documents: Documents, remembered: Documents) -> List<(Name, Edition)> {
   remembered.filter_map((name, known) => {
     if known.edition.outranks(documents[name].edition) { (name, known.edition) } else { none }
   })
 }
 
-pub fn Survey.new(readings: [Reading], remembered: Documents) -> Survey {
+pub fn Survey.new(readings: [Reading], remembered: Documents, now: Moment) -> Survey {
   claim identical(result.documents, settle.settle(readings, remembered))
+  claim result.checked_at == now
 
   // A slot with no label to believe is always listed.
   claim every slot, reading in readings {
@@ -80,7 +92,7 @@ pub fn Survey.new(readings: [Reading], remembered: Documents) -> Survey {
 
   documents = settle.settle(readings, remembered)
   lost = lost_editions(documents, remembered)
-  var survey = Survey { documents, slot_count: readings.size, lost_editions: lost }
+  var survey = Survey { documents, slot_count: readings.size, checked_at: now, lost_editions: lost }
   for slot, reading in readings {
     // The prover can find this itself, but an edit to sort_page can put it out of reach.
     invariant identical(survey.documents, settle.settle(readings, remembered))
@@ -104,12 +116,15 @@ fn Survey.sort_page(edit self, slot: Slot, found: page.Page) {
   match found.label {
     :free => @free.push(slot)
     :directory(_, _) => @anchors.push(hint)
-    :document(place) if settle.is_leftover(place, slot, @documents) => @leftovers.push(hint)
+    :document(place) if settle.is_leftover(place, slot, @documents, @checked_at) =>
+      @leftovers.push(hint)
     :document(place) => {
       standing = @documents[place.name]
       stands = standing.slots.get(place.position) == slot
       if stands and found.stage is not :settled { @unsettled.push(hint) }
-      if settle.was_replaced_unseen(place.edition, standing.edition) { @replaced_unseen.push(slot) }
+      if settle.is_kept_for_salvage(place.edition, standing.edition, @checked_at) {
+        @kept.push(slot)
+      }
     }
   }
 }
@@ -127,6 +142,15 @@ pub fn Survey.repair(self, edit volume: Volume) -> Directory {
   claim before Volume.release(_, slot, holder) { is_spare(slot, holder, @documents) }
   claim before Volume.cut_off(_, first, holders) {
     every at, holder in holders { is_spare(first + at, holder, @documents) }
+  }
+
+  // A wrong date costs no text.
+  claim before Volume.release(holder: holder) {
+    not loses_to_future(holder, @documents, @checked_at)
+  }
+
+  claim before Volume.cut_off(holders: holders) {
+    every holder in holders { not loses_to_future(holder, @documents, @checked_at) }
   }
 
   // An abandoned draft is never marked as committed.

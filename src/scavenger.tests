@@ -19,8 +19,8 @@ fn filled_page(byte: u8) -> List<u8> { List.filled(4096, byte) }
 fn scavenged(pages: [List<u8>], remembered: Documents = Map()) -> List<List<u8>> {
   Fs.files["pages"] = pages.flat_map(raw => copy raw)
   var volume = Volume.open("pages")
-  directory = Survey(volume.scan(), remembered).repair(edit volume)
-  again = Survey(volume.scan(), Map())
+  directory = Survey(volume.scan(), remembered, Clock.now()).repair(edit volume)
+  again = Survey(volume.scan(), Map(), Clock.now())
   expect directory.documents == again.documents and directory.free == again.free
   Fs.files["pages"].chunks(4096).map(raw => copy raw)
 }
@@ -60,7 +60,7 @@ test "an edition that only the directory remembers is reported" {
   readings = [page_of(1, 0), page_of(1, 1)].map(raw => page.decode(raw))
   var known = Entry(edition(3))
   known.place(cover, each(0, 2))
-  survey = Survey(readings, Documents.of_pairs([("a", known)]))
+  survey = Survey(readings, Documents.of_pairs([("a", known)]), Clock.now())
   expect survey.lost_editions == [("a", edition(3))] and survey.has_lost_text()
 }
 
@@ -68,6 +68,6 @@ test "so is one that only won a tie with the edition that now stands" {
   readings = [page_of(1, 0), page_of(1, 1)].map(raw => page.decode(raw))
   var known = Entry(Edition { ..edition(1), digest: 9 })
   known.place(cover, 0)
-  survey = Survey(readings, Documents.of_pairs([("a", known)]))
+  survey = Survey(readings, Documents.of_pairs([("a", known)]), Clock.now())
   expect survey.lost_editions == [("a", known.edition)]
 }

@@ -231,7 +231,7 @@ pub fn older_entry(readings: [Reading], name: Name, standing: Edition) -> Entry?
 
 // Whether a document's page is of no more use. While the document has a gap, its damaged and
 // older pages are kept, as they may be all that's left of that text.
-pub fn is_leftover(place: Place, slot: Slot, documents: Documents) -> Bool {
+pub fn is_leftover(place: Place, slot: Slot, documents: Documents, now: Moment) -> Bool {
   // A page that an entry names is never let go.
   claim if documents.get(place.name) is some(kept) and kept.slots.get(place.position) == slot {
     not result
@@ -240,34 +240,40 @@ pub fn is_leftover(place: Place, slot: Slot, documents: Documents) -> Bool {
   standing = documents.get(place.name) else return true
   if standing.slots.get(place.position) == slot { return false }
   if place.edition.outranks(standing.edition) { return true }
-  standing.is_whole() and not was_replaced_unseen(place.edition, standing.edition)
+  standing.is_whole() and not is_kept_for_salvage(place.edition, standing.edition, now)
 }
 
-// Whether the numbers show that `standing` was made while `edition` couldn't be read, or was in
-// another store. Its author didn't choose to give that text up, so it's kept for salvage.
-pub fn was_replaced_unseen(edition: Edition, standing: Edition) -> Bool {
-  standing.outranks(edition) and edition.number >= standing.number
+// Whether `edition` lost to `standing`, though nobody may have chosen to give its text up. Either
+// the numbers show that `standing` was made while it couldn't be read or was in another store, or
+// the dates can't be trusted.
+pub fn is_kept_for_salvage(edition: Edition, standing: Edition, now: Moment) -> Bool {
+  standing.outranks(edition)
+    and (edition.number >= standing.number or edition.may_be_newer_than(standing, now))
 }
 
 // If this label came to be believed, no document would appear, and none would have a new edition.
-pub spec fn is_harmless(tag: Tag, documents: Documents) -> Bool {
+// Nor does it name text that lost to a date that's still to come.
+pub spec fn is_harmless(tag: Tag, documents: Documents, now: Moment) -> Bool {
   if tag.is_committed and tag.label is :document(place) {
     documents.get(place.name) is some(standing)
       and not place.edition.outranks(standing.edition)
       and standing.edition.made_at >= place.edition.made_at
       and standing.edition.number >= place.edition.number
+      and (standing.edition.made_at <= now
+        or place.edition.is_removal
+        or place.edition == standing.edition)
   }
 }
 
 // Returns the place that one of a slot's two disputed labels names, unless a scavenge would free a
 // page that had this label alone. A torn write over the other label would leave just such a page.
-pub fn place_to_keep(tag: Tag, documents: Documents) -> Place? {
-  claim if result is none { is_harmless(tag, documents) }
+pub fn place_to_keep(tag: Tag, documents: Documents, now: Moment) -> Place? {
+  claim if result is none { is_harmless(tag, documents, now) }
 
   :document(place) = tag.label else return none
   is_kept = match documents.get(place.name) {
     some(standing) if not place.edition.outranks(standing.edition) =>
-      was_replaced_unseen(place.edition, standing.edition)
+      is_kept_for_salvage(place.edition, standing.edition, now)
     else => tag.is_committed
   }
 

@@ -1,5 +1,7 @@
 import ./page { Stage }
 
+const now = Moment.epoch()
+
 // Every edition here has one page of text.
 fn edition(number: Int, digest: u64 = 0) -> Edition { Edition { number, size: 1, digest } }
 
@@ -71,10 +73,10 @@ test "an older page is kept until the newest edition is whole" {
   (older, draft) = (place(edition(1)), place(edition(3)))
   readings = [found(older), found(draft, :draft), found(place(edition(2), 0))]
   with_gap = settle(readings, Map())
-  expect not is_leftover(older, 0, with_gap) and is_leftover(draft, 1, with_gap)
+  expect not is_leftover(older, 0, with_gap, now) and is_leftover(draft, 1, with_gap, now)
 
   whole = settle(readings + [found(place(edition(2)))], Map())
-  expect is_leftover(older, 0, whole) and not is_leftover(place(edition(2)), 3, whole)
+  expect is_leftover(older, 0, whole, now) and not is_leftover(place(edition(2)), 3, whole, now)
 }
 
 // Two stores can each make an edition with the same time and number, and a copy brings them
@@ -82,12 +84,12 @@ test "an older page is kept until the newest edition is whole" {
 test "the loser of a tie is kept, and doesn't stand in for a winner that's lost in place" {
   (loser, winner) = (edition(2), edition(2, digest: 9))
   whole = settle([found(place(loser)), found(place(winner))], Map())
-  expect not is_leftover(place(loser), 0, whole)
+  expect not is_leftover(place(loser), 0, whole, now)
   expect outcome([found(place(loser)), :unreadable], remembering(winner)) == (winner, none)
 }
 
 test "an abandoned draft that would have won a tie is let go, even beside a gap" {
   draft = place(edition(2, digest: 9))
   with_gap = settle([found(draft, :draft), found(place(edition(2), 0))], Map())
-  expect is_leftover(draft, 0, with_gap)
+  expect is_leftover(draft, 0, with_gap, now)
 }

@@ -111,7 +111,7 @@ pub fn Store.check(edit self) -> (Survey, Bool) {
   claim if succeeds and result.1 { io.save returned _ }
   claim if succeeds {
     any Volume.scan returned readings {
-      identical(result.0, Survey(readings, old @directory.documents))
+      identical(result.0, Survey(readings, old @directory.documents, result.0.checked_at))
     }
   }
 
@@ -120,11 +120,13 @@ pub fn Store.check(edit self) -> (Survey, Bool) {
 }
 
 // Checks every page as a scavenge does, but changes nothing.
-pub fn Store.inspect(self) -> Survey { Survey(@volume.scan(), @directory.documents) }
+pub fn Store.inspect(self, now: Moment) -> Survey {
+  Survey(@volume.scan(), @directory.documents, now)
+}
 
 fn Store.survey(edit self, cause: Cause) -> Survey {
   @trust = :doubted(cause)
-  survey = @inspect()
+  survey = @inspect(Clock.now())
   @directory = Directory { documents: survey.documents }
   @scavenges.push(Scavenge { cause, survey })
   survey
@@ -147,7 +149,7 @@ pub fn Store.clear(edit self, survey: Survey) -> Clearing {
   // Only slots that were listed are cleared, and a torn write can't leave a label that would win.
   claim before Volume.clear(_, slot, given_up) {
     survey.unreadable.has(slot)
-      and every tag in given_up { settle.is_harmless(tag, survey.documents) }
+      and every tag in given_up { settle.is_harmless(tag, survey.documents, survey.checked_at) }
   }
 
   // Beyond those, it only deals in free pages and the anchor.
@@ -175,7 +177,8 @@ pub fn Store.clear(edit self, survey: Survey) -> Clearing {
       continue
     }
 
-    match tags.filter_map(tag => settle.place_to_keep(tag, survey.documents)).first() {
+    places = tags.filter_map(tag => settle.place_to_keep(tag, survey.documents, survey.checked_at))
+    match places.first() {
       some(place) => kept[slot] = :names(place)
       none => spare[slot] = tags
     }
@@ -508,7 +511,7 @@ fn Store.try_change(
 
 // Copies the edition that `theirs` lists in `source`, or fills its gaps from there. A run of these
 // begins and ends with a `repair`, so the directory is right, and isn't saved for each document.
-pub fn Store.receive(edit self, source: Store, name: Name, theirs: Entry) {
+pub fn Store.receive(edit self, source: Store, name: Name, theirs: Entry, now: Moment) {
   // No page of another document is given up or written over.
   claim before Volume.overwrite(holder: holder) { may_edit(name, holder) }
   claim before Volume.cut_off(holders: holders) {
@@ -520,5 +523,5 @@ pub fn Store.receive(edit self, source: Store, name: Name, theirs: Entry) {
   }
 
   @release_anchor()
-  edits.copy_edition(edit @volume, edit @directory, source.volume, name, theirs)
+  edits.copy_edition(edit @volume, edit @directory, source.volume, name, theirs, now)
 }

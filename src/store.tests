@@ -617,7 +617,7 @@ test "clearing changes no document, whatever fails, and another run finishes it"
   if erases_directory { io.remove("s/directory") }
   expect pieces_of("a") == whole("two") and pieces_of("b") is none
   _ = check_and_clear()
-  expect Store.open("s").inspect().unreadable == [pages.size / 4096 - 1]
+  expect Store.open("s").inspect(Clock.now()).unreadable == [pages.size / 4096 - 1]
 }
 
 test "nothing is cleared if a page has come back since the scavenge" {
@@ -648,5 +648,5 @@ test "a slot that's still unreadable after it's written doesn't count as cleared
     expect store.clear(survey) fails WrongHint { slot: 1 }
   }
 
-  expect store.inspect().unreadable == [1]
+  expect store.inspect(Clock.now()).unreadable == [1]
 }
