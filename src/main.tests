@@ -1605,8 +1605,14 @@ test "--clear and another command at once act as if one ran after the other" wit
   with_healed_store(() => check_concurrent("scavenge s --clear", other, reads: reads))
 }
 
-// In each run, this slot can be read just so many times.
-data WeakSlot { slot: Size, good_reads: Int = 0 }
+// In each run, this slot can be read just so many times. If it comes and goes, it can be read once
+// more after every three failures.
+data WeakSlot { slot: Size, good_reads: Int = 0, comes_and_goes: Bool = false }
+
+fn WeakSlot.count_read(edit self) {
+  @good_reads -= 1
+  if @comes_and_goes and @good_reads == -3 { @good_reads = 1 }
+}
 
 // A drive on which some slots of one store fail to read.
 data AgingDrive { store: Text, slots: List<WeakSlot> }
@@ -1627,15 +1633,12 @@ AgingDrive is Disk {
   ) -> Disk.read_at_yielding {
     if not @holds(file) { return Disk.read_at_yielding(file, at, edit into) }
     (first, end) = (at / 4096, (at + into.size).ceil_div(4096))
-    if @slots.any(weak => first <= weak.slot < end and weak.good_reads == 0) {
-      return :failed(:other)
-    }
-
+    is_failing = @slots.any(weak => first <= weak.slot < end and weak.good_reads <= 0)
     for edit weak in @slots {
-      if first <= weak.slot < end { weak.good_reads -= 1 }
+      if first <= weak.slot < end and (weak.good_reads <= 0) == is_failing { weak.count_read() }
     }
 
-    Disk.read_at_yielding(file, at, edit into)
+    if is_failing { :failed(:other) } else { Disk.read_at_yielding(file, at, edit into) }
   }
 
   forward open, open_like, open_to_change, open_above, save_target, draft, draft_in_turn, draft_like
@@ -1779,5 +1782,64 @@ test "hidden pages that are dated ahead of the clock erase no edit as they retur
 
     move_clock(ten_years)
     expect run_command("scavenge s").stdout.contains("leftovers to free: slots 4-5\n")
+  })
+}
+
+// It reads in each scan, and then fails all three tries.
+fn fickle(slot: Size) -> WeakSlot { WeakSlot { slot, good_reads: 1, comes_and_goes: true } }
+
+test "a page that fails just after it was checked is a gap, for that get alone" with scenarios {
+  with_aging_drive(() => {
+    remove_file("s/directory")
+    weaken("s", [fickle(2)])
+    is_partial = each(true, false)
+    answer = run_command(if is_partial { "get s north --partial" } else { "get s north" })
+    left = "a".repeat(3072) + "[gap: page 2, bytes 3073-6144]end\n"
+    expect answer.exit_code == 4 and answer.stdout == if is_partial { left } else { "" }
+    expect answer.stderr.contains("gap: north, edition 1, page 2, bytes 3073-6144\n")
+
+    weaken("s", [])
+    expect run_command("get s north") == printed(three_pages("a", "b"))
+  })
+}
+
+test "a page of FROM that fails just after it was checked costs a copy only that page"
+    with scenarios {
+  with_aging_drive(() => {
+    // Edition 2 is in slots 6 to 9.
+    for command in ["init t", "copy s t", "put s north cd", "put s south ab"] {
+      _ = run_command(command)
+    }
+
+    weaken("s", [fickle(7), fickle(8)])
+    expect run_command("copy s t") == CommandResult {
+      exit_code: 4,
+      stdout: """
+        north: copied edition 2
+        south: copied edition 2
+        gap: north, edition 2, pages 1-2, bytes 1-6144
+        changed 2 documents
+
+        """,
+      stderr: notes([replaced_note("north, edition 1")]),
+    }
+
+    expect run_command("get t north --older").stdout == three_pages("a", "b")
+    expect run_command("copy s t").stdout
+      == "gap: north, edition 2, pages 1-2, bytes 1-6144\nchanged 0 documents\n"
+
+    weaken("s", [fickle(8)])
+    expect run_command("copy s t").stdout.starts_with("north: filled 1 page of edition 2\ngap: ")
+    weaken("s", [])
+    expect run_command("copy s t").exit_code == 0
+    expect texts_in("t") == texts_in("s") and run_command("get t north --older").exit_code == 1
+  })
+}
+
+test "a page of TO that fails just after it was checked still stops a copy" with scenarios {
+  with_aging_drive(() => {
+    for command in ["init t", "copy s t", "put s north cd"] { _ = run_command(command) }
+    weaken("t", [fickle(2)])
+    expect run_command("copy s t") == refused(3, "slot 2 doesn't read the same way twice")
   })
 }
