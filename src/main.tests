@@ -1843,3 +1843,85 @@ test "a page of TO that fails just after it was checked still stops a copy" with
     expect run_command("copy s t") == refused(3, "slot 2 doesn't read the same way twice")
   })
 }
+
+// For the cover and each of five pages of text: if it's weak, its good reads, and whether it comes
+// and goes.
+type Weaknesses = [(ReadCount, Bool)?; 6]
+
+fn five_pages() -> List<Text> { ["a", "b", "c", "d", "e"].map(letter => letter.repeat(3072)) }
+
+fn weaken_from(first: Size, weaknesses: Weaknesses) {
+  var weak = List<WeakSlot>()
+  for position, weakness in weaknesses {
+    (good_reads, comes_and_goes) = weakness else continue
+    weak.push(WeakSlot { slot: first + position, good_reads, comes_and_goes })
+  }
+
+  weaken("s", weak)
+}
+
+// Returns which of the five pages a `get --partial` lacked, having checked that it has the rest,
+// that it reports just those gaps, and that only weak pages are among them.
+fn lost_pages(answer: CommandResult, weaknesses: Weaknesses) -> List<Bool> {
+  is_lost = five_pages().map(text => not answer.stdout.contains(text))
+  model = gap_model(five_pages(), is_lost)
+  expect answer.stdout == model.partial
+    and answer.exit_code == if is_lost.has(true) { 4 } else { 0 }
+  for extent in model.extents { expect answer.stderr.contains("{extent}\n") }
+  for at, lost in is_lost { expect not lost or weaknesses[at + 1] is not none }
+  is_lost
+}
+
+test "however its pages come and go, get loses only those" (weaknesses: Weaknesses, is_older: Bool)
+    with scenarios {
+  with_aging_drive(() => {
+    // The cover takes slot 6. One label is always left, in the last slot, to name the edition.
+    _ = run_command("put s west", input: five_pages().join(""))
+    cover = copy pages_file()[6 * 4096..7 * 4096]
+    removal = Edition { number: 2, size: 0, digest: 0, is_removal: true, made_at: Clock.now() }
+    label = Label.document(Place { name: "west", edition: removal, position: 0 })
+    newer = if is_older { page.encode(label, "", is_committed: true) } else { [] }
+    write_file("s/pages", concat([pages_file(), newer, cover]))
+    weaken_from(6, weaknesses)
+    answer = run_command("get s west --partial{if is_older { " --older" } else { "" }}")
+    _ = lost_pages(answer, weaknesses)
+  })
+}
+
+test "however FROM's pages come and go, a copy loses only those, and the next fills what it can" (
+  first: Weaknesses,
+  second: Weaknesses,
+) with scenarios {
+  with_aging_drive(() => {
+    // Edition 2 of "west" has its cover in slot 8, and "yard" is copied after it.
+    _ = run_command("put s west", input: "Bea\n")
+    for command in ["init t", "copy s t"] { _ = run_command(command) }
+    _ = run_command("put s west", input: five_pages().join(""))
+    _ = run_command("put s yard ab")
+
+    var missing: Int? = none
+    for weaknesses in [first, second, [none; 6]] {
+      weaken_from(8, weaknesses)
+      answer = run_command("copy s t")
+      is_lost = lost_pages(run_command("get t west --partial"), weaknesses)
+      count = is_lost.count(lost => lost)
+      deeds = match missing {
+        none => "west: copied edition 2\nyard: copied edition 1\n"
+        some(before) if before == count => ""
+        some(before) => "west: filled {(before - count).with_noun("page", "pages")} of edition 2\n"
+      }
+
+      extents = gap_model(five_pages(), is_lost).extents
+      gaps = extents.map(extent => "gap: west, edition 2, {extent}\n").join("")
+      changed = deeds.lines().size.with_noun("document", "documents")
+      expect answer.stdout == "{deeds}{gaps}changed {changed}\n"
+      is_unlabeled = answer.stderr.contains("in s, before the copy: unreadable")
+      expect answer.exit_code == if count > 0 { 4 } else if is_unlabeled { 5 } else { 0 }
+      expect answer.stderr.contains("--older") == (missing is none and count > 0)
+      expect run_command("get t west --older").stdout == if count > 0 { "Bea\n" } else { "" }
+      expect run_command("get t yard") == printed(three_pages("a", "b"))
+      expect not run_command("labels t").stdout.contains("blank")
+      missing = count
+    }
+  })
+}

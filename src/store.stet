@@ -255,6 +255,9 @@ pub fn Store.list(edit self) -> List<(Name, Entry)> {
 }
 
 pub fn Store.get(edit self, name: Name) -> Document {
+  // However the pages read, none of them keeps the rest from the reader.
+  claim never fails WrongHint
+
   @retry_unless_whole(name)
   if @trust is :doubted(cause) { @scavenge_to_read(cause) }
   found = @follow_hints(name) catch WrongHint(wrong) {
@@ -270,6 +273,8 @@ pub fn Store.get(edit self, name: Name) -> Document {
 // The directory lists no older editions, so this reads every label. It doesn't scavenge, since that
 // could free the very pages that were asked for.
 pub fn Store.get_older(self, name: Name) -> Document {
+  claim never fails WrongHint
+
   @read_older(name) catch WrongHint(_) { @read_older(name) }
 }
 
