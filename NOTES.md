@@ -27,6 +27,7 @@ None.
 14. A slot whose read fails is never cleared.
 15. While the edition that stands is dated later than the clock, no copy or scavenge frees committed
     text that it beats.
+16. A page of FROM that won't read costs a copy only that page.
 
 ## Other rules
 - A name has from 1 to 255 bytes, since it has to fit in a label. Names are compared byte for byte,
@@ -78,7 +79,11 @@ None.
 - A directory that can't be read, for any reason, counts as missing. It's never saved through a
   symbolic link.
 - A page's read that fails is tried three times. Unreadable pages are tried again by `list`, and by
-  any command on a document that has a gap or isn't listed.
+  any command on a document that has a gap or isn't listed. An error that's about the whole drive,
+  such as that it's busy or gone, ends the command with 3.
+- A page that was just checked is a gap for that run if it then fails its tries, or reads as damaged.
+  The directory isn't told. A copy that could fill none of a document's pages prints no line for it,
+  and doesn't count it as changed.
 - A scavenge that wasn't asked for reports on standard error. The exit code is then that of the
   command's own work.
 - `get`, `list` and `scavenge` give their answers even on a drive that's full or read-only. A
@@ -95,6 +100,7 @@ None.
 - Two folders are one store if they have the same `pages` file, even by a hard link. If `pages`
   is a symbolic link that leads out of its folder, no command may open it, so `copy` exits with 3.
 - A TO that's read-only makes `copy` exit with 3, even with nothing to do, or with `--dry-run`. A dry
-  run can't foresee any other failure to write, such as a full drive.
-- A copy stops with 3 at the first write that fails, or if a page that it has just checked goes bad.
-  It then prints the lines of the documents that it has finished, but no gaps and no count.
+  run can't foresee any other failure to write, such as a full drive, or a page of FROM that fails
+  after its check.
+- A copy stops with 3 at the first write that fails, or if a page of TO that it has just checked
+  goes bad. It then prints the lines of the documents that it has finished, but no gaps and no count.

@@ -99,11 +99,16 @@ pub fn run(from: Path, to: Path, is_dry_run: Bool, edit progress: Progress) -> O
   // This finishes or undoes a copy that was cut short, and puts all that stands on the disk.
   target.repair(before)
   for step in planned {
-    if step.is_change() {
-      target.receive(source, step.name, offered.documents[step.name], now)
+    if not step.is_change() {
+      progress.done.push(step)
+      continue
     }
 
-    progress.done.push(step)
+    // A page may have failed since the plan was made, so the step goes by those that arrived.
+    arrived = target.receive(source, step.name, offered.documents[step.name], now)
+    if plan.step_for(step.name, arrived, before.documents, now) is some(taken) {
+      progress.done.push(taken)
+    }
   }
 
   if not planned.any(step => step.is_change()) {

@@ -12,7 +12,7 @@ import ./directory { Directory }
 import ./entry { Entry }
 import ./label { Edition, Label, Name, cover, part_at }
 import ./page
-import ./volume { Slot, Volume }
+import ./volume { Slot, Volume, WrongHint }
 
 // A page, and the label that it's believed to have.
 pub data Hint { slot: Slot, label: Label }
@@ -142,6 +142,13 @@ spec fn has_draft(name: Name, edition: Edition, position: Int) -> Bool {
   any write_draft(_, _, label, _) returned _ { label.is_page_of(name, edition, position) }
 }
 
+// The source's page at this position was asked for, and couldn't be read.
+spec fn has_failed(name: Name, theirs: Entry, position: Size) -> Bool {
+  any Volume.read(_, slot, label) failed _ {
+    theirs.slots.get(position) == slot and label.is_page_of(name, theirs.edition, position)
+  }
+}
+
 spec fn has_page(directory: Directory, name: Name, edition: Edition, position: Size) -> Bool {
   directory.documents.get(name) is some(ours)
     and ours.edition == edition
@@ -149,7 +156,8 @@ spec fn has_page(directory: Directory, name: Name, edition: Edition, position: S
 }
 
 // Makes the edition that `theirs` lists in `source` the document's current one. If it's that
-// already, this only fills its gaps. It holds one page in memory at a time.
+// already, this only fills its gaps. A page of `source` that fails to read is left as a gap. It
+// holds one page in memory at a time.
 pub fn copy_edition(
   edit volume: Volume,
   edit directory: Directory,
@@ -166,11 +174,12 @@ pub fn copy_edition(
       and (place.position == cover or is_read_text(label, text))
   }
 
-  // No label says "committed" until all that the source has is on the disk.
+  // No label says "committed" until all that the source can give is on the disk.
   claim before Volume.stamp {
     (every position, _ in theirs.slots {
       has_page(old directory, name, theirs.edition, position)
         or has_draft(name, theirs.edition, position)
+        or has_failed(name, theirs, position)
     }) and after write_draft returned _ { io.File.sync returned _ }
   }
 
@@ -179,10 +188,17 @@ pub fn copy_edition(
   claim before release_pages {
     commit_pages returned _
       and are_stamps_synced()
-      and theirs.has_all_text()
+      and (every position in 1..=theirs.edition.last_position() {
+        has_draft(name, theirs.edition, position)
+      })
       and (old directory).documents.get(name) is some(ours)
       and theirs.edition.number > ours.edition.number
       and (theirs.edition.made_at <= now or ours.edition.is_removal)
+  }
+
+  // A page that doesn't read as it should only stops the copy if it's one of the target's.
+  claim if fails WrongHint(_) {
+    write_draft failed _ or commit_pages failed _ or release_pages failed _
   }
 
   var entry = Entry(theirs.edition)
@@ -195,15 +211,24 @@ pub fn copy_edition(
   if not entry.slots.has(cover) { positions.insert(0, cover) }
 
   var drafts = List<Hint>()
-  for at, slot in take_slots(volume, edit directory.free, positions.size) {
-    invariant every done in positions[..at] { has_draft(name, theirs.edition, done) }
+  for at, position in positions {
+    invariant every done in positions[..at] {
+      has_draft(name, theirs.edition, done) or has_failed(name, theirs, done)
+    }
 
-    position = positions[at]
+    invariant entry.edition == theirs.edition
+    invariant every placed, _ in entry.slots {
+      has_page(old directory, name, theirs.edition, placed)
+        or has_draft(name, theirs.edition, placed)
+    }
+
+    // A page that fails takes no slot, since that could leave a blank one in the file.
+    slot = directory.free.get(drafts.size) else volume.slot_count()
     label = entry.label_at(name, position)
     if position == cover {
       write_draft(edit volume, slot, label, "")
     } else {
-      (_, raw) = source.read(theirs.slots[position], label)
+      (_, raw) = source.read(theirs.slots[position], label) catch WrongHint(_) { continue }
       write_draft(edit volume, slot, label, page.body_of(raw))
     }
 
@@ -211,9 +236,10 @@ pub fn copy_edition(
     drafts.push(Hint { slot, label })
   }
 
+  directory.free.remove_range(0, min(drafts.size, directory.free.size))
   commit_pages(edit volume, drafts)
   replaced = directory.documents.put(name, entry) else return
-  if frees(theirs, replaced.edition, now) {
+  if frees(entry, replaced.edition, now) {
     release_pages(edit volume, edit directory.free, hints_of(name, replaced))
   }
 }

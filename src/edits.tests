@@ -97,18 +97,15 @@ test "a second copy of an edition adds only the pages that the first lacked" {
   expect directory.documents["a"].slots.keys().sorted() == [0, 1, 3]
 }
 
-test "a page that has gone bad since the scan stops a copy before it commits" {
+test "a page that has gone bad since the scan is a gap, takes no slot, and frees nothing" {
   var volume = empty_volume(), directory = Directory {}
-  write(edit volume, edit directory, "a", 1, pages: 1)
-  (source, theirs) = source_of(2)
-  Fs.files["source"][3 * page_size + 512] ^= 1
-  expect copy_edition(
-    edit volume,
-    edit directory,
-    source,
-    "a",
-    theirs,
-    Clock.now(),
-  ) fails WrongHint { slot: 3 }
-  expect settle.settle(volume.scan(), Map())["a"].edition.number == 1
+  for number in 1..=2 { write(edit volume, edit directory, "a", number, pages: 2) }
+  (source, theirs) = source_of(3)
+  bad = each(1..=3)
+  Fs.files["source"][bad * page_size + 512] ^= 1
+  copy_edition(edit volume, edit directory, source, "a", theirs, Clock.now())
+  expect settle.settle(volume.scan(), Map()) == directory.documents
+  expect directory.documents["a"].gaps().map(gap => (gap.first, gap.last)) == [(bad, bad)]
+  expect directory.free.is_empty() and volume.slot_count() == 6
+  expect settle.older_entry(volume.scan(), "a", theirs.edition) is some(older) and older.is_whole()
 }

@@ -20,6 +20,8 @@ pub fn Entry.place(edit self, position: Size, slot: Slot) {
   @slots[position] = slot
 }
 
+pub fn Entry.forget(edit self, position: Size) { _ = @slots.swap_remove(position) }
+
 pub fn Entry.label_at(self, name: Name, position: Size) -> Label {
   :document(Place { name, edition: @edition, position })
 }

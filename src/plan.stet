@@ -31,7 +31,7 @@ pub spec fn would_go_back(target: Documents, name: Name, theirs: Entry) -> Bool 
 }
 
 // Returns none if there's nothing to do or to say.
-fn step_for(name: Name, theirs: Entry, target: Documents, now: Moment) -> Step? {
+pub fn step_for(name: Name, theirs: Entry, target: Documents, now: Moment) -> Step? {
   claim if result is some(step) { step.name == name }
   claim if result is some(step) and step.is_change() {
     not would_go_back(target, name, theirs)

@@ -259,10 +259,11 @@ pub fn Store.get(edit self, name: Name) -> Document {
   claim never fails WrongHint
 
   @retry_unless_whole(name)
-  if @trust is :doubted(cause) { @scavenge_to_read(cause) }
-  found = @follow_hints(name) catch WrongHint(wrong) {
-    @scavenge_to_read(:wrong_hint(wrong.slot))
-    @follow_hints(name)
+  found = match @trust {
+    :doubted(cause) => @scavenge_and_read(name, cause)
+    :anchored(_) => @follow_hints(name) catch WrongHint(wrong) {
+      @scavenge_and_read(name, :wrong_hint(wrong.slot))
+    }
   }
 
   document = take found else fail NoSuchDocument { name }
@@ -270,22 +271,23 @@ pub fn Store.get(edit self, name: Name) -> Document {
   document
 }
 
+fn Store.scavenge_and_read(edit self, name: Name, cause: Cause) -> Document? {
+  @scavenge_to_read(cause)
+  @read_entry(name, try @directory.documents.get(name), was_just_checked: true)
+}
+
 // The directory lists no older editions, so this reads every label. It doesn't scavenge, since that
 // could free the very pages that were asked for.
 pub fn Store.get_older(self, name: Name) -> Document {
   claim never fails WrongHint
 
-  @read_older(name) catch WrongHint(_) { @read_older(name) }
-}
-
-fn Store.read_older(self, name: Name) -> Document {
   // What's returned is one read of the edition before the one that stands.
   claim if succeeds {
     any Volume.scan returned readings {
       settle.settle(readings, @directory.documents).get(name) is some(standing)
         and settle.older_entry(readings, name, standing.edition) is some(older)
         and result.edition == older.edition
-        and gaps_in(result.pieces) == older.gaps()
+        and has_right_gaps(result, name, older)
     }
   }
 
@@ -293,7 +295,7 @@ fn Store.read_older(self, name: Name) -> Document {
   documents = settle.settle(readings, @directory.documents)
   standing = documents.get(name) else fail NoOlderEdition { name }
   older = settle.older_entry(readings, name, standing.edition) else fail NoOlderEdition { name }
-  @read_entry(name, older)
+  @read_entry(name, older, was_just_checked: true)
 }
 
 spec fn gaps_in(pieces: [Piece]) -> List<Gap> {
@@ -331,13 +333,35 @@ fn Store.follow_hints(self, name: Name) -> Document? {
       and place.edition == entry.edition
   }
 
-  @read_entry(name, try @directory.documents.get(name))
+  @read_entry(name, try @directory.documents.get(name), was_just_checked: false)
 }
 
-fn Store.read_entry(self, name: Name, entry: Entry) -> Document {
+// The entry has a page at this position, and an attempt to read it failed.
+spec fn has_failed(entry: Entry, position: Size) -> Bool {
+  any Volume.read(_, slot, _) failed _ { entry.slots.get(position) == slot }
+}
+
+// A page of text is a gap if it wasn't read undamaged, and only if it's missing or it failed.
+spec fn has_right_gaps(document: Document, name: Name, entry: Entry) -> Bool {
+  every position in 1..=entry.edition.last_position() {
+    if any gap in gaps_in(document.pieces) { gap.first <= position <= gap.last } {
+      not entry.slots.has(position) or has_failed(entry, position)
+    } else {
+      entry.slots.has(position) and is_checked(name, entry, position)
+    }
+  }
+}
+
+// If a scan has just checked these pages, another would do no good, so one that fails is a gap.
+// Otherwise it's a wrong hint.
+fn Store.read_entry(self, name: Name, entry: Entry, was_just_checked: Bool) -> Document {
+  claim if was_just_checked { never fails WrongHint }
   claim if succeeds {
-    result.edition == entry.edition
-      and gaps_in(result.pieces) == entry.gaps()
+    result.edition == entry.edition and has_right_gaps(result, name, entry)
+  }
+
+  claim if succeeds and not was_just_checked {
+    gaps_in(result.pieces) == entry.gaps()
       and every position, _ in entry.slots { is_checked(name, entry, position) }
   }
 
@@ -345,33 +369,47 @@ fn Store.read_entry(self, name: Name, entry: Entry) -> Document {
     label is :document(place) and place.name == name and place.edition == entry.edition
   }
 
-  if entry.slots.get(cover) is some(slot) { _ = @volume.read(slot, entry.label_at(name, cover)) }
+  // Each run of text is kept under the position of its first page.
+  var found = copy entry, runs = Map<Size, List<u8>>(), start = 1
+  positions = entry.slots.keys().sorted()
+  for at, position in positions {
+    invariant found.edition == entry.edition and (was_just_checked or identical(found, entry))
+    invariant every listed, _ in found.slots { entry.slots.has(listed) }
+    invariant every listed, _ in entry.slots {
+      found.slots.has(listed) or has_failed(entry, listed)
+    }
 
-  var pieces = List<Piece>(), next = 1
-  for gap in entry.gaps() {
-    invariant every position in 0..next { is_checked(name, entry, position) }
+    invariant every done in positions[..at] {
+      not found.slots.has(done) or is_checked(name, entry, done)
+    }
 
-    pieces.push(:text(@read_text(name, entry, next, gap.first - 1)))
-    pieces.push(:gap(gap))
-    next = gap.last + 1
+    label = entry.label_at(name, position)
+    (_, raw) = @volume.read(entry.slots[position], label) catch WrongHint(wrong) {
+      if not was_just_checked { fail wrong }
+      found.forget(position)
+      continue
+    }
+
+    if position == cover { continue }
+    if not found.slots.has(position - 1) { start = position }
+    text = page.body_of(raw).first_items(entry.edition.size - (position - 1) * body_size)
+    runs.get_or_insert(start, []).extend(text)
   }
 
-  pieces.push(:text(@read_text(name, entry, next, entry.edition.last_position())))
-  Document { edition: entry.edition, pieces }
+  Document { edition: entry.edition, pieces: interleave(runs, found.gaps()) }
 }
 
-fn Store.read_text(self, name: Name, entry: Entry, first: Size, last: Size) -> List<u8> {
-  claim if succeeds {
-    every position in first..=last { is_checked(name, entry, position) }
+// Returns the text before, between and after the gaps, which is empty where a gap is at an end.
+fn interleave(take runs: Map<Size, List<u8>>, gaps: [Gap]) -> List<Piece> {
+  claim gaps_in(result) == gaps
+
+  var pieces: List<Piece> = [:text(runs.swap_remove(1) else [])]
+  for gap in gaps {
+    pieces.push(:gap(gap))
+    pieces.push(:text(runs.swap_remove(gap.last + 1) else []))
   }
 
-  var text = List<u8>()
-  for position in first..=last {
-    (_, raw) = @volume.read(entry.slots[position], entry.label_at(name, position))
-    text.extend(page.body_of(raw).first_items(entry.edition.size - (position - 1) * body_size))
-  }
-
-  text
+  pieces
 }
 
 // Returns the edition that has this content. It's the current one if that has it already.
@@ -516,7 +554,8 @@ fn Store.try_change(
 
 // Copies the edition that `theirs` lists in `source`, or fills its gaps from there. A run of these
 // begins and ends with a `repair`, so the directory is right, and isn't saved for each document.
-pub fn Store.receive(edit self, source: Store, name: Name, theirs: Entry, now: Moment) {
+// Returns the document's new entry, which lacks any page that failed to read.
+pub fn Store.receive(edit self, source: Store, name: Name, theirs: Entry, now: Moment) -> Entry {
   // No page of another document is given up or written over.
   claim before Volume.overwrite(holder: holder) { may_edit(name, holder) }
   claim before Volume.cut_off(holders: holders) {
@@ -529,4 +568,5 @@ pub fn Store.receive(edit self, source: Store, name: Name, theirs: Entry, now: M
 
   @release_anchor()
   edits.copy_edition(edit @volume, edit @directory, source.volume, name, theirs, now)
+  @directory.documents[name]
 }
