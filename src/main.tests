@@ -1925,3 +1925,42 @@ test "however FROM's pages come and go, a copy loses only those, and the next fi
     }
   })
 }
+
+const lost_north = "gap: north, edition 2, all of it, so edition 1 stands"
+
+// Leaves "s" with three things that are only said once. It has lost edition 2 of "north", its slot
+// 8 is blank, and a copy from "t" will replace the edition 2 of "south" that was typed in it.
+fn make_news() {
+  _ = run_command("put s south", input: "typed in s\n")
+  backup = pages_file()
+  _ = run_command("put s north cd")
+  write_file("s/pages", backup + List.filled(4096, u8(0)))
+  wait(1s)
+  _ = run_command("put t south ab")
+}
+
+fn output_of(answer: CommandResult) -> Text { answer.stdout + answer.stderr }
+
+test "a copy that's killed doesn't hide a lost edition, a blank slot or replaced text"
+    with scenarios {
+  set_time_limit(300s)
+  with_backup(() => {
+    make_news()
+    first = simulate(only: [:crash], () => run_command("copy t s"))
+    heard = output_of(first) + output_of(run_command("copy t s"))
+    expect heard.contains(lost_north) and heard.contains("blank: slot 8")
+    expect heard.contains(replaced_note("south, edition 2"))
+  })
+}
+
+test "a copy that fails at any sync doesn't hide that it replaced text" with scenarios {
+  with_backup(() => {
+    make_news()
+    syncs = each(0..12)
+    main_host().edit_disk(disk => { disk.syncs_before_failure = syncs })
+    first = run_command("copy t s")
+    main_host().edit_disk(disk => { disk.syncs_before_failure = none })
+    heard = first.stderr + run_command("copy t s").stderr
+    expect heard.contains(replaced_note("south, edition 2"))
+  })
+}
