@@ -7,6 +7,7 @@ import server/scenarios {
 }
 import system { OpenFile }
 import tasks
+import unix { FakeStderr }
 import ./directory { Directory }
 import ./label { Edition, Label, Place }
 import ./page
@@ -1962,5 +1963,75 @@ test "a copy that fails at any sync doesn't hide that it replaced text" with sce
     main_host().edit_disk(disk => { disk.syncs_before_failure = none })
     heard = first.stderr + run_command("copy t s").stderr
     expect heard.contains(replaced_note("south, edition 2"))
+  })
+}
+
+// Every command that may scavenge "s".
+table Newsworthy | arguments: Str {
+  copy_in        | "copy t s"
+  put            | "put s west ab"
+  remove         | "remove s north"
+  get            | "get s south"
+  list           | "list s"
+  scavenge       | "scavenge s"
+  clear          | "scavenge s --clear"
+}
+
+// Whatever became of a run after `make_news`, it or the next one has told the user all of it.
+fn expect_news_is_heard(first: CommandResult, next: Str) {
+  heard = output_of(first) + output_of(run_command(next))
+  unprefixed = heard.replace("sexton: ", "").replace("in s, before the copy: ", "")
+  expect unprefixed.lines().has(lost_north) and listed_slots(unprefixed, "blank").has(8)
+  is_replaced = run_command("get s south").stdout != "typed in s\n"
+  expect heard.contains(replaced_note("south, edition 2")) or not is_replaced
+}
+
+test "however a command ends, it or the next scavenge or copy gives every warning" with scenarios {
+  set_time_limit(600s)
+  command = each(Newsworthy.all)
+  next = if command is :copy_in { each("scavenge s", "copy t s") } else { "scavenge s" }
+  with_backup(() => {
+    make_news()
+    expect_news_is_heard(simulate(() => run_command(command.arguments)), next)
+  })
+}
+
+// While the file "mute" is there, every write to standard error fails.
+fn muted_main() -> u8 {
+  if not (io.exists("mute") catch _ { false }) { return main() }
+  with Stderr = FakeStderr { fails: true } { main() }
+}
+
+test "a warning that can't be printed is left for the next run" with scenarios {
+  scenarios.run(muted_main, autostart: false, () => {
+    make_store()
+    for command in ["init t", "copy s t"] { _ = run_command(command) }
+    make_news()
+    write_file("mute", "")
+    command = each(Newsworthy.all)
+    first = run_command(command.arguments)
+    remove_file("mute")
+    expect first.exit_code == match command {
+      :copy_in | :put | :remove => 3
+      :get | :list => 0
+      :scavenge | :clear => 4
+    }
+
+    expect_news_is_heard(first, each("scavenge s", "copy t s"))
+  })
+}
+
+test "standard error is only needed for a warning that no later run could give" with scenarios {
+  scenarios.run(muted_main, autostart: false, () => {
+    make_store()
+    for command in ["init t", "put t south ab"] { _ = run_command(command) }
+    remove_file("s/directory")
+    fill_slots(0, 1, 0xff)
+    write_file("mute", "")
+    expect run_command("put s west ab").exit_code == 0
+
+    // Both stores have an edition 1 of "south".
+    expect run_command("copy t s").exit_code == 3
+    expect run_command("get s south") == printed("Ada\n")
   })
 }
