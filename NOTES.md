@@ -28,6 +28,7 @@ None.
 15. While the edition that stands is dated later than the clock, no copy or scavenge frees committed
     text that it beats.
 16. A page of FROM that won't read costs a copy only that page.
+17. Stopping a run never hides a lost edition, a blank slot or replaced text.
 
 ## Other rules
 - A name has from 1 to 255 bytes, since it has to fit in a label. Names are compared byte for byte,
@@ -84,16 +85,22 @@ None.
 - A page that was just checked is a gap for that run if it then fails its tries, or reads as damaged.
   The directory isn't told. A copy that could fill none of a document's pages prints no line for it,
   and doesn't count it as changed.
+- Every scavenge reports before it repairs anything, and a copy warns before it commits in place of
+  text that it keeps. So after a run that's stopped or fails, a warning may be given again, or be
+  about a replacement that's yet to be made.
+- If a warning of rule 17 can't be written, the change isn't made. `put`, `remove` and `copy` then
+  exit with 3, and `get` and `list` still answer. A `scavenge` that can't print its report changes
+  nothing.
 - A scavenge that wasn't asked for reports on standard error. The exit code is then that of the
   command's own work.
 - `get`, `list` and `scavenge` give their answers even on a drive that's full or read-only. A
   directory that can't be saved is only a warning, except that `scavenge` and `copy` exit with 3.
 - Free slots are reused, but the file only shrinks when they're at its end.
-- Commands on one store wait for each other. A copy holds both of its stores until it's done, and a
-  `--clear` that finds no text missing holds its store while it prints its report.
+- Commands on one store wait for each other. A copy holds both of its stores until it's done. A
+  store is held while a scavenge's report or a copy's warning is printed, but not other output.
 - A copy scavenges TO first, and again last if it changed a document. So it uses up TO's one listing
   of a blank slot or a lost edition, but never FROM's. What it found in each store before it began
-  goes to standard error.
+  goes to standard error, and so does the last scavenge's report, if that has either of those.
 - A copy's `gap:` lines leave out lost covers, which aren't text. They include an edition that only
   TO's directory had, unless the copy brought that edition or a newer one.
 - A copy warns of each old edition that it keeps, unless that's a removal, which has no text.

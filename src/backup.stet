@@ -2,6 +2,7 @@
 import io
 import system { Disk }
 import ./label { Edition, Name }
+import ./listener { Listener }
 import ./plan { Step }
 import ./scavenger { Survey }
 import ./settle { Documents }
@@ -9,10 +10,6 @@ import ./store { Store }
 import ./volume { Volume }
 
 pub data SameStore {}
-
-// What a copy found in each store before it began, and the steps that it has finished. The caller
-// reports these even if the copy fails.
-pub data Progress { source: Survey? = none, target: Survey? = none, done: List<Step> = [] }
 
 pub data Outcome {
   // What stands in the target.
@@ -62,7 +59,8 @@ fn Outcome.new(
   }
 }
 
-pub fn run(from: Path, to: Path, is_dry_run: Bool, edit progress: Progress) -> Outcome {
+// `done` gets each step as it's finished, so that the caller can report it even if the copy fails.
+pub fn run(from: Path, to: Path, is_dry_run: Bool, edit done: List<Step>) -> Outcome {
   // Only the target is opened for writing.
   claim before Store.open(folder) { folder == to }
   claim never uses io.open_to_write except [Store.open]
@@ -86,29 +84,33 @@ pub fn run(from: Path, to: Path, is_dry_run: Bool, edit progress: Progress) -> O
   // Every step goes by this one time, so that a later one can't free what an earlier one kept.
   now = Clock.now()
   (offered, before) = (source.inspect(now), target.inspect(now))
-  progress.source = offered
-  progress.target = before
+
+  // The source never changes, so its next survey will find all of this again.
+  Listener.surveyed(:before_copy("{from}"), offered) catch _ {}
 
   planned = plan.steps(offered.documents, before.documents, now)
   if is_dry_run {
-    progress.done = planned
+    Listener.surveyed(:before_copy("{to}"), before)
+    for step in planned {
+      if step.action is :bring(some(kept)) { Listener.replacing(step.name, kept) }
+    }
+
+    done = planned
     foreseen = plan.foresee(offered.documents, before.documents, planned)
     return Outcome(offered, foreseen, before.lost_editions, unsaved_reason: none)
   }
 
   // This finishes or undoes a copy that was cut short, and puts all that stands on the disk.
-  target.repair(before)
+  target.repair(:before_copy("{to}"), before)
   for step in planned {
     if not step.is_change() {
-      progress.done.push(step)
+      done.push(step)
       continue
     }
 
     // A page may have failed since the plan was made, so the step goes by those that arrived.
     arrived = target.receive(source, step.name, offered.documents[step.name], now)
-    if plan.step_for(step.name, arrived, before.documents, now) is some(taken) {
-      progress.done.push(taken)
-    }
+    if plan.step_for(step.name, arrived, before.documents, now) is some(taken) { done.push(taken) }
   }
 
   if not planned.any(step => step.is_change()) {
@@ -118,7 +120,7 @@ pub fn run(from: Path, to: Path, is_dry_run: Bool, edit progress: Progress) -> O
   // A second scavenge checks what was written, and frees the damaged and older pages of documents
   // that are now whole. Otherwise the next copy would have that to do.
   after = target.inspect(now)
-  target.repair(after)
+  target.repair(:after_copy("{to}"), after)
   lost = before.lost_editions + after.lost_editions
   Outcome(offered, after.documents, lost, target.unsaved_reason)
 }

@@ -11,6 +11,7 @@ import io
 import ./directory { Directory }
 import ./entry { Entry }
 import ./label { Edition, Label, Name, cover, part_at }
+import ./listener { Listener }
 import ./page
 import ./volume { Slot, Volume, WrongHint }
 
@@ -127,10 +128,15 @@ pub fn write_edition(
 
 // Whether a copy of `newcomer` makes the old edition's pages free. If its number is no higher, it
 // wasn't made by editing that text, so nobody chose to give that text up.
-pub fn frees(newcomer: Entry, replaced: Edition, now: Moment) -> Bool {
+fn frees(newcomer: Entry, replaced: Edition, now: Moment) -> Bool {
   newcomer.is_whole()
     and newcomer.edition.number > replaced.number
     and not replaced.may_be_newer_than(newcomer.edition, now)
+}
+
+// Whether a copy of `newcomer` leaves the old edition's text for `--older`.
+pub fn keeps_text(newcomer: Entry, replaced: Edition, now: Moment) -> Bool {
+  replaced != newcomer.edition and not replaced.is_removal and not frees(newcomer, replaced, now)
 }
 
 // The text was read undamaged from a page with this very label.
@@ -140,6 +146,10 @@ spec fn is_read_text(label: Label, text: [u8]) -> Bool {
 
 spec fn has_draft(name: Name, edition: Edition, position: Int) -> Bool {
   any write_draft(_, _, label, _) returned _ { label.is_page_of(name, edition, position) }
+}
+
+spec fn has_all_drafts(name: Name, edition: Edition) -> Bool {
+  every position in 1..=edition.last_position() { has_draft(name, edition, position) }
 }
 
 // The source's page at this position was asked for, and couldn't be read.
@@ -188,12 +198,23 @@ pub fn copy_edition(
   claim before release_pages {
     commit_pages returned _
       and are_stamps_synced()
-      and (every position in 1..=theirs.edition.last_position() {
-        has_draft(name, theirs.edition, position)
-      })
+      and has_all_drafts(name, theirs.edition)
       and (old directory).documents.get(name) is some(ours)
       and theirs.edition.number > ours.edition.number
       and (theirs.edition.made_at <= now or ours.edition.is_removal)
+  }
+
+  // Text isn't replaced without a warning first, except by a whole edition that could be an edit
+  // of it.
+  claim before Volume.stamp {
+    if (old directory).documents.get(name) is some(ours)
+        and ours.edition != theirs.edition
+        and not ours.edition.is_removal
+        and Listener.replacing(name, ours.edition) never returned _ {
+      has_all_drafts(name, theirs.edition)
+        and theirs.edition.number > ours.edition.number
+        and theirs.edition.made_at <= now
+    }
   }
 
   // A page that doesn't read as it should only stops the copy if it's one of the target's.
@@ -237,6 +258,10 @@ pub fn copy_edition(
   }
 
   directory.free.remove_range(0, min(drafts.size, directory.free.size))
+  if directory.documents.get(name) is some(ours) and keeps_text(entry, ours.edition, now) {
+    Listener.replacing(name, ours.edition)
+  }
+
   commit_pages(edit volume, drafts)
   replaced = directory.documents.put(name, entry) else return
   if frees(entry, replaced.edition, now) {

@@ -3,7 +3,7 @@ import ./page { page_size }
 import ./settle
 import ./volume { WrongHint }
 
-with Fs, Disk, FileInfo, FileControl = FakeDisk.new()
+with Fs, Disk, FileInfo, FileControl = FakeDisk.new(), Listener = listener.Silence {}
 
 fn empty_volume() -> Volume {
   Fs.files["pages"] = []

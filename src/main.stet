@@ -2,10 +2,13 @@
 import cli
 import io
 import system { Disk }
-import ./backup { Outcome, Progress, SameStore }
+import unix { Stderr }
+import ./backup { Outcome, SameStore }
 import ./edits
 import ./entry { Gap }
 import ./label { Edition, Name }
+import ./listener { Cause, Listener }
+import ./plan { Step }
 import ./report
 import ./scavenger { Survey }
 import ./store { Document, EditMode, NoOlderEdition, NoSuchDocument, RefusedPut, Store }
@@ -48,6 +51,9 @@ claim never uses Volume.overwrite except [
 
 claim never uses Volume.cut_off except [Store.try_change, Store.receive, Survey.repair, Store.clear]
 claim never uses Volume.clear except [Store.clear]
+
+// A repair erases the signs of what it found, so it's only made by the function that reports first.
+claim never uses Survey.repair except [Store.repair]
 
 // What's kept for a date that's still to come is decided by the clock itself.
 claim before Survey.new(now: now) { Clock.now returned now }
@@ -96,8 +102,8 @@ const label_is_missing: u8 = 5
 
 const label_warning = "some slots have no label, so a document may be lost with no name left"
 
-// Runs `work` on the store, and reports any scavenges that it needed, even if it fails. The store
-// is closed first, so that a slow reader of the output doesn't hold up other runs.
+// Runs `work` on the store, and warns if the directory wasn't saved, even if it fails. The store is
+// then closed, so that a slow reader of the answer doesn't hold up other runs.
 fn with_store<T, E>(folder: cli.File, work: fn(edit Store) -> T fails E) -> T {
   var store = Store.open(folder.path())
   answer = work(edit store) catch e {
@@ -110,22 +116,52 @@ fn with_store<T, E>(folder: cli.File, work: fn(edit Store) -> T fails E) -> T {
 }
 
 fn close(take store: Store) {
-  var notes = List<Text>()
-  for scavenge in store.scavenges {
-    if scavenge.cause is :requested { continue }
-    notes.push("scavenging, as {report.cause_text(scavenge.cause)}")
-    notes.append(report.survey_lines(scavenge.survey))
-  }
-
-  if store.unsaved_reason is some(reason) { notes.push("the directory wasn't saved: {reason}") }
+  unsaved_reason = copy store.unsaved_reason
   _ = take store
-  for note in notes { warn(note) }
+  if unsaved_reason is some(reason) { warn("the directory wasn't saved: {reason}") }
 }
 
 fn warn(message: Str) { io.print_error("sexton: {message}") }
 
 fn print_lines(lines: [Text]) {
   io.with_stdout(add => for line in lines { add("{line}\n") })
+}
+
+// Unlike `warn`, this fails if the messages can't be written, and it escapes nothing.
+fn warn_or_fail(messages: [Text]) {
+  claim if succeeds and messages.size > 0 { Stderr.write returned :done }
+
+  for message in messages {
+    if Stderr.write("sexton: {message}\n") is :failed(reason) {
+      fail io.Error { path: "standard error", reason }
+    }
+  }
+}
+
+type Reporter {}
+
+Reporter is Listener {
+  fn surveyed(self, cause: Cause, survey: Survey) {
+    // A lost edition or a blank slot is only passed over once its report has been written.
+    claim if succeeds and survey.lost_editions.size + survey.blank.size > 0 {
+      if cause is :requested {
+        any print_lines(lines) returned _ { lines == report.survey_lines(survey) }
+      } else {
+        any warn_or_fail(notes) returned _ { notes == report.survey_notes(cause, survey) }
+      }
+    }
+
+    if cause is :requested { return print_lines(report.survey_lines(survey)) }
+    warn_or_fail(report.survey_notes(cause, survey)) catch e {
+      if survey.has_news() { fail e }
+    }
+  }
+
+  fn replacing(self, name: Name, kept: Edition) {
+    claim if succeeds { Stderr.write returned :done }
+
+    warn_or_fail([report.replaced_text(name, kept)])
+  }
 }
 
 fn put(folder: cli.File, name: Name, file: cli.File?, options: PutOptions) -> u8 {
@@ -233,8 +269,6 @@ fn scavenge_exit_code(survey: Survey, is_saved: Bool) -> u8 {
 fn clear_slots(take store: Store, survey: Survey) -> Bool {
   proved require not survey.has_lost_text()
 
-  // The report goes out first. If the run were cut short, no later one could list these slots.
-  print_lines(report.survey_lines(survey))
   clearing = store.clear(survey)
   is_saved = store.unsaved_reason is none
   close(store)
@@ -264,13 +298,13 @@ fn scavenge(folder: cli.File, options: ScavengeOptions) -> u8 {
       and survey.unreadable.has(slot)
   }
 
+  // The Reporter prints the report, before anything is repaired or cleared.
   var store = Store.open(folder.path())
   (survey, is_saved) = store.check()
   if options.clear and is_saved and not survey.has_lost_text() {
     if not clear_slots(store, survey) { return file_failure }
   } else {
     close(store)
-    print_lines(report.survey_lines(survey))
     if options.clear and survey.has_lost_text() {
       warn("nothing was cleared, as text is missing")
       if is_saved { print_lines([report.cleared_line(0)]) }
@@ -282,26 +316,7 @@ fn scavenge(folder: cli.File, options: ScavengeOptions) -> u8 {
   code
 }
 
-fn warn_of_findings(folder: cli.File, found: Survey?) {
-  survey = found else return
-
-  // The first line only counts what was read.
-  for line in report.survey_lines(survey)[1..] {
-    warn("in {folder.text()}, before the copy: {line}")
-  }
-}
-
-fn print_progress(from: cli.File, to: cli.File, progress: Progress) {
-  warn_of_findings(from, progress.source)
-  warn_of_findings(to, progress.target)
-  for step in progress.done {
-    if step.action is :bring(some(kept)) {
-      warn("{report.title(step.name, kept)}, is replaced, but its text stays for get --older")
-    }
-  }
-
-  print_lines(progress.done.map(step => report.step_line(step)))
-}
+fn print_steps(steps: [Step]) { print_lines(steps.map(step => report.step_line(step))) }
 
 fn copy_exit_code(outcome: Outcome, gaps: [Text]) -> u8 {
   if outcome.unsaved_reason is not none { return file_failure }
@@ -309,7 +324,8 @@ fn copy_exit_code(outcome: Outcome, gaps: [Text]) -> u8 {
   if outcome.is_source_labeled { 0 } else { label_is_missing }
 }
 
-// Nothing is printed until both stores are closed, so that a slow reader doesn't hold them.
+// Only warnings are printed until both stores are closed, so that a slow reader of the other lines
+// doesn't hold them.
 fn copy_store(from: cli.File, to: cli.File, options: CopyOptions) -> u8 {
   claim before backup.run(is_dry_run: is_dry_run) { is_dry_run == options.dry_run }
   claim if succeeds {
@@ -326,15 +342,15 @@ fn copy_store(from: cli.File, to: cli.File, options: CopyOptions) -> u8 {
         }
   }
 
-  var progress = Progress {}
-  outcome = backup.run(from.path(), to.path(), options.dry_run, edit progress) catch e {
-    print_progress(from, to, progress)
+  var done = List<Step>()
+  outcome = backup.run(from.path(), to.path(), options.dry_run, edit done) catch e {
+    print_steps(done)
     fail e
   }
 
-  print_progress(from, to, progress)
+  print_steps(done)
   gaps = report.missing_text_lines(outcome)
-  changed = progress.done.count(step => step.is_change())
+  changed = done.count(step => step.is_change())
   print_lines(gaps)
   print_lines(["changed {changed.with_noun("document", "documents")}"])
   if outcome.unsaved_reason is some(reason) { warn("the directory wasn't saved: {reason}") }
@@ -373,7 +389,7 @@ fn main() -> u8 {
   claim result != 0 or run never failed
 
   command = cli.read<Command>("sexton") catch e { return cli.report(e) }
-  run(command) catch failure {
+  with Listener = Reporter {} { run(command) } catch failure {
     match failure {
       NoSuchDocument(missing) => {
         warn("no document is named {report.shown(missing.name)}")

@@ -643,7 +643,7 @@ TearingDrive is Disk {
 
 // Returns whether the put was done before the power failed.
 fn put_until_torn(name: Name, content: Str, writes: Int) -> Bool {
-  with Disk = TearingDrive { writes_left: writes } {
+  with Disk = TearingDrive { writes_left: writes }, Listener = listener.Silence {} {
     var store = Store.open("s")
     _ = store.put(name, content, :from_file) catch io.Error(_) { return false }
   }
@@ -1981,7 +1981,11 @@ table Newsworthy | arguments: Str {
 fn expect_news_is_heard(first: CommandResult, next: Str) {
   heard = output_of(first) + output_of(run_command(next))
   unprefixed = heard.replace("sexton: ", "").replace("in s, before the copy: ", "")
-  expect unprefixed.lines().has(lost_north) and listed_slots(unprefixed, "blank").has(8)
+  expect listed_slots(unprefixed, "blank").has(8)
+
+  // Only the directory knew of the lost edition, and one that can't be read counts as missing.
+  is_directory_unread = Fs.read.calls.any(call => call.result is :failed(:other))
+  expect unprefixed.lines().has(lost_north) or is_directory_unread
   is_replaced = run_command("get s south").stdout != "typed in s\n"
   expect heard.contains(replaced_note("south, edition 2")) or not is_replaced
 }

@@ -50,7 +50,7 @@ pub fn step_for(name: Name, theirs: Entry, target: Documents, now: Moment) -> St
     return Step { name, edition: ours.edition, action: :keep_newer }
   }
 
-  keeps_text = not ours.edition.is_removal and not edits.frees(theirs, ours.edition, now)
+  keeps_text = edits.keeps_text(theirs, ours.edition, now)
   Step { name, edition, action: :bring(if keeps_text { ours.edition } else { none }) }
 }
 

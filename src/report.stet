@@ -1,13 +1,15 @@
 // The words that the command prints.
 import printf
+import system
 import ./backup { Outcome }
 import ./entry { Entry, Gap }
 import ./label { Edition, Label, Name, body_size, cover }
+import ./listener { Cause }
 import ./page { Reading }
 import ./plan { Step }
 import ./scavenger { Survey }
 import ./settle { Documents }
-import ./store { Cause, Obstacle, RefusedPut }
+import ./store { Obstacle, RefusedPut }
 import ./volume { Slot }
 
 // A name may have a line break or an escape code in it.
@@ -36,15 +38,6 @@ pub fn list_line(name: Name, entry: Entry) -> Text {
   missing = entry.gaps().sum(gap => gap.last - gap.first + 1)
   state = if missing == 0 { "whole" } else { "{missing.with_noun("page", "pages")} missing" }
   "{shown(name)}\tedition {entry.edition.number}\t{entry.edition.size.with_noun("byte", "bytes")}\t{state}"
-}
-
-pub fn cause_text(cause: Cause) -> Text {
-  match cause {
-    :requested => "it was asked for"
-    :no_directory => "the directory was missing or damaged"
-    :stale_directory => "the directory didn't match the pages"
-    :wrong_hint(slot) => "slot {slot} didn't hold what the directory said"
-  }
 }
 
 pub fn refusal_text(refused: RefusedPut) -> Text {
@@ -115,6 +108,31 @@ pub fn survey_lines(survey: Survey) -> List<Text> {
   }
 
   lines + other_findings(survey)
+}
+
+// What's said on standard error of a survey that the user didn't ask for.
+pub fn survey_notes(cause: Cause, survey: Survey) -> List<Text> {
+  lines = survey_lines(survey)
+  reason = match cause {
+    :no_directory => "the directory was missing or damaged"
+    :stale_directory => "the directory didn't match the pages"
+    :wrong_hint(slot) => "slot {slot} didn't hold what the directory said"
+    :before_copy(folder) => return findings_in(folder, "before", lines)
+    :after_copy(folder) if survey.has_news() => return findings_in(folder, "after", lines)
+    :new_store if survey.has_news() => "the store is new"
+    :requested | :new_store | :after_copy(_) => return []
+  }
+
+  ["scavenging, as {reason}"] + lines
+}
+
+fn findings_in(folder: Str, when: Str, lines: [Text]) -> List<Text> {
+  // The first line only counts what was read.
+  lines[1..].map(line => "in {system.unquoted_line(folder)}, {when} the copy: {line}")
+}
+
+pub fn replaced_text(name: Name, kept: Edition) -> Text {
+  "{title(name, kept)}, is replaced, but its text stays for get --older"
 }
 
 fn lost_line(documents: Documents, name: Name, edition: Edition) -> Text {

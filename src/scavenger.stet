@@ -136,6 +136,9 @@ pub fn Survey.has_lost_text(self) -> Bool {
   not @lost_editions.is_empty() or @documents.any((_, entry) => not entry.is_whole())
 }
 
+// Whether a repair would erase the only sign of something that was lost.
+pub fn Survey.has_news(self) -> Bool { not @lost_editions.is_empty() or not @blank.is_empty() }
+
 // Finishes or undoes any edit that was cut short, in the order that an edit itself follows.
 // Returns the new directory, which has no anchor yet.
 pub fn Survey.repair(self, edit volume: Volume) -> Directory {

@@ -5,13 +5,11 @@ import ./directory { Directory }
 import ./edits { Hint }
 import ./entry { Entry, Gap }
 import ./label { Edition, Label, Name, Place, Tag, body_size, cover }
+import ./listener { Cause, Listener }
 import ./page
 import ./scavenger { Survey }
 import ./settle
 import ./volume { Slot, Volume, WrongHint }
-
-pub type Cause = requested | no_directory | stale_directory | wrong_hint(Slot)
-pub data Scavenge { cause: Cause, survey: Survey }
 
 // Why an unreadable slot isn't freed: the drive can't read it, or a label there names this place.
 pub type Obstacle = failed_read | names(Place)
@@ -41,8 +39,6 @@ pub type Store {
   directory_path: Path,
   directory: Directory,
   trust: Trust,
-  // The scavenges since the store was opened, for the caller to report.
-  pub readonly scavenges: List<Scavenge> = [],
   // Why the directory isn't saved. That loses nothing, but the next run will have to scavenge.
   pub readonly unsaved_reason: Text? = none,
 }
@@ -61,7 +57,7 @@ pub fn Store.create(folder: Path) -> Store {
   if io.exists(directory_in(folder)) { fail io.error(directory_in(folder), :exists) }
   io.save_new(pages_in(folder), "")
   var store = Store.open(folder)
-  store.scavenge(:requested)
+  store.scavenge(:new_store)
   store
 }
 
@@ -96,12 +92,12 @@ fn trust_in(directory: Directory, anchor: Label, volume: Volume) -> Trust {
   :anchored(anchor)
 }
 
-fn Store.scavenge(edit self, cause: Cause) { @repair(@survey(cause)) }
+fn Store.scavenge(edit self, cause: Cause) { @repair(cause, @inspect(Clock.now())) }
 
 // A store can be read and checked even on a drive that's full or can't be written.
-fn Store.scavenge_to_read(edit self, cause: Cause) -> ignorable Survey {
-  survey = @survey(cause)
-  @repair(survey) catch e { @unsaved_reason = "{e}" }
+fn Store.scavenge_to_read(edit self, cause: Cause) -> Survey {
+  survey = @inspect(Clock.now())
+  @repair(cause, survey) catch e { @unsaved_reason = "{e}" }
   survey
 }
 
@@ -124,16 +120,19 @@ pub fn Store.inspect(self, now: Moment) -> Survey {
   Survey(@volume.scan(), @directory.documents, now)
 }
 
-fn Store.survey(edit self, cause: Cause) -> Survey {
-  @trust = :doubted(cause)
-  survey = @inspect(Clock.now())
-  @directory = Directory { documents: survey.documents }
-  @scavenges.push(Scavenge { cause, survey })
-  survey
+spec fn is_reported(survey: Survey) -> Bool {
+  any Listener.surveyed(_, reported) returned _ { identical(reported, survey) }
 }
 
 // The rest of a scavenge, for a survey of the pages as they are now.
-pub fn Store.repair(edit self, survey: Survey) {
+pub fn Store.repair(edit self, cause: Cause, survey: Survey) {
+  // Nothing is written, and the old directory isn't forgotten, until the survey has been reported.
+  claim before Survey.repair(repaired) { identical(repaired, survey) and is_reported(survey) }
+  claim before Store.publish { is_reported(survey) }
+  claim is_reported(survey) or identical(@directory, old @directory)
+
+  @trust = :doubted(cause)
+  Listener.surveyed(cause, survey)
   @directory = survey.repair(edit @volume)
   @publish()
 }
@@ -247,8 +246,12 @@ fn Store.retry_unless_whole(edit self, name: Name) {
 // Returns the documents in the order of their names, with the gaps that have been found so far.
 pub fn Store.list(edit self) -> List<(Name, Entry)> {
   @retry_unreadable()
-  if @trust is :doubted(cause) { @scavenge_to_read(cause) }
-  @directory.documents
+  documents = match @trust {
+    :doubted(cause) => @scavenge_to_read(cause).documents
+    :anchored(_) => @directory.documents
+  }
+
+  documents
     .filter((_, entry) => not entry.edition.is_removal)
     .into_list()
     .sorted_by(((name, _)) => name[..])
@@ -272,8 +275,8 @@ pub fn Store.get(edit self, name: Name) -> Document {
 }
 
 fn Store.scavenge_and_read(edit self, name: Name, cause: Cause) -> Document? {
-  @scavenge_to_read(cause)
-  @read_entry(name, try @directory.documents.get(name), was_just_checked: true)
+  survey = @scavenge_to_read(cause)
+  @read_entry(name, try survey.documents.get(name), was_just_checked: true)
 }
 
 // The directory lists no older editions, so this reads every label. It doesn't scavenge, since that

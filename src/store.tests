@@ -2,7 +2,7 @@ import random
 import system { FakeDisk, FsError, OpenFile }
 import tasks
 
-with Fs, Disk, FileInfo, FileControl = FakeDisk.new()
+with Fs, Disk, FileInfo, FileControl = FakeDisk.new(), Listener = listener.Silence {}
 
 type Plot = north | south | east
 
@@ -21,6 +21,11 @@ fn text_of(size: Size, seed: u8) -> List<u8> {
 }
 
 fn create() { _ = Store.create("s") }
+
+// Why each scavenge was made, since the store was.
+fn causes() -> List<Cause> {
+  Listener.surveyed.calls[1..].map(call => copy call.args.cause)
+}
 
 // Like each command, these open the store afresh.
 fn put(name: Name, content: [u8], mode: EditMode = :forced) -> Int {
@@ -88,7 +93,7 @@ test "a healthy store isn't scavenged, and doesn't grow as a document is edited"
   for seed in 0..20 {
     var store = Store.open("s")
     _ = store.put("a", text_of(10_000, u8(seed)), :from_stdin)
-    expect store.scavenges.is_empty()
+    expect causes().is_empty()
   }
 
   expect Fs.files["s/pages"].size <= 10 * 4096
@@ -101,7 +106,7 @@ test "a put steps around another document's page that the directory lists as fre
   var store = Store.open("s")
   store.directory.free = [store.directory.documents["a"].slots[1]]
   _ = store.put("b", "new", :from_stdin)
-  expect store.scavenges is [Scavenge { cause: :wrong_hint(_), .. }]
+  expect causes() is [:wrong_hint(_)]
   expect store.get("a").pieces == whole("keep") and store.get("b").pieces == whole("new")
 }
 
@@ -296,7 +301,7 @@ test "a directory that can't be read, for whatever reason, loses nothing" {
   Fs.read.answer_next(:failed(each(FsError.all)))
   var store = Store.open("s")
   expect store.get("a").pieces == whole("text")
-  expect store.scavenges is [Scavenge { cause: :no_directory, .. }]
+  expect causes() is [:no_directory]
 }
 
 test "a store with no directory is read from a drive that's full, or read-only" {

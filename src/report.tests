@@ -1,0 +1,19 @@
+import ./label { Place }
+
+fn edition(number: Int) -> Edition { Edition { number, size: 0, digest: 0 } }
+
+test "whatever a survey was for, its notes name a lost edition and a blank slot" (cause: Cause) {
+  place = Place { name: "p", edition: edition(1), position: cover }
+  readings: List<Reading> = [page.decode(page.encode(:document(place), "", true)), :blank]
+  remembered = Documents.of_pairs([("p", Entry(edition(2)))])
+  (survey, line) = each(
+    (Survey(readings, Map(), Clock.now()), "blank: slot 1"),
+    (
+      Survey(readings[..1], remembered, Clock.now()),
+      "gap: p, edition 2, all of it, so edition 1 stands",
+    ),
+  )
+
+  // One that was asked for is on standard output instead.
+  expect survey_notes(cause, survey).any(note => note.ends_with(line)) == (cause is not :requested)
+}
