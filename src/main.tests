@@ -8,6 +8,7 @@ import server/scenarios {
 import system { OpenFile }
 import tasks
 import unix { FakeStderr }
+import xxh
 import ./directory { Directory }
 import ./label { Edition, Label, Place }
 import ./page
@@ -2037,5 +2038,88 @@ test "standard error is only needed for a warning that no later run could give" 
     // Both stores have an edition 1 of "south".
     expect run_command("copy t s").exit_code == 3
     expect run_command("get s south") == printed("Ada\n")
+  })
+}
+
+// An argument with these bytes, which needn't be UTF-8.
+fn argument(raw: [u8]) -> Text { system.decode_file_name(raw) }
+
+fn latin1(before: Str, letter: u8, after: Str) -> Text {
+  argument(concat([before, [letter], after]))
+}
+
+// Adds a document as an earlier release did, which took any name.
+fn plant(name: Name, text: Str) {
+  edition = Edition { number: 1, size: text.size, digest: xxh.xxh64(text), made_at: Clock.now() }
+  var pages = pages_file()
+  for position, body in ["", text] {
+    pages.extend(page.encode(:document(Place { name, edition, position }), body, true))
+  }
+
+  write_file("s/pages", pages)
+}
+
+const name_rule = "a name must be UTF-8 with no control characters"
+
+test "put refuses a name that isn't UTF-8, or has a control character" with scenarios {
+  with_tool(() => {
+    remove_file("s/directory")
+    before = files_of("s")
+    name = each(
+      latin1("M", 0xfc, "ller"),
+      "row-1\r",
+      "north\trow-1",
+      "\u{200f}plot",
+      argument(List.filled(64, u8(0xe0))),
+    )
+
+    answer = run_command("put s '{name}'{each("", " ab", " ab --force")}", input: "Ada\n")
+    expect answer.exit_code == 2 and answer.stdout == "" and answer.stderr.contains(name_rule)
+    expect files_of("s") == before
+  })
+}
+
+test "a document that has such a name is told apart, read, copied and removed" with scenarios {
+  with_backup(() => {
+    (name, shown) = each(
+      (latin1("M", 0xfc, "ller"), `M\xFCller`),
+      (latin1("M", 0xf6, "ller"), `M\xF6ller`),
+      ("Row 1\r", `Row 1\x0D`),
+      ("A\u{200f}é", `A\xE2\x80\x8Fé`),
+    )
+
+    plant(name, "Bea\n")
+    expect run_command("list s").stdout.starts_with("{shown}\tedition 1\t4 bytes\twhole\n")
+    expect run_command("labels s").stdout.contains("\t{shown}, edition 1, cover\n")
+    expect run_command("copy s t") == printed("{shown}: copied edition 1\nchanged 1 document\n")
+    expect run_command("get t '{name}'") == printed("Bea\n")
+    expect run_command("put t '{name}' ab --force").exit_code == 2
+    expect run_command("remove t '{name}'") == CommandResult {}
+    expect run_command("get t '{name}'") == refused(1, "no document is named {shown}")
+
+    garble("s", "{shown}, edition 1, page 1")
+    expect run_command("scavenge s").stdout.contains("gap: {shown}, edition 1, page 1, bytes 1-4\n")
+  })
+}
+
+test "the ticket's cases for names" with scenarios {
+  scenarios.run(main, autostart: false, () => {
+    for store in ["s", "t"] { write_file("{store}/pages", "") }
+    write_file("row", "Ada Byron, 1815-1852\n")
+    cases: List<(Str, Str, Int, Str, Str)> = [
+      ("put s 'row-1\r'", "Ada Byron, 1815-1852\n", 2, "", "control"),
+      ("put s 'north\trow-1' row --force", "", 2, "", "UTF-8"),
+      ("get s 'row-1\r'", "", 1, "", `row-1\x0D`),
+      ("put t Müller", "typed in the backup\n", 0, "Müller is at edition 1\n", ""),
+      ("put s Müller", "typed in the archive\n", 0, "Müller is at edition 1\n", ""),
+      ("list s", "", 0, "Müller\tedition 1\t21 bytes\twhole\n", ""),
+      ("copy s t", "", 0, "Müller: copied edition 1\nchanged 1 document\n", "--older"),
+      ("get t Müller --older", "", 0, "typed in the backup\n", ""),
+    ]
+    for (command, input, exit_code, stdout, error) in cases {
+      answer = run_command(command, input: input)
+      expect answer.exit_code == exit_code and answer.stdout == stdout
+      expect answer.stderr.contains(error)
+    }
   })
 }
