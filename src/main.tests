@@ -1,10 +1,12 @@
 // These tests run the real main on a simulated machine.
 import file_details
 import json { Json }
+import printf
 import server/scenarios {
   CommandResult, check_all_or_nothing, check_concurrent, main_host, move_clock, read_file_bytes,
   remove_file, run_command, wait, write_file,
 }
+import shlex
 import system { OpenFile }
 import tasks
 import unix { FakeStderr }
@@ -2121,5 +2123,57 @@ test "the ticket's cases for names" with scenarios {
       expect answer.exit_code == exit_code and answer.stdout == stdout
       expect answer.stderr.contains(error)
     }
+  })
+}
+
+type NamePart = byte(u8) | char(Char) | odd(OddChar)
+type NameParts = List<NamePart> where it.size <= 12
+
+table OddChar   | text: Str {
+  next_line     | "\u{85}"
+  right_to_left | "\u{200f}"
+  separator     | "\u{2028}"
+  replacement   | "\u{fffd}"
+  like_escape   | "\u{10fefc}"
+}
+
+// No argument can have a zero byte, and a backslash is printed as it is.
+fn name_of(parts: [NamePart]) -> List<u8> {
+  raw = parts.flat_map(part => match part {
+    :byte(byte) => [byte]
+    :char(char) => copy "{char}".bytes
+    :odd(odd) => copy odd.text.bytes
+  })
+
+  concat(["plot ", raw.filter(byte => byte != 0 and byte != '\\')])
+}
+
+// Reads each `\xFC` as a shell's $'…' does.
+fn unescaped(shown: Str) -> List<u8> {
+  parts = shown.split_text(`\x`)
+  var raw = copy parts[0].bytes
+  for part in parts[1..] {
+    raw.push(u8(part[..2].parse_digits(16) else panic("it's hex")))
+    raw.extend(part[2..])
+  }
+
+  raw
+}
+
+test "whatever its bytes, a name is refused or listed as it is, and an old one can be read back" (
+  parts: NameParts,
+) with scenarios {
+  with_tool(() => {
+    raw = name_of(parts)
+    name = argument(raw)
+    is_printable = raw.utf8() is some(text) and printf.replace_control_chars(text) == text
+    answer = run_command(shlex.join(["put", "s", name]), input: "Bea\n")
+    expect answer.exit_code == if is_printable { 0 } else { 2 }
+    if not is_printable { plant(name, "Bea\n") }
+
+    listed = "{run_command("list s").stdout.lines()[1].cut('\t').0}"
+    expect printf.replace_control_chars(listed) == listed and unescaped(listed) == raw
+    expect (listed == name) == is_printable
+    expect run_command(shlex.join(["get", "s", argument(unescaped(listed))])) == printed("Bea\n")
   })
 }
