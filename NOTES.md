@@ -1,7 +1,9 @@
 # Notes
 
 ## Open questions
-None.
+1. Should `get` and `remove` also take a name as it's listed, with `\xFC` in it? They take only the
+   name's own bytes. A new name may have a backslash, so `M\xFCller` can be a document of its own, and
+   it's then listed just like the Latin-1 one.
 
 ## Rules that must always hold
 1. Erasing every directory page loses no committed document.
@@ -31,15 +33,16 @@ None.
 17. Stopping a run never hides a lost edition, a blank slot or replaced text.
 
 ## Other rules
-- A name has from 1 to 255 bytes, since it has to fit in a label. Names are compared byte for byte,
-  and a control character in one is printed as U+FFFD.
+- A name has from 1 to 255 bytes, since it has to fit in a label. A byte that isn't UTF-8 counts
+  as four. Names are compared byte for byte. The control characters include marks that change the
+  direction of text, and the line and paragraph separators.
 - Each edition is a whole copy, so an edit needs room for the old one and the new one. A power cut
   can't leave a mix of the two.
 - Putting the content that a whole document already has makes no new edition, so it's safe to repeat
   a `put` or a `remove`. One that exits with 3 may or may not have taken effect.
-- A refused `put` changes no document, but it may scavenge first, as `get` does. It's refused even
-  if standard input has the very text that's missing. A lost cover isn't missing text, and any
-  `FILE` counts as a named file, even a pipe or `/dev/stdin`.
+- A refused `put` changes no document, but unless its name is at fault, it may scavenge first, as
+  `get` does. It's refused even if standard input has the very text that's missing. A lost cover
+  isn't missing text, and any `FILE` counts as a named file, even a pipe or `/dev/stdin`.
 - A removal is an edition of one page, which stays so that old pages can't bring the document back.
   Edition numbers go on from it. `get` and `remove` read that page before they say that the document
   is gone, while `list` takes the directory's word.

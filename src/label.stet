@@ -7,6 +7,14 @@ pub const body_size = 3072
 // A name is in every label of its document, so it has to fit in one.
 pub type Name = Text where 1 <= it.size <= 255, "must have from 1 to 255 bytes"
 
+// A name that's printed as it is. Earlier releases took any Name, so a store may have others. A
+// byte that isn't UTF-8 arrives as a character that's unsafe to print, and takes four bytes, so
+// that's tested before the size.
+pub type NewName = Text
+  where it.chars.all(char => not char.is_unsafe_to_print()),
+    "a name must be UTF-8 with no control characters",
+    1 <= it.size <= 255, "must have from 1 to 255 bytes"
+
 // One version of a document. A removal is an edition too, so that it outranks the older ones.
 pub data Edition {
   number: Int,

@@ -6,7 +6,7 @@ import unix { Stderr }
 import ./backup { Outcome, SameStore }
 import ./edits
 import ./entry { Gap }
-import ./label { Edition, Name }
+import ./label { Edition, Name, NewName }
 import ./listener { Cause, Listener }
 import ./plan { Step }
 import ./report
@@ -62,13 +62,14 @@ claim before edits.copy_edition(now: now) { Clock.now returned now }
 // Keeps documents in pages that name their owners, so that any directory can be rebuilt.
 type Command =
   | init(store: cli.File)  // make an empty store in a folder
-  | put(store: cli.File, name: Name, file: cli.File?, PutOptions)  // save a file, or standard input
-  | get(store: cli.File, name: Name, GetOptions)  // print a document
-  | list(store: cli.File)  // list the documents
-  | remove(store: cli.File, name: Name)  // remove a document
-  | scavenge(store: cli.File, ScavengeOptions)  // rebuild the directory, and list any gaps
+  // save a file, or standard input
+  | put(store: cli.File, name: NewName, file: cli.File?, PutOptions)
+  | get(store: cli.File, name: Name, GetOptions)     // print a document
+  | list(store: cli.File)                            // list the documents
+  | remove(store: cli.File, name: Name)              // remove a document
+  | scavenge(store: cli.File, ScavengeOptions)       // rebuild the directory, and list any gaps
   | copy(from: cli.File, to: cli.File, CopyOptions)  // update another store, and fill its gaps
-  | labels(store: cli.File)  // print each page's label, changing nothing
+  | labels(store: cli.File)                          // print each page's label, changing nothing
 
 data PutOptions {
   force: Bool,  // empty a document, or replace one that's missing text from standard input
@@ -164,7 +165,7 @@ Reporter is Listener {
   }
 }
 
-fn put(folder: cli.File, name: Name, file: cli.File?, options: PutOptions) -> u8 {
+fn put(folder: cli.File, name: NewName, file: cli.File?, options: PutOptions) -> u8 {
   claim before Store.put(mode: asked) {
     (asked is :forced) == options.force
       and (asked is :from_stdin) == (file is none and not options.force)

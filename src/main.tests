@@ -48,9 +48,9 @@ test "documents are put, listed, read and removed" with scenarios {
     expect run_command("put s north cd") == printed("north is at edition 2\n")
     expect run_command("get s north") == printed(three_pages("c", "d"))
     expect run_command("remove s south") == CommandResult {}
-    expect run_command("put s 'a\tb'") == printed("a\u{fffd}b is at edition 1\n")
+    expect run_command("put s 'a b'") == printed("a b is at edition 1\n")
     expect run_command("list s")
-      == printed("a\u{fffd}b\tedition 1\t0 bytes\twhole\nnorth\tedition 2\t6,148 bytes\twhole\n")
+      == printed("a b\tedition 1\t0 bytes\twhole\nnorth\tedition 2\t6,148 bytes\twhole\n")
     expect run_command("scavenge s") == printed("read 10 pages and found 2 documents\n")
   })
 }

@@ -1,5 +1,4 @@
 // The words that the command prints.
-import printf
 import system
 import ./backup { Outcome }
 import ./entry { Entry, Gap }
@@ -12,8 +11,21 @@ import ./settle { Documents }
 import ./store { Obstacle, RefusedPut }
 import ./volume { Slot }
 
-// A name may have a line break or an escape code in it.
-pub fn shown(name: Name) -> Text { printf.replace_control_chars(name) }
+// A name may have a line break, an escape code or bytes that aren't UTF-8. Each byte of those is
+// written as in `\xFC`.
+pub fn shown(name: Name) -> Text {
+  var text = ""
+  for char in name.chars {
+    if not char.is_unsafe_to_print() {
+      text.push_char(char)
+      continue
+    }
+
+    for byte in system.raw_name_bytes("{char}") { text.add("\\x{byte.hex(2).upper_ascii()}") }
+  }
+
+  text
+}
 
 fn span(noun: Str, first: Int, last: Int) -> Text {
   if first == last { "{noun} {first}" } else { "{noun}s {first}-{last}" }

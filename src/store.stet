@@ -4,7 +4,7 @@ import xxh
 import ./directory { Directory }
 import ./edits { Hint }
 import ./entry { Entry, Gap }
-import ./label { Edition, Label, Name, Place, Tag, body_size, cover }
+import ./label { Edition, Label, Name, NewName, Place, Tag, body_size, cover }
 import ./listener { Cause, Listener }
 import ./page
 import ./scavenger { Survey }
@@ -416,7 +416,7 @@ fn interleave(take runs: Map<Size, List<u8>>, gaps: [Gap]) -> List<Piece> {
 }
 
 // Returns the edition that has this content. It's the current one if that has it already.
-pub fn Store.put(edit self, name: Name, content: [u8], mode: EditMode) -> Edition {
+pub fn Store.put(edit self, name: NewName, content: [u8], mode: EditMode) -> Edition {
   claim before Store.try_change(name: edited, mode: asked) { edited == name and asked == mode }
 
   // Only an edition that this put has begun is let off the refusals.
