@@ -2177,3 +2177,13 @@ test "whatever its bytes, a name is refused or listed as it is, and an old one c
     expect run_command(shlex.join(["get", "s", argument(unescaped(listed))])) == printed("Bea\n")
   })
 }
+
+test "retiring a drive with the backup first keeps the whole edition behind a gap" with scenarios {
+  with_backup(() => {
+    _ = run_command("put s north cd")
+    garble("s", "north, edition 2, page 2")
+    for command in ["init new", "copy t new"] { expect run_command(command).exit_code == 0 }
+    expect run_command("copy s new").exit_code == 4
+    expect run_command("get new north --older").stdout == three_pages("a", "b")
+  })
+}
