@@ -21,8 +21,8 @@
 10. A copy never costs TO committed text, except for a whole edition that's newer, and fills a gap
     only from that very edition.
 11. If a copy exits with 0, TO has every document of FROM whole, at that edition or a newer one, even
-    after a power cut. If it's cut short, each document in TO has its old edition, or all that FROM
-    has of the new one.
+    after a power cut. If it's cut short, each document in TO has its old edition, or all that could
+    be read of the new one.
 12. No unreadable slot is freed unless I give `--clear`, and none while text is missing.
 13. After `--clear`, every document reads as it would after a plain scavenge, even if the power is
     cut.

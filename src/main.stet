@@ -128,12 +128,20 @@ fn print_lines(lines: [Text]) {
   io.with_stdout(add => for line in lines { add("{line}\n") })
 }
 
+fn warning_line(message: Str) -> Text { "sexton: {message}\n" }
+
+spec fn is_written(message: Str) -> Bool {
+  any Stderr.write(line) returned :done { line == warning_line(message).bytes }
+}
+
 // Unlike `warn`, this fails if the messages can't be written, and it escapes nothing.
 fn warn_or_fail(messages: [Text]) {
-  claim if succeeds and messages.size > 0 { Stderr.write returned :done }
+  claim if succeeds {
+    every message in messages { is_written(message) }
+  }
 
   for message in messages {
-    if Stderr.write("sexton: {message}\n") is :failed(reason) {
+    if Stderr.write(warning_line(message)) is :failed(reason) {
       fail io.Error { path: "standard error", reason }
     }
   }
@@ -159,7 +167,7 @@ Reporter is Listener {
   }
 
   fn replacing(self, name: Name, kept: Edition) {
-    claim if succeeds { Stderr.write returned :done }
+    claim if succeeds { is_written(report.replaced_text(name, kept)) }
 
     warn_or_fail([report.replaced_text(name, kept)])
   }
