@@ -1152,19 +1152,22 @@ fn check_copy_of(source: [StrayPage], target: [StrayPage], unlabeled: u8?, today
     expect run_command("get t west --older --partial").stdout == held.gaps().partial
   }
 
-  expect_no_text_erased(target, model.after, today)
+  // The copy's first scavenge goes by the edition that stood in "t" before.
+  expect_no_text_erased(target, [holding_of(target), model.after], today)
 }
 
 // Whatever a model says, committed text only leaves "t" for an edition that's whole and newer, and
 // whose date has come.
-fn expect_no_text_erased(before: [StrayPage], winner: Holding?, today: Day) {
+fn expect_no_text_erased(before: [StrayPage], winners: [Holding?], today: Day) {
   left = document_pages("t").map(((_, raw)) => copy page.body_of(raw))
   for stray in before {
     if stray.state is not :committed or left.has(copy page.body_of(stray.bytes())) { continue }
-    expect winner is some(held)
-      and not held.is_lost.has(true)
-      and Int(held.version) > Int(stray.version)
-      and held.version.day <= today
+    expect winners.any(winner => {
+      winner is some(held)
+        and not held.is_lost.has(true)
+        and Int(held.version) > Int(stray.version)
+        and held.version.day <= today
+    })
   }
 }
 
@@ -1188,7 +1191,7 @@ test "whatever the clock says, no scavenge erases text for an edition whose date
     })
 
     winner = holding_of(strays)
-    expect_no_text_erased(strays, winner, today)
+    expect_no_text_erased(strays, [winner], today)
     held = winner else return
     kept = listed_slots(
       answer.stdout + answer.stderr.replace("sexton: ", ""),
