@@ -811,11 +811,15 @@ test "two commands at once act as if one ran after the other" (
 // The same start, with a copy of "s" in "t", in the same slots.
 fn with_backup(scene: fn()) {
   with_tool(() => {
-    _ = run_command("init t")
-    expect run_command("copy s t")
-      == printed("north: copied edition 1\nsouth: copied edition 1\nchanged 2 documents\n")
+    make_backup()
     scene()
   })
+}
+
+fn make_backup() {
+  _ = run_command("init t")
+  expect run_command("copy s t")
+    == printed("north: copied edition 1\nsouth: copied edition 1\nchanged 2 documents\n")
 }
 
 fn files_of(store: Str) -> List<List<u8>?> {
@@ -1251,10 +1255,40 @@ test "a copy agrees with the model for every pair of editions, if the clock is b
 // What has happened to "north" since the backup was made.
 type Drift = edited | edited_and_damaged | removed | damaged_in_backup
 
-test "whatever fails, a document is copied whole or not at all" with scenarios {
+fn is_pages_of(store: Str, file: OpenFile) -> Bool {
+  pages = io.stat("./{store}/pages") catch _ { none } else return false
+  Disk.stat_file(file) is :ok(opened) and opened.is_same_file(pages)
+}
+
+// A drive on which every page of "s" reads in the end.
+type SoundSource {}
+
+SoundSource is Disk {
+  fn read_at_yielding(self, file: OpenFile, at: Int, edit into: [u8]) -> Disk.read_at_yielding {
+    loop {
+      answer = Disk.read_at_yielding(file, at, edit into)
+      if answer is not :failed(:other) or not is_pages_of("s", file) { return answer }
+    }
+  }
+
+  forward open, open_like, open_to_change, open_above, save_target, draft, draft_in_turn, draft_like
+  forward create_to_replace, publish, copy_range, read_at, write_at, sync, sync_yielding, resize
+  forward reserve, truncate_and_reopen, size, stat_file, lock, is_locked, sync_parent, unlink
+  forward keep_open, free_space, close, real_path
+}
+
+fn sound_source_main() -> u8 {
+  with Disk = SoundSource {} { main() }
+}
+
+// A page of FROM that won't read is a gap, which the next test allows for.
+test "whatever else fails, a document that FROM can read is copied whole or not at all"
+    with scenarios {
   set_time_limit(300s)
   drift = each(Drift.all)
-  with_backup(() => {
+  scenarios.run(sound_source_main, autostart: false, () => {
+    make_store()
+    make_backup()
     if drift is :edited | :edited_and_damaged { _ = run_command("put s north cd") }
     match drift {
       :edited => {}
@@ -1283,8 +1317,21 @@ fn texts_in(store: Str) -> List<(Int, Text)> {
   })
 }
 
+// Whether a simulation has failed enough reads to use up all three tries of one.
+fn has_a_read_failed() -> Bool {
+  Disk.read_at_yielding.calls.count(call => call.result is :failed(:other)) >= 3
+}
+
 fn expect_old_or_new(before: [(Int, Text)], after: [(Int, Text)]) {
-  for at, text in texts_in("t") { expect text == before[at] or text == after[at] }
+  changed = texts_in("t")
+  for at, name in ["east", "north", "south"] {
+    if changed[at] == before[at] or changed[at] == after[at] { continue }
+
+    // A page that failed all of its tries is a gap, and then any old text is still there.
+    expect has_a_read_failed() and changed[at] == (4, "")
+    older = run_command("get t {name} --older")
+    expect (older.exit_code, older.stdout) == before[at]
+  }
 }
 
 test "whatever fails, each document is old or new, and a copy that passes lasts" with scenarios {
@@ -1551,7 +1598,12 @@ test "whatever fails, --clear loses no text, hides no damage, and can be finishe
     view = reader_view()
     answer = simulate(() => run_command("scavenge s --clear"))
     is_done = answer.stdout.contains("cleared")
-    if is_done { expect answer.stdout == "{healed_report}cleared 2 slots\n" }
+
+    // A slot that failed all of its tries is left for the next run.
+    unread = [1, 2].count(slot => answer.stderr.contains(unread_note(slot)))
+    expect unread == 0 or has_a_read_failed()
+    count = (2 - unread).with_noun("slot", "slots")
+    if is_done { expect answer.stdout == "{healed_report}cleared {count}\n" }
     is_output_lost = answer.stderr.contains("standard output")
     was_stopped = answer.exit_code is 137 | 143
     if not was_stopped {
@@ -1563,7 +1615,10 @@ test "whatever fails, --clear loses no text, hides no damage, and can be finishe
     again = run_command("scavenge s --clear")
     listed = listed_slots(answer.stdout + again.stdout, "unreadable")
     expect listed.has(1) and listed.has(2)
-    if is_done { expect again.exit_code == 0 }
+    if is_done {
+      expect again.exit_code == if unread == 0 { 0 } else { 5 }
+    }
+
     expect run_command("scavenge s").exit_code == 0 and reader_view() == view
   })
 }
@@ -1626,11 +1681,6 @@ data AgingDrive { store: Text, slots: List<WeakSlot> }
 
 AgingDrive is Json
 
-fn AgingDrive.holds(self, file: OpenFile) -> Bool {
-  pages = io.stat("./{@store}/pages") catch _ { none } else return false
-  Disk.stat_file(file) is :ok(opened) and opened.is_same_file(pages)
-}
-
 AgingDrive is Disk {
   fn read_at_yielding(
     edit self,
@@ -1638,7 +1688,7 @@ AgingDrive is Disk {
     at: Int,
     edit into: [u8],
   ) -> Disk.read_at_yielding {
-    if not @holds(file) { return Disk.read_at_yielding(file, at, edit into) }
+    if not is_pages_of(@store, file) { return Disk.read_at_yielding(file, at, edit into) }
     (first, end) = (at / 4096, (at + into.size).ceil_div(4096))
     is_failing = @slots.any(weak => first <= weak.slot < end and weak.good_reads <= 0)
     for edit weak in @slots {
@@ -2015,7 +2065,7 @@ fn muted_main() -> u8 {
 test "a warning that can't be printed is left for the next run" with scenarios {
   scenarios.run(muted_main, autostart: false, () => {
     make_store()
-    for command in ["init t", "copy s t"] { _ = run_command(command) }
+    make_backup()
     make_news()
     write_file("mute", "")
     command = each(Newsworthy.all)
