@@ -2,8 +2,8 @@
 
 ## Open questions
 1. Should `get` and `remove` also take a name as it's listed, with `\xFC` in it? They take only the
-   name's own bytes. A new name may have a backslash, so `M\xFCller` can be a document of its own, and
-   it's then listed just like the Latin-1 one.
+   name's own bytes. A new name may have a backslash, so `M\xFCller` can be a document of its own,
+   and it's then listed just like the Latin-1 one.
 
 ## Rules that must always hold
 1. Erasing every directory page loses no committed document.
@@ -20,9 +20,9 @@
 9. A copy never changes either of FROM's files, and `--dry-run` writes to neither store.
 10. A copy never costs TO committed text, except for a whole edition that's newer, and fills a gap
     only from that very edition.
-11. If a copy exits with 0, TO has every document of FROM whole, at that edition or a newer one, even
-    after a power cut. If it's cut short, each document in TO has its old edition, or all that could
-    be read of the new one.
+11. If a copy exits with 0, TO has every document of FROM whole, at that edition or a newer one,
+    even after a power cut. If it's cut short, each document in TO has its old edition, or all that
+    could be read of the new one.
 12. No unreadable slot is freed unless I give `--clear`, and none while text is missing.
 13. After `--clear`, every document reads as it would after a plain scavenge, even if the power is
     cut.
@@ -85,9 +85,9 @@
 - A page's read that fails is tried three times. Unreadable pages are tried again by `list`, and by
   any command on a document that has a gap or isn't listed. An error that's about the whole drive,
   such as that it's busy or gone, ends the command with 3.
-- A page that was just checked is a gap for that run if it then fails its tries, or reads as damaged.
-  The directory isn't told. A copy that could fill none of a document's pages prints no line for it,
-  and doesn't count it as changed.
+- A page that was just checked is a gap for that run if it then fails its tries, or reads as
+  damaged. The directory isn't told. A copy that could fill none of a document's pages prints no
+  line for it, and doesn't count it as changed.
 - Every scavenge reports before it repairs anything, and a copy warns before it commits in place of
   text that it keeps. So after a run that's stopped or fails, a warning may be given again, or be
   about a replacement that's yet to be made.
@@ -109,8 +109,9 @@
 - A copy warns of each old edition that it keeps, unless that's a removal, which has no text.
 - Two folders are one store if they have the same `pages` file, even by a hard link. If `pages`
   is a symbolic link that leads out of its folder, no command may open it, so `copy` exits with 3.
-- A TO that's read-only makes `copy` exit with 3, even with nothing to do, or with `--dry-run`. A dry
-  run can't foresee any other failure to write, such as a full drive, or a page of FROM that fails
-  after its check.
+- A TO that's read-only makes `copy` exit with 3, even with nothing to do, or with `--dry-run`. A
+  dry run can't foresee any other failure to write, such as a full drive, or a page of FROM that
+  fails after its check.
 - A copy stops with 3 at the first write that fails, or if a page of TO that it has just checked
-  goes bad. It then prints the lines of the documents that it has finished, but no gaps and no count.
+  goes bad. It then prints the lines of the documents that it has finished, but no gaps and no
+  count.
