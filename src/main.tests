@@ -139,6 +139,34 @@ test "a missing page is a gap in every command, until the document is put again"
   })
 }
 
+test "a short document outlasts a scribbled directory, and scribbled pages leave a gap"
+    with scenarios {
+  scenarios.run(main, autostart: false, () => {
+    text = "Ada Byron, 1815-1852\n"
+    write_file("row", text)
+    expect run_command("init s") == CommandResult {}
+    expect run_command("put s north/row-1", input: text) == printed("north/row-1 is at edition 1\n")
+    expect run_command("put s north/row-1 row") == printed("north/row-1 is at edition 1\n")
+    expect run_command("labels s") == printed("""
+      0\tnorth/row-1, edition 1, cover
+      1\tnorth/row-1, edition 1, page 1 of 1
+      2\tdirectory
+
+      """)
+
+    write_file("s/directory", "scribble")
+    whole = run_command("get s north/row-1")
+    expect whole.exit_code == 0 and whole.stdout == text and whole.stderr.contains("scavenging")
+
+    write_file("s/pages", "scribble")
+    left = run_command("get s north/row-1 --partial")
+    expect left.exit_code == 4 and left.stdout == "[gap: page 1, bytes 1-21]"
+    expect left.stderr.contains("gap: north/row-1, edition 1, page 1, bytes 1-21\n")
+    expect run_command("list s") == printed("north/row-1\tedition 1\t21 bytes\t1 page missing\n")
+    expect run_command("copy s ./s") == refused(2, "FROM and TO are the same store")
+  })
+}
+
 test "every gap is printed, with its pages and its bytes" with scenarios {
   with_tool(() => {
     // The cover takes slot 6, and the 7 pages of text follow it.
@@ -956,7 +984,7 @@ test "a copy that can't save TO's directory does its work, and exits with 3" wit
   })
 }
 
-test "the ticket's cases" with scenarios {
+test "copies spread a gap, fill it from the backup, and don't undo a removal" with scenarios {
   scenarios.run(main, autostart: false, () => {
     for store in ["s", "t", "u"] { write_file("{store}/pages", "") }
     text = "Ada Byron, 1815-1852\n"
@@ -1403,7 +1431,7 @@ fn warned(stdout: Text) -> CommandResult {
   CommandResult { exit_code: 5, stdout, stderr: notes([loss_warning]) }
 }
 
-test "the ticket's cases for --clear" with scenarios {
+test "--clear frees a scribbled slot, but not until missing text has been healed" with scenarios {
   scenarios.run(main, autostart: false, () => {
     write_file("s/pages", "scribble")
     write_file("t/pages", "")
@@ -2157,7 +2185,8 @@ test "a document that has such a name is told apart, read, copied and removed" w
   })
 }
 
-test "the ticket's cases for names" with scenarios {
+test "a control character is refused, but an accented name is listed, copied and kept"
+    with scenarios {
   scenarios.run(main, autostart: false, () => {
     for store in ["s", "t"] { write_file("{store}/pages", "") }
     write_file("row", "Ada Byron, 1815-1852\n")
