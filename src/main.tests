@@ -1,17 +1,17 @@
 // These tests run the real main on a simulated machine.
 import file_details
-import json { Json }
+import json
 import printf
 import server/scenarios {
   CommandResult, check_all_or_nothing, check_concurrent, main_host, move_clock, read_file_bytes,
   remove_file, run_command, wait, write_file,
 }
 import shlex
-import system { OpenFile }
 import tasks
 import unix { FakeStderr }
 import xxh
 import ./directory { Directory }
+import ./drives { Aging, Drive, Tearing, WeakSlot }
 import ./label { Edition, Label, Place }
 import ./page
 
@@ -647,34 +647,9 @@ test "labels names each kind of slot, and changes nothing" with scenarios {
   })
 }
 
-// A drive whose power fails after some writes, and garbles the whole slot that's being written.
-type TearingDrive { writes_left: Int }
-
-TearingDrive is Disk {
-  fn write_at(edit self, file: OpenFile, at: Int, data: [u8]) -> Disk.write_at {
-    @writes_left -= 1
-    if @writes_left >= 0 { return Disk.write_at(file, at, data) }
-    if @writes_left == -1 {
-      _ = Disk.write_at(file, at - at % 4096, List.filled(4096, u8(0x55)))
-    }
-
-    :failed(:other)
-  }
-
-  // With no power, the run can't take back what it added.
-  fn truncate_and_reopen(self, _file: OpenFile, _size: Int) -> Disk.truncate_and_reopen {
-    :failed(:other)
-  }
-
-  forward open, open_like, open_to_change, open_above, save_target, draft, draft_in_turn, draft_like
-  forward create_to_replace, publish, copy_range, read_at, read_at_yielding, sync, sync_yielding
-  forward resize, reserve, size, stat_file, lock, is_locked, sync_parent, unlink, keep_open
-  forward free_space, close, real_path
-}
-
 // Returns whether the put was done before the power failed.
 fn put_until_torn(name: Name, content: Str, writes: Int) -> Bool {
-  with Disk = TearingDrive { writes_left: writes }, Listener = listener.Silence {} {
+  with Disk = Drive.tearing(Tearing { writes_left: writes }), Listener = listener.Silence {} {
     var store = Store.open("s")
     _ = store.put(name, content, :from_file) catch io.Error(_) { return false }
   }
@@ -1283,30 +1258,8 @@ test "a copy agrees with the model for every pair of editions, if the clock is b
 // What has happened to "north" since the backup was made.
 type Drift = edited | edited_and_damaged | removed | damaged_in_backup
 
-fn is_pages_of(store: Str, file: OpenFile) -> Bool {
-  pages = io.stat("./{store}/pages") catch _ { none } else return false
-  Disk.stat_file(file) is :ok(opened) and opened.is_same_file(pages)
-}
-
-// A drive on which every page of "s" reads in the end.
-type SoundSource {}
-
-SoundSource is Disk {
-  fn read_at_yielding(self, file: OpenFile, at: Int, edit into: [u8]) -> Disk.read_at_yielding {
-    loop {
-      answer = Disk.read_at_yielding(file, at, edit into)
-      if answer is not :failed(:other) or not is_pages_of("s", file) { return answer }
-    }
-  }
-
-  forward open, open_like, open_to_change, open_above, save_target, draft, draft_in_turn, draft_like
-  forward create_to_replace, publish, copy_range, read_at, write_at, sync, sync_yielding, resize
-  forward reserve, truncate_and_reopen, size, stat_file, lock, is_locked, sync_parent, unlink
-  forward keep_open, free_space, close, real_path
-}
-
 fn sound_source_main() -> u8 {
-  with Disk = SoundSource {} { main() }
+  with Disk = Drive.sound("s") { main() }
 }
 
 // A page of FROM that won't read is a gap, which the next test allows for.
@@ -1695,51 +1648,14 @@ test "--clear and another command at once act as if one ran after the other" wit
   with_healed_store(() => check_concurrent("scavenge s --clear", other, reads: reads))
 }
 
-// In each run, this slot can be read just so many times. If it comes and goes, it can be read once
-// more after every three failures.
-data WeakSlot { slot: Size, good_reads: Int = 0, comes_and_goes: Bool = false }
-
-fn WeakSlot.count_read(edit self) {
-  @good_reads -= 1
-  if @comes_and_goes and @good_reads == -3 { @good_reads = 1 }
-}
-
-// A drive on which some slots of one store fail to read.
-data AgingDrive { store: Text, slots: List<WeakSlot> }
-
-AgingDrive is Json
-
-AgingDrive is Disk {
-  fn read_at_yielding(
-    edit self,
-    file: OpenFile,
-    at: Int,
-    edit into: [u8],
-  ) -> Disk.read_at_yielding {
-    if not is_pages_of(@store, file) { return Disk.read_at_yielding(file, at, edit into) }
-    (first, end) = (at / 4096, (at + into.size).ceil_div(4096))
-    is_failing = @slots.any(weak => first <= weak.slot < end and weak.good_reads <= 0)
-    for edit weak in @slots {
-      if first <= weak.slot < end and (weak.good_reads <= 0) == is_failing { weak.count_read() }
-    }
-
-    if is_failing { :failed(:other) } else { Disk.read_at_yielding(file, at, edit into) }
-  }
-
-  forward open, open_like, open_to_change, open_above, save_target, draft, draft_in_turn, draft_like
-  forward create_to_replace, publish, copy_range, read_at, write_at, sync, sync_yielding, resize
-  forward reserve, truncate_and_reopen, size, stat_file, lock, is_locked, sync_parent, unlink
-  forward keep_open, free_space, close, real_path
-}
-
 fn aging_main() -> u8 {
-  drive = json.decode<AgingDrive>(io.read_text("drive")) catch _ { panic("the scene wrote it") }
-  with Disk = take drive { main() }
+  aging = json.decode<Aging>(io.read_text("drive")) catch _ { panic("the scene wrote it") }
+  with Disk = Drive.aging(aging) { main() }
 }
 
-// These slots fail from now on, and all others work.
+// These slots fail from now on, and all others work. Each run counts its reads afresh.
 fn weaken(store: Str, slots: [WeakSlot]) {
-  write_file("drive", json.encode(AgingDrive { store, slots }))
+  write_file("drive", json.encode(Aging { store, slots }))
 }
 
 // The same start as `with_tool`, for a scene that calls `weaken`.

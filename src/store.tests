@@ -1,6 +1,7 @@
 import random
-import system { FakeDisk, FsError, OpenFile }
+import system { FakeDisk, FsError }
 import tasks
+import ./drives { Drive, Garbling }
 
 with Fs, Disk, FileInfo, FileControl = FakeDisk.new(), Listener = listener.Silence {}
 
@@ -481,39 +482,6 @@ test "a put is refused for text that only its own scavenge has found" {
   expect store.get("a").edition.number == 1
 }
 
-// A drive on which one slot is garbled, just after a given number of writes or of reads.
-type FailingSlot { slot: Slot, writes_left: Int = 0, reads_left: Int = 0 }
-
-fn garble(file: OpenFile, slot: Slot) {
-  _ = Disk.write_at(file, slot * 4096, List.filled(4096, u8(0x55)))
-}
-
-FailingSlot is Disk {
-  fn write_at(edit self, file: OpenFile, at: Int, data: [u8]) -> Disk.write_at {
-    answer = Disk.write_at(file, at, data)
-    @writes_left -= 1
-    if @writes_left == 0 { garble(file, @slot) }
-    answer
-  }
-
-  fn read_at_yielding(
-    edit self,
-    file: OpenFile,
-    at: Int,
-    edit into: [u8],
-  ) -> Disk.read_at_yielding {
-    answer = Disk.read_at_yielding(file, at, edit into)
-    @reads_left -= 1
-    if @reads_left == 0 { garble(file, @slot) }
-    answer
-  }
-
-  forward open, open_like, open_to_change, open_above, save_target, draft, draft_in_turn, draft_like
-  forward create_to_replace, publish, copy_range, read_at, sync, sync_yielding, resize, reserve
-  forward truncate_and_reopen, size, stat_file, lock, is_locked, sync_parent, unlink, keep_open
-  forward free_space, close, real_path
-}
-
 test "a piped put that meets a bad page of its own, once it's under way, isn't refused" {
   create()
   _ = put("a", text_of(3073, 1))
@@ -521,7 +489,7 @@ test "a piped put that meets a bad page of its own, once it's under way, isn't r
   // The new edition takes slots 3 to 5. Each is drafted and then stamped twice, so it's the ninth
   // write that stamps the last of them.
   content = text_of(3073, 2)
-  with Disk = FailingSlot { slot: 5, writes_left: each(3..9) } {
+  with Disk = Drive.garbling(Garbling { slot: 5, writes_left: each(3..9) }) {
     _ = put("a", content, :from_stdin)
   }
 
@@ -536,7 +504,7 @@ test "a page of an older edition that goes bad just after the scan is a gap" {
   slot = Fs.files["s/pages"].size / 4096 + 1
   Fs.files["s/pages"].extend(earlier)
   store = Store.open("s")
-  older = with Disk = FailingSlot { slot, reads_left: 1 } { store.get_older("a") }
+  older = with Disk = Drive.garbling(Garbling { slot, reads_left: 1 }) { store.get_older("a") }
   expect older.edition.number == 1 and pages_of(older.pieces) == [none]
 }
 
@@ -649,7 +617,7 @@ test "a slot that's still unreadable after it's written doesn't count as cleared
   (survey, _) = store.check()
 
   // The anchor is freed first, so the third write is that of slot 1.
-  with Disk = FailingSlot { slot: 1, writes_left: 3 } {
+  with Disk = Drive.garbling(Garbling { slot: 1, writes_left: 3 }) {
     expect store.clear(survey) fails WrongHint { slot: 1 }
   }
 

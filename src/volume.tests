@@ -1,4 +1,5 @@
-import system { FakeDisk, OpenFile }
+import system { FakeDisk }
+import ./drives { Aging, Drive, WeakSlot }
 import ./label { Edition, Place }
 
 with Fs, Disk, FileInfo, FileControl = FakeDisk.new()
@@ -12,8 +13,8 @@ fn page_of(name: Str) -> List<u8> { page.encode(label_of(name), "abc", true) }
 fn settled(label: Label) -> Reading { :labeled(Page { label, stage: :settled, is_intact: true }) }
 
 fn volume_of(pages: [List<u8>]) -> Volume {
-  Fs.files["pages"] = pages.flat_map(raw => copy raw)
-  Volume.open("pages")
+  Fs.files["s/pages"] = pages.flat_map(raw => copy raw)
+  Volume.open("s/pages")
 }
 
 test "a page is read only under its own label" {
@@ -25,14 +26,14 @@ test "a page is read only under its own label" {
 
 test "another owner's page, or an unreadable one, is neither overwritten nor cut off" {
   var volume = volume_of([page_of("a"), List.filled(page_size, u8(1)), page_of("a")])
-  before = copy Fs.files["pages"]
+  before = copy Fs.files["s/pages"]
   slot = each(0..3)
   holder = each(label_of("b"), label_of("a", 2), :free)
   expect volume.overwrite(slot, holder, page_of("b")) fails WrongHint { .. }
   expect volume.stamp(slot, holder) fails WrongHint { .. }
   expect volume.release(slot, holder) fails WrongHint { .. }
   expect volume.cut_off(slot, List.filled(3 - slot, holder)) fails WrongHint { .. }
-  expect Fs.files["pages"] == before
+  expect Fs.files["s/pages"] == before
 }
 
 test "a released slot is free, and the last one can be cut off" {
@@ -46,7 +47,7 @@ test "two stamps settle a draft" {
   var volume = volume_of([])
   volume.overwrite(0, :free, page.encode(label_of("a"), "abc", false))
   for _ in 0..2 { volume.stamp(0, label_of("a")) }
-  expect Fs.files["pages"] == page_of("a")
+  expect Fs.files["s/pages"] == page_of("a")
 }
 
 test "a page that fails to read at first is tried again" {
@@ -62,29 +63,15 @@ test "a scan goes on past a page that the drive can't read" {
 }
 
 // A drive on which every read that touches one of these slots fails.
-type BadSectors { slots: List<Slot> }
-
-BadSectors is Disk {
-  fn read_at_yielding(self, file: OpenFile, at: Int, edit into: [u8]) -> Disk.read_at_yielding {
-    end = at + into.size
-    if @slots.any(slot => at < (slot + 1) * page_size and slot * page_size < end) {
-      return :failed(:other)
-    }
-
-    Disk.read_at_yielding(file, at, edit into)
-  }
-
-  forward open, open_like, open_to_change, open_above, save_target, draft, draft_in_turn, draft_like
-  forward create_to_replace, publish, copy_range, read_at, write_at, sync, sync_yielding, resize
-  forward reserve, truncate_and_reopen, size, stat_file, lock, is_locked, sync_parent, unlink
-  forward keep_open, free_space, close, real_path
+fn bad_sectors(slots: [Slot]) -> Drive {
+  :aging(Aging { store: "s", slots: slots.map(slot => WeakSlot { slot }) })
 }
 
 test "each reading is that of its own slot, wherever the bad sectors are" {
   count = 2 * pages_per_scan + 3
   volume = volume_of(List.filled_by(count, slot => page_of("{slot}")))
   bad: List<Slot> = each([], [0], [255], [256], [300, 301], [5, count - 1])
-  readings = with Disk = BadSectors { slots: bad } { volume.scan() }
+  readings = with Disk = bad_sectors(bad) { volume.scan() }
   expect readings == List.filled_by(count, slot => {
     if bad.has(slot) { Reading.unreadable } else { settled(label_of("{slot}")) }
   })
@@ -92,14 +79,14 @@ test "each reading is that of its own slot, wherever the bad sectors are" {
 
 test "a page that the drive can't read is neither handed out, overwritten, cut off nor cleared" {
   var volume = volume_of([page_of("a")])
-  with Disk = BadSectors { slots: [0] } {
+  with Disk = bad_sectors([0]) {
     expect volume.read(0, label_of("a")) fails WrongHint { slot: 0 }
     expect volume.release(0, label_of("a")) fails WrongHint { slot: 0 }
     expect volume.cut_off(0, [label_of("a")]) fails WrongHint { slot: 0 }
     expect not volume.clear(0, [])
   }
 
-  expect Fs.files["pages"] == page_of("a")
+  expect Fs.files["s/pages"] == page_of("a")
 }
 
 test "a slot is cleared if it's garbled or cut short" {
@@ -113,7 +100,7 @@ test "a slot isn't cleared if it holds a page, even a damaged one with one label
   raw[..each(0, 512, 3584)].fill(1)
   var volume = volume_of([raw])
   expect volume.clear(0, each([], page.tags_on(raw))) fails WrongHint { slot: 0 }
-  expect Fs.files["pages"] == raw
+  expect Fs.files["s/pages"] == raw
 }
 
 test "a slot with two owners is cleared only if both are given up" {
@@ -122,7 +109,7 @@ test "a slot with two owners is cleared only if both are given up" {
   tags = volume.disputed_tags(0) else panic("the drive works")
   expect tags.map(tag => copy tag.label) == [label_of("a"), label_of("b")]
   expect volume.clear(0, each(tags[..0], tags[..1], tags[1..])) fails WrongHint { slot: 0 }
-  expect Fs.files["pages"] == mixed
+  expect Fs.files["s/pages"] == mixed
 
   expect volume.clear(0, tags)
   expect volume.scan() == [settled(:free)]
@@ -141,7 +128,7 @@ test "a failed sync takes back what was added" {
   volume.overwrite(1, :free, page_of("b"))
   Fs.failing_syncs = 1
   expect volume.sync() fails io.Error { .. }
-  expect Fs.files["pages"] == page_of("a")
+  expect Fs.files["s/pages"] == page_of("a")
 }
 
 test "a failed write takes back what was added since the last sync, and no more" {
@@ -151,7 +138,7 @@ test "a failed write takes back what was added since the last sync, and no more"
   volume.overwrite(2, :free, page_of("c"))
   Fs.free_bytes = 100
   expect volume.overwrite(3, :free, page_of("d")) fails io.Error { reason: :full, .. }
-  expect Fs.files["pages"] == page_of("a") + page_of("b")
+  expect Fs.files["s/pages"] == page_of("a") + page_of("b")
 }
 
 test "a failed sync takes back what was added after a cut" {
@@ -160,7 +147,7 @@ test "a failed sync takes back what was added after a cut" {
   volume.overwrite(1, :free, page_of("c"))
   Fs.failing_syncs = 1
   expect volume.sync() fails io.Error { .. }
-  expect Fs.files["pages"] == page_of("a")
+  expect Fs.files["s/pages"] == page_of("a")
 }
 
 test "what a failed sync lost is saved by the next run's sync" {
@@ -170,8 +157,8 @@ test "what a failed sync lost is saved by the next run's sync" {
   expect volume.sync() fails io.Error { .. }
   _ = take volume
 
-  var next = Volume.open("pages")
+  var next = Volume.open("s/pages")
   next.sync()
   Disk.restart(0)
-  expect Fs.files["pages"] == page_of("a")
+  expect Fs.files["s/pages"] == page_of("a")
 }
