@@ -13,7 +13,11 @@ import xxh
 import ./directory { Directory }
 import ./drives { Aging, Drive, Tearing, WeakSlot }
 import ./label { Edition, Label, Place }
-import ./page
+import ./page { page_size }
+import ./store_files {
+  alter_page, alter_slots, append_pages, damage_text, document_pages, files_of, fill_slots, garble,
+  hide_slots, pages_file, restore_files, slot_bytes,
+}
 
 // Three pages, of 3072, 3072 and 4 bytes.
 fn three_pages(first: Str, second: Str) -> Text {
@@ -81,14 +85,6 @@ test "each refusal has its exit code" with scenarios {
   })
 }
 
-fn pages_file() -> List<u8> { read_file_bytes("s/pages") else panic("the store was made") }
-
-fn fill_slots(first: Size, count: Size, byte: u8) {
-  var pages = pages_file()
-  pages[first * 4096..(first + count) * 4096].fill(byte)
-  write_file("s/pages", pages)
-}
-
 fn notes(lines: [Str]) -> Text { lines.map(line => "sexton: {line}\n").join("") }
 
 const gap_advice =
@@ -97,7 +93,7 @@ const gap_advice =
 test "erasing every directory page loses nothing" with scenarios {
   with_tool(() => {
     remove_file("s/directory")
-    fill_slots(6, 1, 0)
+    fill_slots("s", 6, 1, 0)
     stderr = notes([
       "scavenging, as the directory was missing or damaged",
       "read 7 pages and found 2 documents",
@@ -110,7 +106,7 @@ test "erasing every directory page loses nothing" with scenarios {
 
 test "a missing page is a gap in every command, until the document is put again" with scenarios {
   with_tool(() => {
-    fill_slots(2, 1, 0xff)
+    fill_slots("s", 2, 1, 0xff)
     gap = "gap: north, edition 1, page 2, bytes 3073-6144"
     stderr = notes([
       "scavenging, as slot 2 didn't hold what the directory said",
@@ -135,7 +131,7 @@ test "a missing page is a gap in every command, until the document is put again"
     )
     expect run_command("put s north ab") == printed("north is at edition 2\n")
     expect run_command("get s north") == printed(three_pages("a", "b"))
-    expect pages_file()[2 * 4096..3 * 4096].all(byte => byte == 0xff)
+    expect slot_bytes("s", 2, 1).all(byte => byte == 0xff)
   })
 }
 
@@ -171,8 +167,8 @@ test "every gap is printed, with its pages and its bytes" with scenarios {
   with_tool(() => {
     // The cover takes slot 6, and the 7 pages of text follow it.
     _ = run_command("put s west", input: "w".repeat(20_000))
-    for slot in [7, 9, 10, 12, 13] { fill_slots(slot, 1, 0xff) }
-    fill_slots(5, 1, 0)
+    for slot in [7, 9, 10, 12, 13] { fill_slots("s", slot, 1, 0xff) }
+    fill_slots("s", 5, 1, 0)
     gaps: List<Str> = [
       "gap: west, edition 1, page 1, bytes 1-3072",
       "gap: west, edition 1, pages 3-4, bytes 6145-12288",
@@ -223,7 +219,7 @@ test "whichever pages are lost, every command reports just those" with scenarios
     mask = each(1..32)
     is_lost = List.filled_by(5, at => (mask >> at) & 1 == 1)
     for at in 0..5 {
-      if is_lost[at] { fill_slots(7 + at, 1, 0) }
+      if is_lost[at] { fill_slots("s", 7 + at, 1, 0) }
     }
 
     GapModel { extents, partial } = gap_model(pages, is_lost)
@@ -249,7 +245,7 @@ test "whichever pages are lost, every command reports just those" with scenarios
 test "a command that's refused still reports the gaps that it found" with scenarios {
   with_tool(() => {
     remove_file("s/directory")
-    fill_slots(5, 1, 0xff)
+    fill_slots("s", 5, 1, 0xff)
     stderr = notes([
       "scavenging, as the directory was missing or damaged",
       "read 7 pages and found 2 documents",
@@ -266,7 +262,7 @@ test "a pipe from a get that found a gap doesn't erase what's left" with scenari
   with_tool(() => {
     // The cover takes slot 6, and the 4 pages of text follow it.
     _ = run_command("put s west", input: "Ada Byron\n".repeat(1009))
-    fill_slots(8, 1, 0xff)
+    fill_slots("s", 8, 1, 0xff)
     piped = run_command("get s west").stdout + each("", "Row 341\n")
     left = run_command("get s west --partial")
 
@@ -294,14 +290,10 @@ fn make_west(condition: Condition) {
   match condition {
     :never_put | :empty | :whole => {}
     :removed => _ = run_command("remove s west")
-    :lost_cover => fill_slots(6, 1, 0xff)
-    :lost_page => fill_slots(9, 1, 0xff)
-    :lost_all_text => fill_slots(7, 3, 0)
-    :changed_text => {
-      var pages = pages_file()
-      pages[8 * 4096 + 512] ^= 1
-      write_file("s/pages", pages)
-    }
+    :lost_cover => fill_slots("s", 6, 1, 0xff)
+    :lost_page => fill_slots("s", 9, 1, 0xff)
+    :lost_all_text => fill_slots("s", 7, 3, 0)
+    :changed_text => alter_slots("s", 8, 1, damage_text)
   }
 }
 
@@ -328,14 +320,9 @@ test "a put is refused just when it would empty or pipe over text unforced" with
     }
 
     // The store is put back after this, so that the put can be the first to meet a gap.
-    (pages, directory) = (pages_file(), read_file_bytes("s/directory"))
+    files = files_of("s")
     before = reader_view()
-    write_file("s/pages", pages)
-    if directory is some(saved) {
-      write_file("s/directory", saved)
-    } else {
-      remove_file("s/directory")
-    }
+    restore_files("s", files)
 
     content = each("", "Row 341\n", three_pages("a", "b"))
     write_file("row", content)
@@ -357,7 +344,7 @@ const loss_warning = "some slots have no label, so a document may be lost with n
 
 test "a lost cover is listed once, and isn't lost text" with scenarios {
   with_tool(() => {
-    fill_slots(0, 1, 0)
+    fill_slots("s", 0, 1, 0)
     stdout = """
       read 7 pages and found 2 documents
       gap: north, edition 1, the cover, which has no text
@@ -373,7 +360,7 @@ test "a lost cover is listed once, and isn't lost text" with scenarios {
 test "a scavenge doesn't pass a store that has lost a document and its name" with scenarios {
   with_tool(() => {
     (byte, heading) = each((u8(0xff), "unreadable"), (u8(0), "blank"))
-    fill_slots(4, 2, byte)
+    fill_slots("s", 4, 2, byte)
     remove_file("s/directory")
     expect run_command("scavenge s") == CommandResult {
       exit_code: 5,
@@ -409,7 +396,7 @@ test "whichever slots lose their labels, scavenge lists just those, and doesn't 
       if state is :blank { blank.push(slot) }
       if state is :garbled { garbled.push(slot) }
       if state is not :labeled {
-        fill_slots(slot, 1, if state is :blank { 0 } else { 0xff })
+        fill_slots("s", slot, 1, if state is :blank { 0 } else { 0xff })
       }
     }
 
@@ -430,7 +417,7 @@ test "whichever slots lose their labels, scavenge lists just those, and doesn't 
 
 test "a document that has lost every page stays listed as a gap" with scenarios {
   with_tool(() => {
-    write_file("s/pages", pages_file()[..4 * 4096])
+    write_file("s/pages", slot_bytes("s", 0, 4))
     report = """
       read 4 pages and found 2 documents
       gap: south, edition 1, the cover, which has no text
@@ -444,10 +431,10 @@ test "a document that has lost every page stays listed as a gap" with scenarios 
 
 test "old pages that come back lose to a newer edition, and to a removal" with scenarios {
   with_tool(() => {
-    earlier = pages_file()
+    earlier = pages_file("s")
     _ = run_command("put s north cd")
     _ = run_command("remove s south")
-    write_file("s/pages", each(earlier + pages_file(), pages_file() + earlier))
+    write_file("s/pages", each(earlier + pages_file("s"), pages_file("s") + earlier))
     listing = run_command("list s")
     expect listing.stdout == "north\tedition 2\t6,148 bytes\twhole\n"
     expect listing.stderr.contains("leftovers to free: ")
@@ -457,21 +444,18 @@ test "old pages that come back lose to a newer edition, and to a removal" with s
 
 test "text that was replaced while it couldn't be read is kept until the next edit" with scenarios {
   with_tool(() => {
-    south = copy pages_file()[4 * 4096..6 * 4096]
+    south = hide_slots("s", 4, 2)
     remove_file("s/directory")
-    fill_slots(4, 2, 0xff)
     wait(1s)
     expect run_command("put s south", input: "Bea\n").stdout == "south is at edition 1\n"
 
-    var pages = pages_file()
-    pages[4 * 4096..6 * 4096].copy_from(south)
-    write_file("s/pages", pages)
+    south.restore()
     expect run_command("scavenge s") == printed(
       "read 9 pages and found 2 documents\nreplaced while unreadable, and kept: slots 4-5\n"
     )
     expect run_command("get s south") == printed("Bea\n")
     expect run_command("get s south --older").stdout == "Ada\n"
-    expect pages_file()[4 * 4096..6 * 4096] == south
+    expect slot_bytes("s", 4, 2) == south.raw
 
     _ = run_command("put s south", input: "Ada and Bea\n")
     expect run_command("scavenge s").stdout.contains("leftovers to free: slots 4-5\n")
@@ -482,16 +466,13 @@ test "text that was kept for a removed document is printed only by --older" with
   with_tool(() => {
     // Edition 2 is in slots 6 and 7.
     _ = run_command("put s south", input: "Bea\n")
-    hidden = copy pages_file()[6 * 4096..8 * 4096]
+    hidden = hide_slots("s", 6, 2)
     remove_file("s/directory")
-    fill_slots(6, 2, 0xff)
     wait(1s)
     expect run_command("put s south", input: "Cy\n").stdout == "south is at edition 1\n"
     expect run_command("remove s south") == CommandResult {}
 
-    var pages = pages_file()
-    pages[6 * 4096..8 * 4096].copy_from(hidden)
-    write_file("s/pages", pages)
+    hidden.restore()
     expect run_command("scavenge s").stdout.contains("and kept: slots 6-7\n")
     stderr = notes(["reading an older edition: south, edition 2"])
     expect run_command("get s south --older") == CommandResult { stdout: "Bea\n", stderr }
@@ -501,15 +482,12 @@ test "text that was kept for a removed document is printed only by --older" with
 
 test "an old page that comes back isn't given in place of an unreadable edition" with scenarios {
   with_tool(() => {
-    ada = copy pages_file()[5 * 4096..6 * 4096]
-    fill_slots(5, 1, 0xff)
+    ada = hide_slots("s", 5, 1)
     expect run_command("put s south --force", input: "Bea\n").stdout == "south is at edition 2\n"
 
     // Edition 2 is in slots 6 and 7.
-    var pages = pages_file()
-    pages[5 * 4096..6 * 4096].copy_from(ada)
-    write_file("s/pages", pages)
-    fill_slots(6, 2, 0xff)
+    ada.restore()
+    fill_slots("s", 6, 2, 0xff)
 
     // Only the directory knows of edition 2.
     expect run_command("get s south --older") == CommandResult {
@@ -527,7 +505,7 @@ test "an old page that comes back isn't given in place of an unreadable edition"
 
 test "pages from a backup outrank the directory, and the lost edition is reported" with scenarios {
   with_tool(() => {
-    backup = pages_file()
+    backup = pages_file("s")
     _ = run_command("put s north cd")
     write_file("s/pages", backup)
     report = """
@@ -541,7 +519,7 @@ test "pages from a backup outrank the directory, and the lost edition is reporte
 
 test "every edition that a restored backup lacks is listed" with scenarios {
   with_tool(() => {
-    backup = pages_file()
+    backup = pages_file("s")
     for name in ["north", "south"] { _ = run_command("put s {name} cd") }
     write_file("s/pages", backup)
     stdout = """
@@ -567,7 +545,7 @@ test "a directory that can't be saved is a warning, but scavenge exits with 3" w
 
     // It does so even if text is missing too, which it still lists.
     has_gap = each(false, true)
-    if has_gap { fill_slots(5, 1, 0xff) }
+    if has_gap { fill_slots("s", 5, 1, 0xff) }
     main_host().edit_disk(disk => { disk.free_bytes = 0 })
     check = run_command("scavenge s")
     expect check.exit_code == 3 and check.stderr.contains(warning)
@@ -588,7 +566,7 @@ test "a directory that this user may not read doesn't keep them from the documen
 
 test "the directory isn't saved through a link, over the pages or another file" with scenarios {
   with_tool(() => {
-    backup = pages_file()
+    backup = pages_file("s")
     write_file("s/backup", backup)
     remove_file("s/directory")
     file_details.make_symlink(each("pages", "backup"), "s/directory")
@@ -604,7 +582,7 @@ test "the directory isn't saved through a link, over the pages or another file" 
 test "a store that can't be written is read, checked and left as it is" with scenarios {
   with_tool(() => {
     remove_file("s/directory")
-    before = pages_file()
+    before = pages_file("s")
     file_details.chmod("s/pages", 0o444)
     reading = run_command("get s south")
     expect reading.exit_code == 0 and reading.stdout == "Ada\n"
@@ -617,21 +595,20 @@ test "a store that can't be written is read, checked and left as it is" with sce
     }
 
     expect run_command(each("put s north cd", "remove s north")).exit_code == 3
-    expect pages_file() == before
+    expect pages_file("s") == before
   })
 }
 
 test "labels names each kind of slot, and changes nothing" with scenarios {
   with_tool(() => {
     _ = run_command("remove s south")
-    fill_slots(0, 1, 0)
-    fill_slots(1, 1, 0xff)
-    var pages = pages_file()
-    pages[2 * 4096 + 512] ^= 1
+    fill_slots("s", 0, 1, 0)
+    fill_slots("s", 1, 1, 0xff)
+    alter_slots("s", 2, 1, damage_text)
     edition = Edition { number: 2, size: 1, digest: 0 }
     draft = Label.document(Place { name: "north", edition, position: 1 })
-    pages.extend(page.encode(draft, "x", is_committed: false))
-    write_file("s/pages", pages)
+    append_pages("s", page.encode(draft, "x", is_committed: false))
+    pages = pages_file("s")
     expect run_command("labels s") == printed("""
       0\tblank
       1\tunreadable
@@ -643,7 +620,7 @@ test "labels names each kind of slot, and changes nothing" with scenarios {
       7\tnorth, edition 2, page 1 of 1 (draft)
 
       """)
-    expect pages_file() == pages
+    expect pages_file("s") == pages
   })
 }
 
@@ -729,7 +706,7 @@ fn StrayPage.bytes(self) -> List<u8> {
   label = Label.document(Place { name: "west", edition, position: @position() })
   text = if @position() == 0 { "" } else { @version.pages()[@position() - 1] }
   var raw = page.encode(label, text, is_committed: @state is not :draft)
-  if @state is :damaged { raw[512] ^= 1 }
+  if @state is :damaged { damage_text(edit raw) }
   raw
 }
 
@@ -767,13 +744,13 @@ test "whatever pages are left, --older prints the right edition and writes nothi
   keeps_directory: Bool,
 ) with scenarios {
   with_tool(() => {
-    pages = pages_file() + strays.flat_map(stray => stray.bytes())
+    pages = pages_file("s") + strays.flat_map(stray => stray.bytes())
     write_file("s/pages", pages)
     if not keeps_directory { remove_file("s/directory") }
     directory = read_file_bytes("s/directory")
     expect run_command("get s west --older") == older_model(strays, is_partial: false)
     expect run_command("get s west --older --partial") == older_model(strays, is_partial: true)
-    expect pages_file() == pages and read_file_bytes("s/directory") == directory
+    expect pages_file("s") == pages and read_file_bytes("s/directory") == directory
   })
 }
 
@@ -789,7 +766,7 @@ test "whatever fails, a scavenge loses nothing" with scenarios {
   set_time_limit(300s)
   with_tool(() => {
     remove_file("s/directory")
-    fill_slots(0, 1, 0)
+    fill_slots("s", 0, 1, 0)
     check_all_or_nothing("scavenge s", reads: reads)
   })
 }
@@ -824,21 +801,6 @@ fn make_backup() {
   expect run_command("copy s t")
     == printed("north: copied edition 1\nsouth: copied edition 1\nchanged 2 documents\n")
 }
-
-fn files_of(store: Str) -> List<List<u8>?> {
-  ["pages", "directory"].map(name => read_file_bytes("{store}/{name}"))
-}
-
-// Changes the slot that `labels` describes in these words.
-fn alter_page(store: Str, description: Str, change: fn(edit [u8])) {
-  labels = run_command("labels {store}").stdout.lines().map(line => "{line}")
-  slot = labels.find_where(line => line.contains(description)) else panic("no {description}")
-  var pages = read_file_bytes("{store}/pages") else panic("the store was made")
-  change(edit pages[slot * 4096..(slot + 1) * 4096])
-  write_file("{store}/pages", pages)
-}
-
-fn garble(store: Str, description: Str) { alter_page(store, description, raw => raw.fill(0xff)) }
 
 test "a copy brings edits and removals, and leaves what's newer or only in TO" with scenarios {
   with_backup(() => {
@@ -998,23 +960,10 @@ fn checked_copy() -> CommandResult {
   answer
 }
 
-fn document_pages(store: Str) -> List<(Int, List<u8>)> {
-  pages = read_file_bytes("{store}/pages") else panic("the store was made")
-  var found = List<(Int, List<u8>)>()
-  for slot in 0..pages.size / 4096 {
-    raw = pages[slot * 4096..(slot + 1) * 4096]
-    if page.decode(raw) is :labeled(page.Page { label: :document(_), .. }) {
-      found.push((slot, copy raw))
-    }
-  }
-
-  found
-}
-
 test "a copy finds damage that TO's directory doesn't know of, and a lost cover isn't a gap"
     with scenarios {
   with_backup(() => {
-    alter_page("t", "north, edition 1, page 2", raw => { raw[512] ^= 1 })
+    alter_page("t", "north, edition 1, page 2", damage_text)
     alter_page("t", "south, edition 1, cover", raw => raw.fill(0))
     answer = checked_copy()
     expect answer.exit_code == 0
@@ -1027,7 +976,7 @@ test "a copy finds damage that TO's directory doesn't know of, and a lost cover 
 
 test "an edition that only TO's directory had is a gap, unless the copy brings it" with scenarios {
   with_backup(() => {
-    backup = read_file_bytes("t/pages") else panic("the store was made")
+    backup = pages_file("t")
     for command in ["put s north cd", "copy s t", "put t south cd", "put s west ab"] {
       _ = run_command(command)
     }
@@ -1137,7 +1086,7 @@ fn CopyModel.stdout(self) -> Text {
 // `unlabeled` is the byte that fills one more slot of the source, if any does.
 fn check_copy_of(source: [StrayPage], target: [StrayPage], unlabeled: u8?, today: Day) {
   set_clock(today)
-  extra = if unlabeled is some(byte) { List.filled(4096, byte) } else { [] }
+  extra = if unlabeled is some(byte) { List.filled(page_size, byte) } else { [] }
   write_file("s/pages", source.flat_map(stray => stray.bytes()) + extra)
   write_file("t/pages", target.flat_map(stray => stray.bytes()))
   model = copy_model(holding_of(source), holding_of(target), today)
@@ -1275,7 +1224,7 @@ test "whatever else fails, a document that FROM can read is copied whole or not 
       :edited => {}
       :edited_and_damaged => garble("s", "north, edition 2, page 2")
       :removed => _ = run_command("remove s north")
-      :damaged_in_backup => alter_page("t", "north, edition 1, page 2", raw => { raw[512] ^= 1 })
+      :damaged_in_backup => alter_page("t", "north, edition 1, page 2", damage_text)
     }
 
     // `list` only shows the gaps that have been found, so find them before the state is recorded.
@@ -1426,7 +1375,7 @@ test "--clear frees a scribbled slot, but not until missing text has been healed
 // The same start, but slots 1 and 2 of "s" are unreadable, and its gap has been filled from "t".
 fn with_healed_store(scene: fn()) {
   with_backup(() => {
-    fill_slots(1, 2, 0xff)
+    fill_slots("s", 1, 2, 0xff)
     expect run_command("copy t s").exit_code == 0
     scene()
   })
@@ -1451,8 +1400,8 @@ test "only --clear frees unreadable slots, and they're then reused" with scenari
 
 test "a lost cover doesn't stop --clear, and blank slots aren't counted" with scenarios {
   with_tool(() => {
-    fill_slots(0, 1, 0xff)
-    fill_slots(4, 1, 0)
+    fill_slots("s", 0, 1, 0xff)
+    fill_slots("s", 4, 1, 0)
     expect run_command("scavenge s --clear") == warned("""
       read 7 pages and found 2 documents
       gap: north, edition 1, the cover, which has no text
@@ -1468,20 +1417,14 @@ test "a lost cover doesn't stop --clear, and blank slots aren't counted" with sc
 
 test "an edition that only the directory had stops --clear" with scenarios {
   with_healed_store(() => {
-    backup = pages_file()
+    backup = pages_file("s")
     _ = run_command(each("put s north cd", "remove s north"))
     write_file("s/pages", backup)
     answer = run_command("scavenge s --clear")
     expect answer.exit_code == 4 and answer.stderr == notes([refusal_to_clear])
     expect answer.stdout.ends_with("edition 1 stands\nunreadable: slots 1-2\ncleared 0 slots\n")
-    expect pages_file() == backup
+    expect pages_file("s") == backup
   })
-}
-
-fn restore_files(files: [List<u8>?]) {
-  for at, name in ["pages", "directory"] {
-    if files[at] is some(saved) { write_file("s/{name}", saved) } else { remove_file("s/{name}") }
-  }
 }
 
 test "whatever is damaged, --clear differs from a plain scavenge only in the unreadable slots" (
@@ -1491,17 +1434,17 @@ test "whatever is damaged, --clear differs from a plain scavenge only in the unr
 ) with scenarios {
   with_healed_store(() => {
     for slot, state in damages {
-      if state is some(:blank) { fill_slots(slot, 1, 0) }
-      if state is some(:garbled) { fill_slots(slot, 1, 0xff) }
+      if state is some(:blank) { fill_slots("s", slot, 1, 0) }
+      if state is some(:garbled) { fill_slots("s", slot, 1, 0xff) }
     }
 
-    write_file("s/pages", pages_file() + pages_of(strays).flat_map(stray => stray.bytes()))
+    append_pages("s", pages_of(strays).flat_map(stray => stray.bytes()))
     if not keeps_directory { remove_file("s/directory") }
     damaged = files_of("s")
     plain = run_command("scavenge s")
     (scavenged, documents, view) = (files_of("s"), document_pages("s"), reader_view())
 
-    restore_files(damaged)
+    restore_files("s", damaged)
     answer = run_command("scavenge s --clear")
     expect answer.exit_code == plain.exit_code
     if plain.exit_code == 4 {
@@ -1526,9 +1469,9 @@ test "--clear keeps a slot that names a lost edition, until that document is put
   with_healed_store(() => {
     _ = run_command("put t west", input: "Bea\n")
     west = copy document_pages("t")[7].1
-    south = copy pages_file()[5 * 4096..6 * 4096]
+    south = slot_bytes("s", 5, 1)
     slot = each(disputed(west, south), disputed(south, west))
-    write_file("s/pages", pages_file() + slot)
+    append_pages("s", slot)
     kept =
       "slot 9 wasn't cleared, as one of its two labels names west, edition 1, which may be lost"
     for (listed, count) in [("slots 1-2, slot 9", 2), ("slot 9", 0)] {
@@ -1539,7 +1482,7 @@ test "--clear keeps a slot that names a lost edition, until that document is put
       }
     }
 
-    expect pages_file()[9 * 4096..] == slot
+    expect pages_file("s")[9 * page_size..] == slot
     _ = run_command("copy t s")
     expect run_command("scavenge s --clear").stdout.ends_with("slot 9\ncleared 1 slot\n")
     expect run_command("scavenge s").exit_code == 0
@@ -1559,10 +1502,10 @@ test "a slot with two labels is cleared just if a scavenge would free a page wit
     write_file("s/pages", standing + slot)
     answer = run_command("scavenge s --clear")
     is_cleared = answer.stdout.ends_with("cleared 1 slot\n")
-    expect answer.exit_code == 5 and pages_file().contains(slot) == not is_cleared
+    expect answer.exit_code == 5 and pages_file("s").contains(slot) == not is_cleared
 
     // Here a torn write has left just the one label.
-    write_file("s/pages", standing + disputed(stray.bytes(), List.filled(4096, u8(0))))
+    write_file("s/pages", standing + disputed(stray.bytes(), List.filled(page_size, u8(0))))
     remove_file("s/directory")
     _ = run_command("scavenge s")
     if stray.version == version {
@@ -1627,7 +1570,7 @@ test "--clear exits with 3 and prints no count if any of its writes fails" with 
 test "--clear frees nothing in a store whose directory can't be saved" with scenarios {
   with_healed_store(() => {
     has_gap = each(false, true)
-    if has_gap { fill_slots(5, 1, 0xff) }
+    if has_gap { fill_slots("s", 5, 1, 0xff) }
     if each(true, false) {
       file_details.chmod("s/pages", 0o444)
     } else {
@@ -1638,7 +1581,7 @@ test "--clear frees nothing in a store whose directory can't be saved" with scen
     answer = run_command("scavenge s --clear")
     expect answer.exit_code == 3 and not answer.stdout.contains("cleared")
     expect answer.stderr.contains(refusal_to_clear) == has_gap
-    expect pages_file()[4096..3 * 4096].all(byte => byte == 0xff)
+    expect slot_bytes("s", 1, 2).all(byte => byte == 0xff)
   })
 }
 
@@ -1697,7 +1640,7 @@ test "whenever a slot stops reading, --clear leaves it, says so, and clears the 
   good_reads: [ReadCount?; 3],
 ) with scenarios {
   with_aging_drive(() => {
-    write_file("s/pages", pages_file() + List.filled(3 * 4096, u8(0xff)))
+    append_pages("s", List.filled(3 * page_size, u8(0xff)))
     var weak = List<WeakSlot>()
     for at, count in good_reads {
       if count is some(times) { weak.push(WeakSlot { slot: 7 + at, good_reads: times }) }
@@ -1710,9 +1653,7 @@ test "whenever a slot stops reading, --clear leaves it, says so, and clears the 
     expect answer.stdout.ends_with("cleared {(3 - left.size).with_noun("slot", "slots")}\n")
     reasons = left.map(slot => "sexton: {unread_note(slot)}\n").join("")
     expect answer.stderr == reasons + notes([loss_warning])
-    for slot in left {
-      expect pages_file()[slot * 4096..(slot + 1) * 4096].all(byte => byte == 0xff)
-    }
+    for slot in left { expect slot_bytes("s", slot, 1).all(byte => byte == 0xff) }
 
     // The directory still has them, for `list` to try again.
     saved = read_file_bytes("s/directory") else panic("it was saved")
@@ -1738,7 +1679,7 @@ test "after a put with the clock far ahead, the monthly copies erase no edit" wi
     saved = files_of("s")
     for text in ["two\n", "three\n"] { _ = run_command("put s south", input: text) }
     _ = run_command("copy s t")
-    restore_files(saved)
+    restore_files("s", saved)
     _ = run_command("put s south", input: "a month's new work\n")
 
     // The backup has kept edition 1, which also lost to the wrong date.
@@ -1765,14 +1706,11 @@ test "after a put with the clock far ahead, the monthly copies erase no edit" wi
 test "hidden pages that are dated ahead of the clock erase no edit as they return" with scenarios {
   with_tool(() => {
     put_south_with_a_wrong_clock()
-    hidden = copy pages_file()[6 * 4096..8 * 4096]
+    hidden = hide_slots("s", 6, 2)
     remove_file("s/directory")
-    fill_slots(6, 2, 0xff)
     expect run_command("put s south", input: "last\n").stdout == "south is at edition 1\n"
 
-    var pages = pages_file()
-    pages[6 * 4096..8 * 4096].copy_from(hidden)
-    write_file("s/pages", pages)
+    hidden.restore()
     expect run_command("scavenge s").stdout.contains("and kept: slots 4-5\n")
     expect run_command("get s south") == printed("one\n")
 
@@ -1878,11 +1816,11 @@ test "however its pages come and go, get loses only those" (weaknesses: Weakness
   with_aging_drive(() => {
     // The cover takes slot 6. One label is always left, in the last slot, to name the edition.
     _ = run_command("put s west", input: five_pages().join(""))
-    cover = copy pages_file()[6 * 4096..7 * 4096]
+    cover = slot_bytes("s", 6, 1)
     removal = Edition { number: 2, size: 0, digest: 0, is_removal: true, made_at: Clock.now() }
     label = Label.document(Place { name: "west", edition: removal, position: 0 })
     newer = if is_older { page.encode(label, "", is_committed: true) } else { [] }
-    write_file("s/pages", concat([pages_file(), newer, cover]))
+    append_pages("s", concat([newer, cover]))
     weaken_from(6, weaknesses)
     answer = run_command("get s west --partial{if is_older { " --older" } else { "" }}")
     _ = lost_pages(answer, weaknesses)
@@ -1933,9 +1871,9 @@ const lost_north = "gap: north, edition 2, all of it, so edition 1 stands"
 // 8 is blank, and a copy from "t" will replace the edition 2 of "south" that was typed in it.
 fn make_news() {
   _ = run_command("put s south", input: "typed in s\n")
-  backup = pages_file()
+  backup = pages_file("s")
   _ = run_command("put s north cd")
-  write_file("s/pages", backup + List.filled(4096, u8(0)))
+  write_file("s/pages", backup + List.filled(page_size, u8(0)))
   wait(1s)
   _ = run_command("put t south ab")
 }
@@ -2030,7 +1968,7 @@ test "standard error is only needed for a warning that no later run could give" 
     make_store()
     for command in ["init t", "put t south ab"] { _ = run_command(command) }
     remove_file("s/directory")
-    fill_slots(0, 1, 0xff)
+    fill_slots("s", 0, 1, 0xff)
     write_file("mute", "")
     expect run_command("put s west ab").exit_code == 0
 
@@ -2047,15 +1985,12 @@ fn latin1(before: Str, letter: u8, after: Str) -> Text {
   argument(concat([before, [letter], after]))
 }
 
-// Adds a document as an earlier release did, which took any name.
+// Adds a document to "s" as an earlier release did, which took any name.
 fn plant(name: Name, text: Str) {
   edition = Edition { number: 1, size: text.size, digest: xxh.xxh64(text), made_at: Clock.now() }
-  var pages = pages_file()
   for position, body in ["", text] {
-    pages.extend(page.encode(:document(Place { name, edition, position }), body, true))
+    append_pages("s", page.encode(:document(Place { name, edition, position }), body, true))
   }
-
-  write_file("s/pages", pages)
 }
 
 const name_rule = "a name must be UTF-8 with no control characters"
