@@ -2,22 +2,33 @@
 import file_details
 import json
 import printf
+import shlex
+import system
+import tasks
+import unix { FakeStderr }
+import xxh
 import server/scenarios {
   CommandResult, check_all_or_nothing, check_concurrent, main_host, move_clock, read_file_bytes,
   remove_file, run_command, wait, write_file,
 }
-import shlex
-import tasks
-import unix { FakeStderr }
-import xxh
 import ./directory { Directory }
-import ./drives { Aging, Drive, Tearing, WeakSlot }
 import ./label { Edition, Label, Place }
+import ./listener
 import ./page { page_size }
-import ./store_files {
+import ./testing/answers {
+  gap_advice, listed_slots, loss_warning, notes, printed, refusal_to_clear, refused, replaced_note,
+  unread_note, warned,
+}
+import ./testing/drives { Aging, Drive, Tearing, WeakSlot }
+import ./testing/models {
+  Day, GapModel, Holding, PageState, SlotState, StrayEdition, StrayPage, Version,
+  expect_no_text_erased, gap_model, holding_of, pages_of, set_clock,
+}
+import ./testing/store_files {
   alter_page, alter_slots, append_pages, damage_text, document_pages, files_of, fill_slots, garble,
   hide_slots, pages_file, restore_files, slot_bytes,
 }
+import ./testing/weak_pages { ReadCount, Weaknesses, fickle, five_pages, lost_pages, weaken_from }
 
 // Three pages, of 3072, 3072 and 4 bytes.
 fn three_pages(first: Str, second: Str) -> Text {
@@ -33,17 +44,116 @@ fn make_store() {
   expect run_command("put s south", input: "Ada\n") == printed("south is at edition 1\n")
 }
 
+fn make_backup() {
+  _ = run_command("init t")
+  expect run_command("copy s t")
+    == printed("north: copied edition 1\nsouth: copied edition 1\nchanged 2 documents\n")
+}
+
+fn with_empty_disk(scene: fn()) { scenarios.run(main, autostart: false, scene) }
+
+// A scene that begins with `make_store`.
 fn with_tool(scene: fn()) {
-  scenarios.run(main, autostart: false, () => {
+  with_empty_disk(() => {
     make_store()
     scene()
   })
 }
 
-fn printed(stdout: Text) -> CommandResult { CommandResult { stdout } }
+// The same start as `with_tool`, with a copy of "s" in "t", in the same slots.
+fn with_backup(scene: fn()) {
+  with_tool(() => {
+    make_backup()
+    scene()
+  })
+}
 
-fn refused(exit_code: Int, message: Str) -> CommandResult {
-  CommandResult { exit_code, stderr: "sexton: {message}\n" }
+// The same start as `with_backup`, but slots 1 and 2 of "s" are unreadable, and its gap has been
+// filled from "t".
+fn with_healed_store(scene: fn()) {
+  with_backup(() => {
+    fill_slots("s", 1, 2, 0xff)
+    expect run_command("copy t s").exit_code == 0
+    scene()
+  })
+}
+
+fn aging_main() -> u8 {
+  aging = json.decode<Aging>(io.read_text("drive")) catch _ { panic("the scene wrote it") }
+  with Disk = Drive.aging(aging) { main() }
+}
+
+// The same start as `with_tool`, for a scene that calls `weaken`.
+fn with_aging_drive(scene: fn()) {
+  scenarios.run(aging_main, autostart: false, () => {
+    weaken("s", [])
+    make_store()
+    scene()
+  })
+}
+
+// These slots fail from now on, and all others work. Each run counts its reads afresh.
+pub fn weaken(store: Str, slots: [WeakSlot]) {
+  write_file("drive", json.encode(Aging { store, slots }))
+}
+
+fn sound_source_main() -> u8 {
+  with Disk = Drive.sound("s") { main() }
+}
+
+// The same start as `with_backup`, but no page of "s" fails for good, even in a simulation.
+fn with_sound_source(scene: fn()) {
+  scenarios.run(sound_source_main, autostart: false, () => {
+    make_store()
+    make_backup()
+    scene()
+  })
+}
+
+fn muted_main() -> u8 {
+  if not (io.exists("mute") catch _ { false }) { return main() }
+  with Stderr = FakeStderr { fails: true } { main() }
+}
+
+// The same start as `with_tool`. While the file "mute" is there, every write to standard error
+// fails.
+fn with_mute_switch(scene: fn()) {
+  scenarios.run(muted_main, autostart: false, () => {
+    make_store()
+    scene()
+  })
+}
+
+const ten_years = 24h * 3652
+
+// Every later edition of "south" gets the wrong date from this one, which is edition 2.
+fn put_south_with_a_wrong_clock() {
+  move_clock(ten_years)
+  expect run_command("put s south", input: "one\n").exit_code == 0
+  move_clock(0s - ten_years)
+}
+
+// The commands whose answers show the state of "s", for a check that tries faults or races.
+const reads: List<Text> = ["list s", "get s north", "get s south", "get s west"]
+
+// What a reader can get from each document. A scavenge's notes are left out.
+fn reader_view() -> List<(Int, Text)> {
+  ["get s north", "get s south", "get s west --partial", "list s"].map(command => {
+    answer = run_command(command)
+    (answer.exit_code, answer.stdout)
+  })
+}
+
+fn texts_in(store: Str) -> List<(Int, Text)> {
+  ["east", "north", "south"].map(name => {
+    answer = run_command("get {store} {name}")
+    (answer.exit_code, answer.stdout)
+  })
+}
+
+// Whether a simulation has failed enough reads to use up all three tries of one.
+fn has_a_read_failed() -> Bool {
+  Disk.read_at_yielding.calls.count(call => call.result is :failed(:other)) >= 3
 }
 
 test "documents are put, listed, read and removed" with scenarios {
@@ -84,11 +194,6 @@ test "each refusal has its exit code" with scenarios {
     expect run_command("init s") == refused(3, "\"s/pages\": it already exists")
   })
 }
-
-fn notes(lines: [Str]) -> Text { lines.map(line => "sexton: {line}\n").join("") }
-
-const gap_advice =
-  "nothing was printed; --partial prints what's left, and --older an older edition, if one is left"
 
 test "erasing every directory page loses nothing" with scenarios {
   with_tool(() => {
@@ -137,7 +242,7 @@ test "a missing page is a gap in every command, until the document is put again"
 
 test "a short document outlasts a scribbled directory, and scribbled pages leave a gap"
     with scenarios {
-  scenarios.run(main, autostart: false, () => {
+  with_empty_disk(() => {
     text = "Ada Byron, 1815-1852\n"
     write_file("row", text)
     expect run_command("init s") == CommandResult {}
@@ -187,25 +292,6 @@ test "every gap is printed, with its pages and its bytes" with scenarios {
     expect run_command("list s").stdout.lines().last()
       == "west\tedition 1\t20,000 bytes\t5 pages missing"
   })
-}
-
-// What a reader is told about a document of five pages, worked out a page at a time.
-data GapModel { extents: List<Text> = [], partial: Text = "" }
-
-fn gap_model(pages: [Text], is_lost: [Bool]) -> GapModel {
-  var model = GapModel {}, offset = 0, start: (Int, Int)? = none
-  for at, text in pages {
-    if is_lost[at] and start is none { start = (at + 1, offset + 1) }
-    offset += text.size
-    if not is_lost[at] { model.partial.add(text) }
-    if is_lost.get(at + 1) == true { continue }
-    (first_page, first_byte) = start.take() else continue
-    span = if first_page == at + 1 { "page {first_page}" } else { "pages {first_page}-{at + 1}" }
-    model.extents.push("{span}, bytes {first_byte}-{offset}")
-    model.partial.add("[gap: {span}, bytes {first_byte}-{offset}]")
-  }
-
-  model
 }
 
 fn gap_lines(output: Str) -> List<Text> {
@@ -297,14 +383,6 @@ fn make_west(condition: Condition) {
   }
 }
 
-// What a reader can get from each document. A scavenge's notes are left out.
-fn reader_view() -> List<(Int, Text)> {
-  ["get s north", "get s south", "get s west --partial", "list s"].map(command => {
-    answer = run_command(command)
-    (answer.exit_code, answer.stdout)
-  })
-}
-
 type Knowledge = unchecked | scavenged | no_directory
 
 test "a put is refused just when it would empty or pipe over text unforced" with scenarios {
@@ -340,8 +418,6 @@ test "a put is refused just when it would empty or pipe over text unforced" with
   })
 }
 
-const loss_warning = "some slots have no label, so a document may be lost with no name left"
-
 test "a lost cover is listed once, and isn't lost text" with scenarios {
   with_tool(() => {
     fill_slots("s", 0, 1, 0)
@@ -369,22 +445,6 @@ test "a scavenge doesn't pass a store that has lost a document and its name" wit
     }
   })
 }
-
-// Reads a line such as "blank: slot 1, slots 4-6" back into its slots.
-fn listed_slots(output: Str, heading: Str) -> List<Int> {
-  var slots = List<Int>()
-  for line in output.lines() {
-    runs = line.strip_prefix("{heading}: ") else continue
-    for run in runs.split(',') {
-      ends = run.words().list()[1].split('-').filter_map(end => end.to_int())
-      for slot in ends[0]..=ends[ends.size - 1] { slots.push(slot) }
-    }
-  }
-
-  slots
-}
-
-type SlotState = labeled | blank | garbled
 
 test "whichever slots lose their labels, scavenge lists just those, and doesn't pass" (
   states: [SlotState; 7],
@@ -667,49 +727,6 @@ test "whichever write is torn, the whole old text or the whole new text can be p
   })
 }
 
-// Editions of "west", from the oldest to the newest. Where a number falls, that edition was made
-// while the others were unreadable. The two that tie are ranked by their sizes. Days count from the
-// start of 1970.
-table Version | number: Int | day: Int | letters: Str | is_removal: Bool {
-  first       | 1           | 1        | "ab"         | false
-  second      | 2           | 2        | "cde"        | false
-  removal     | 3           | 3        | ""           | true
-  made_unseen | 1           | 4        | "f"          | false
-  tied        | 1           | 4        | "gh"         | false
-  emptied     | 2           | 5        | ""           | false
-  last_gone   | 2           | 6        | ""           | true
-}
-
-// From before the first Version was made, until the last one was.
-type Day = Int where 0 <= it <= 6
-
-// Sets the clock to noon on that day. A scene does this once.
-fn set_clock(today: Day) { move_clock(Moment.epoch() + 24h * today + 12h - Clock.now()) }
-
-// Each letter fills a page.
-fn Version.pages(self) -> List<Text> { @letters.char_list().map(letter => "{letter}".repeat(3072)) }
-
-type PageState = committed | draft | damaged
-data StrayPage { version: Version, choice: u8, state: PageState }
-
-fn StrayPage.position(self) -> Size { Int(@choice) % (@version.letters.size + 1) }
-
-fn StrayPage.bytes(self) -> List<u8> {
-  edition = Edition {
-    number: @version.number,
-    size: @version.letters.size * 3072,
-    digest: 0,
-    is_removal: @version.is_removal,
-    made_at: Moment.epoch() + 24h * @version.day,
-  }
-
-  label = Label.document(Place { name: "west", edition, position: @position() })
-  text = if @position() == 0 { "" } else { @version.pages()[@position() - 1] }
-  var raw = page.encode(label, text, is_committed: @state is not :draft)
-  if @state is :damaged { damage_text(edit raw) }
-  raw
-}
-
 // What `get --older` answers if these are all the pages of "west".
 fn older_model(strays: [StrayPage], is_partial: Bool) -> CommandResult {
   var committed = Version.all.filter(version => {
@@ -754,8 +771,6 @@ test "whatever pages are left, --older prints the right edition and writes nothi
   })
 }
 
-const reads: List<Text> = ["list s", "get s north", "get s south", "get s west"]
-
 test "whatever fails, an edit happens whole or not at all" with scenarios {
   set_time_limit(300s)
   command = each("put s north cd", "put s west cd", "remove s north")
@@ -786,20 +801,6 @@ test "two commands at once act as if one ran after the other" (
 ) with scenarios {
   set_time_limit(300s)
   with_tool(() => check_concurrent(first.arguments, second.arguments, reads: reads))
-}
-
-// The same start, with a copy of "s" in "t", in the same slots.
-fn with_backup(scene: fn()) {
-  with_tool(() => {
-    make_backup()
-    scene()
-  })
-}
-
-fn make_backup() {
-  _ = run_command("init t")
-  expect run_command("copy s t")
-    == printed("north: copied edition 1\nsouth: copied edition 1\nchanged 2 documents\n")
 }
 
 test "a copy brings edits and removals, and leaves what's newer or only in TO" with scenarios {
@@ -922,7 +923,7 @@ test "a copy that can't save TO's directory does its work, and exits with 3" wit
 }
 
 test "copies spread a gap, fill it from the backup, and don't undo a removal" with scenarios {
-  scenarios.run(main, autostart: false, () => {
+  with_empty_disk(() => {
     for store in ["s", "t", "u"] { write_file("{store}/pages", "") }
     text = "Ada Byron, 1815-1852\n"
     expect run_command("put s p", input: text).stdout == "p is at edition 1\n"
@@ -1010,35 +1011,6 @@ test "if both stores were edited, the later edit wins, and the other's text stay
   })
 }
 
-// An edition of "west", with the state of its cover and of each page of its text, if that's there.
-data StrayEdition { version: Version, states: [PageState?; 4] }
-
-fn pages_of(editions: [StrayEdition]) -> List<StrayPage> {
-  var strays = List<StrayPage>()
-  for StrayEdition { version, states } in editions {
-    for position in 0..=version.letters.size {
-      state = states[position] else continue
-      strays.push(StrayPage { version, choice: u8(position), state })
-    }
-  }
-
-  strays
-}
-
-// The edition of "west" that stands in a store, and which of its pages of text are lost.
-data Holding { version: Version, is_lost: List<Bool> }
-
-fn holding_of(strays: [StrayPage]) -> Holding? {
-  version = try Version.all.last_where(version => {
-    strays.any(stray => stray.version == version and stray.state is not :draft)
-  })
-
-  good = strays.filter(stray => stray.version == version and stray.state is not :damaged)
-  is_lost =
-    List.filled_by(version.letters.size, at => good.all(stray => stray.position() != at + 1))
-  Holding { version, is_lost }
-}
-
 // What the ticket says of a copy. `kept` is TO's old edition, if its text has to stay.
 data CopyModel { after: Holding?, deed: Text? = none, changed: Int = 0, kept: Holding? = none }
 
@@ -1069,8 +1041,6 @@ fn copy_model(from: Holding?, to: Holding?, today: Day) -> CopyModel {
   fill = "filled {filled} page{if filled == 1 { "" } else { "s" }} of edition {number}"
   CopyModel { after: Holding { ..ours, is_lost }, deed: fill, changed: 1 }
 }
-
-fn Holding.gaps(self) -> GapModel { gap_model(@version.pages(), @is_lost) }
 
 fn CopyModel.stdout(self) -> Text {
   var stdout = if @deed is some(deed) { "west: {deed}\n" } else { "" }
@@ -1112,21 +1082,6 @@ fn check_copy_of(source: [StrayPage], target: [StrayPage], unlabeled: u8?, today
   expect_no_text_erased(target, [holding_of(target), model.after], today)
 }
 
-// Whatever a model says, committed text only leaves "t" for an edition that's whole and newer, and
-// whose date has come.
-fn expect_no_text_erased(before: [StrayPage], winners: [Holding?], today: Day) {
-  left = document_pages("t").map(((_, raw)) => copy page.body_of(raw))
-  for stray in before {
-    if stray.state is not :committed or left.has(copy page.body_of(stray.bytes())) { continue }
-    expect winners.any(winner => {
-      winner is some(held)
-        and not held.is_lost.has(true)
-        and Int(held.version) > Int(stray.version)
-        and held.version.day <= today
-    })
-  }
-}
-
 type Scavenging = asked_for | clearing | by_list | by_get | by_another_put
 
 test "whatever the clock says, no scavenge erases text for an edition whose date hasn't come" (
@@ -1134,7 +1089,7 @@ test "whatever the clock says, no scavenge erases text for an edition whose date
   today: Day,
   how: Scavenging,
 ) with scenarios {
-  scenarios.run(main, autostart: false, () => {
+  with_empty_disk(() => {
     set_clock(today)
     strays = pages_of(editions)
     write_file("t/pages", strays.flat_map(stray => stray.bytes()))
@@ -1168,14 +1123,14 @@ test "whatever pages two stores have, a copy agrees with a plain model" (
   unlabeled: u8?,
   today: Day,
 ) with scenarios {
-  scenarios.run(main, autostart: false, () => {
+  with_empty_disk(() => {
     check_copy_of(pages_of(source), pages_of(target), unlabeled, today)
   })
 }
 
 test "a copy agrees with the model for every pair of editions, whole or not" with scenarios {
   set_time_limit(300s)
-  scenarios.run(main, autostart: false, () => {
+  with_empty_disk(() => {
     whole: [PageState?; 4] = [:committed, :committed, :committed, :committed]
     source = StrayEdition {
       version: each(Version.all),
@@ -1196,7 +1151,7 @@ test "a copy agrees with the model for every pair of editions, whole or not" wit
 test "a copy agrees with the model for every pair of editions, if the clock is behind"
     with scenarios {
   set_time_limit(300s)
-  scenarios.run(main, autostart: false, () => {
+  with_empty_disk(() => {
     states: [PageState?; 4] = [:committed, :committed, :committed, :committed]
     source = pages_of([StrayEdition { version: each(Version.all), states }])
     target = pages_of([StrayEdition { version: each(Version.all), states }])
@@ -1207,18 +1162,12 @@ test "a copy agrees with the model for every pair of editions, if the clock is b
 // What has happened to "north" since the backup was made.
 type Drift = edited | edited_and_damaged | removed | damaged_in_backup
 
-fn sound_source_main() -> u8 {
-  with Disk = Drive.sound("s") { main() }
-}
-
 // A page of FROM that won't read is a gap, which the next test allows for.
 test "whatever else fails, a document that FROM can read is copied whole or not at all"
     with scenarios {
   set_time_limit(300s)
   drift = each(Drift.all)
-  scenarios.run(sound_source_main, autostart: false, () => {
-    make_store()
-    make_backup()
+  with_sound_source(() => {
     if drift is :edited | :edited_and_damaged { _ = run_command("put s north cd") }
     match drift {
       :edited => {}
@@ -1238,18 +1187,6 @@ fn edit_three_documents() {
   for command in ["put s east ab", "put s north cd", "remove s south"] {
     expect run_command(command).exit_code == 0
   }
-}
-
-fn texts_in(store: Str) -> List<(Int, Text)> {
-  ["east", "north", "south"].map(name => {
-    answer = run_command("get {store} {name}")
-    (answer.exit_code, answer.stdout)
-  })
-}
-
-// Whether a simulation has failed enough reads to use up all three tries of one.
-fn has_a_read_failed() -> Bool {
-  Disk.read_at_yielding.calls.count(call => call.result is :failed(:other)) >= 3
 }
 
 fn expect_old_or_new(before: [(Int, Text)], after: [(Int, Text)]) {
@@ -1326,15 +1263,8 @@ test "three copies in a ring all finish" with scenarios {
   })
 }
 
-const refusal_to_clear = "nothing was cleared, as text is missing"
-
-// The answer of a scavenge that lists a slot with no label, and finds no text missing.
-fn warned(stdout: Text) -> CommandResult {
-  CommandResult { exit_code: 5, stdout, stderr: notes([loss_warning]) }
-}
-
 test "--clear frees a scribbled slot, but not until missing text has been healed" with scenarios {
-  scenarios.run(main, autostart: false, () => {
+  with_empty_disk(() => {
     write_file("s/pages", "scribble")
     write_file("t/pages", "")
     expect run_command("scavenge s --clear")
@@ -1369,15 +1299,6 @@ test "--clear frees a scribbled slot, but not until missing text has been healed
     expect run_command("scavenge s --clear")
       == warned("read 4 pages and found 1 document\nunreadable: slot 0\ncleared 1 slot\n")
     expect run_command("copy s t") == printed("changed 0 documents\n")
-  })
-}
-
-// The same start, but slots 1 and 2 of "s" are unreadable, and its gap has been filled from "t".
-fn with_healed_store(scene: fn()) {
-  with_backup(() => {
-    fill_slots("s", 1, 2, 0xff)
-    expect run_command("copy t s").exit_code == 0
-    scene()
   })
 }
 
@@ -1492,7 +1413,7 @@ test "--clear keeps a slot that names a lost edition, until that document is put
 test "a slot with two labels is cleared just if a scavenge would free a page with either"
     with scenarios {
   set_time_limit(300s)
-  scenarios.run(main, autostart: false, () => {
+  with_empty_disk(() => {
     set_clock(each(1, 6))
     version = each(Version.all)
     states: [PageState?; 4] = [:committed, :committed, :committed, :committed]
@@ -1591,29 +1512,6 @@ test "--clear and another command at once act as if one ran after the other" wit
   with_healed_store(() => check_concurrent("scavenge s --clear", other, reads: reads))
 }
 
-fn aging_main() -> u8 {
-  aging = json.decode<Aging>(io.read_text("drive")) catch _ { panic("the scene wrote it") }
-  with Disk = Drive.aging(aging) { main() }
-}
-
-// These slots fail from now on, and all others work. Each run counts its reads afresh.
-fn weaken(store: Str, slots: [WeakSlot]) {
-  write_file("drive", json.encode(Aging { store, slots }))
-}
-
-// The same start as `with_tool`, for a scene that calls `weaken`.
-fn with_aging_drive(scene: fn()) {
-  scenarios.run(aging_main, autostart: false, () => {
-    weaken("s", [])
-    make_store()
-    scene()
-  })
-}
-
-fn unread_note(slot: Size) -> Text {
-  "slot {slot} wasn't cleared, as the drive can't read it, and it may still hold a page"
-}
-
 test "--clear leaves a document that the drive can't read today" with scenarios {
   with_aging_drive(() => {
     _ = run_command("put s west", input: "Bea\n")
@@ -1632,9 +1530,6 @@ test "--clear leaves a document that the drive can't read today" with scenarios 
     expect run_command("get s south") == printed("Ada\n")
   })
 }
-
-// A scan reads a slot once, and --clear reads it twice more before it writes there.
-type ReadCount = Int where 0 <= it <= 2
 
 test "whenever a slot stops reading, --clear leaves it, says so, and clears the rest" (
   good_reads: [ReadCount?; 3],
@@ -1660,17 +1555,6 @@ test "whenever a slot stops reading, --clear leaves it, says so, and clears the 
     expect Directory.from_pages(saved).map(((_, found)) => found.unreadable.sorted()) == left
     expect listed_slots(run_command("scavenge s").stdout, "unreadable") == left
   })
-}
-
-const ten_years = 24h * 3652
-
-fn replaced_note(title: Str) -> Text { "{title}, is replaced, but its text stays for get --older" }
-
-// Every later edition of "south" gets the wrong date from this one, which is edition 2.
-fn put_south_with_a_wrong_clock() {
-  move_clock(ten_years)
-  expect run_command("put s south", input: "one\n").exit_code == 0
-  move_clock(0s - ten_years)
 }
 
 test "after a put with the clock far ahead, the monthly copies erase no edit" with scenarios {
@@ -1723,9 +1607,6 @@ test "hidden pages that are dated ahead of the clock erase no edit as they retur
     expect run_command("scavenge s").stdout.contains("leftovers to free: slots 4-5\n")
   })
 }
-
-// It reads in each scan, and then fails all three tries.
-fn fickle(slot: Size) -> WeakSlot { WeakSlot { slot, good_reads: 1, comes_and_goes: true } }
 
 test "a page that fails just after it was checked is a gap, for that get alone" with scenarios {
   with_aging_drive(() => {
@@ -1781,34 +1662,6 @@ test "a page of TO that fails just after it was checked still stops a copy" with
     weaken("t", [fickle(2)])
     expect run_command("copy s t") == refused(3, "slot 2 doesn't read the same way twice")
   })
-}
-
-// For the cover and each of five pages of text: if it's weak, its good reads, and whether it comes
-// and goes.
-type Weaknesses = [(ReadCount, Bool)?; 6]
-
-fn five_pages() -> List<Text> { ["a", "b", "c", "d", "e"].map(letter => letter.repeat(3072)) }
-
-fn weaken_from(first: Size, weaknesses: Weaknesses) {
-  var weak = List<WeakSlot>()
-  for position, weakness in weaknesses {
-    (good_reads, comes_and_goes) = weakness else continue
-    weak.push(WeakSlot { slot: first + position, good_reads, comes_and_goes })
-  }
-
-  weaken("s", weak)
-}
-
-// Returns which of the five pages a `get --partial` lacked, having checked that it has the rest,
-// that it reports just those gaps, and that only weak pages are among them.
-fn lost_pages(answer: CommandResult, weaknesses: Weaknesses) -> List<Bool> {
-  is_lost = five_pages().map(text => not answer.stdout.contains(text))
-  model = gap_model(five_pages(), is_lost)
-  expect answer.stdout == model.partial
-    and answer.exit_code == if is_lost.has(true) { 4 } else { 0 }
-  for extent in model.extents { expect answer.stderr.contains("{extent}\n") }
-  for at, lost in is_lost { expect not lost or weaknesses[at + 1] is not none }
-  is_lost
 }
 
 test "however its pages come and go, get loses only those" (weaknesses: Weaknesses, is_older: Bool)
@@ -1938,15 +1791,8 @@ test "however a command ends, it or the next scavenge or copy gives every warnin
   })
 }
 
-// While the file "mute" is there, every write to standard error fails.
-fn muted_main() -> u8 {
-  if not (io.exists("mute") catch _ { false }) { return main() }
-  with Stderr = FakeStderr { fails: true } { main() }
-}
-
 test "a warning that can't be printed is left for the next run" with scenarios {
-  scenarios.run(muted_main, autostart: false, () => {
-    make_store()
+  with_mute_switch(() => {
     make_backup()
     make_news()
     write_file("mute", "")
@@ -1964,8 +1810,7 @@ test "a warning that can't be printed is left for the next run" with scenarios {
 }
 
 test "standard error is only needed for a warning that no later run could give" with scenarios {
-  scenarios.run(muted_main, autostart: false, () => {
-    make_store()
+  with_mute_switch(() => {
     for command in ["init t", "put t south ab"] { _ = run_command(command) }
     remove_file("s/directory")
     fill_slots("s", 0, 1, 0xff)
@@ -2038,7 +1883,7 @@ test "a document that has such a name is told apart, read, copied and removed" w
 
 test "a control character is refused, but an accented name is listed, copied and kept"
     with scenarios {
-  scenarios.run(main, autostart: false, () => {
+  with_empty_disk(() => {
     for store in ["s", "t"] { write_file("{store}/pages", "") }
     write_file("row", "Ada Byron, 1815-1852\n")
     cases: List<(Str, Str, Int, Str, Str)> = [
@@ -2060,6 +1905,7 @@ test "a control character is refused, but an accented name is listed, copied and
 }
 
 type NamePart = byte(u8) | char(Char) | odd(OddChar)
+
 type NameParts = List<NamePart> where it.size <= 12
 
 table OddChar   | text: Str {

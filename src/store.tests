@@ -1,7 +1,7 @@
 import random
 import system { FakeDisk, FsError }
 import tasks
-import ./drives { Drive, Garbling }
+import ./testing/drives { Drive, Garbling }
 
 with Fs, Disk, FileInfo, FileControl = FakeDisk.new(), Listener = listener.Silence {}
 

@@ -1,5 +1,5 @@
 import system { FakeDisk }
-import ./drives { Aging, Drive, WeakSlot }
+import ./testing/drives { Aging, Drive, WeakSlot }
 import ./label { Edition, Place }
 
 with Fs, Disk, FileInfo, FileControl = FakeDisk.new()

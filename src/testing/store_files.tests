@@ -1,6 +1,6 @@
 // Looks at a store's files from inside a scene, and damages them. `store` is the store's folder.
 import server/scenarios { read_file_bytes, remove_file, run_command, write_file }
-import ./page { page_size }
+import ../page { page_size }
 
 const file_names = ["pages", "directory"]
 

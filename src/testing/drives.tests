@@ -2,7 +2,7 @@
 import io
 import json { Json }
 import system { Disk, OpenFile }
-import ./page { page_size }
+import ../page { page_size }
 
 // This slot can be read just so many times. If it comes and goes, it can be read once more after
 // every three failures.
