@@ -1,37 +1,32 @@
 // These tests run the real main on a simulated machine.
 import file_details
 import json
-import printf
-import shlex
-import system
 import tasks
 import unix { FakeStderr }
-import xxh
 import server/scenarios {
   CommandResult, check_all_or_nothing, check_concurrent, main_host, move_clock, read_file_bytes,
   remove_file, run_command, wait, write_file,
 }
 import ./directory { Directory }
 import ./label { Edition, Label, Place }
-import ./listener
 import ./page { page_size }
 import ./testing/answers {
   gap_advice, listed_slots, loss_warning, notes, printed, refusal_to_clear, refused, replaced_note,
   unread_note, warned,
 }
-import ./testing/drives { Aging, Drive, Tearing, WeakSlot }
+import ./testing/drives { Aging, Drive, WeakSlot }
 import ./testing/models {
   Day, GapModel, Holding, PageState, SlotState, StrayEdition, StrayPage, Version,
   expect_no_text_erased, gap_model, holding_of, pages_of, set_clock,
 }
 import ./testing/store_files {
-  alter_page, alter_slots, append_pages, damage_text, document_pages, files_of, fill_slots, garble,
-  hide_slots, pages_file, restore_files, slot_bytes,
+  alter_page, append_pages, damage_text, document_pages, files_of, fill_slots, garble, hide_slots,
+  pages_file, restore_files, slot_bytes,
 }
 import ./testing/weak_pages { ReadCount, Weaknesses, fickle, five_pages, lost_pages, weaken_from }
 
 // Three pages, of 3072, 3072 and 4 bytes.
-fn three_pages(first: Str, second: Str) -> Text {
+pub fn three_pages(first: Str, second: Str) -> Text {
   first.repeat(3072) + second.repeat(3072) + "end\n"
 }
 
@@ -50,10 +45,10 @@ fn make_backup() {
     == printed("north: copied edition 1\nsouth: copied edition 1\nchanged 2 documents\n")
 }
 
-fn with_empty_disk(scene: fn()) { scenarios.run(main, autostart: false, scene) }
+pub fn with_empty_disk(scene: fn()) { scenarios.run(main, autostart: false, scene) }
 
 // A scene that begins with `make_store`.
-fn with_tool(scene: fn()) {
+pub fn with_tool(scene: fn()) {
   with_empty_disk(() => {
     make_store()
     scene()
@@ -61,7 +56,7 @@ fn with_tool(scene: fn()) {
 }
 
 // The same start as `with_tool`, with a copy of "s" in "t", in the same slots.
-fn with_backup(scene: fn()) {
+pub fn with_backup(scene: fn()) {
   with_tool(() => {
     make_backup()
     scene()
@@ -134,10 +129,10 @@ fn put_south_with_a_wrong_clock() {
 }
 
 // The commands whose answers show the state of "s", for a check that tries faults or races.
-const reads: List<Text> = ["list s", "get s north", "get s south", "get s west"]
+pub const reads: List<Text> = ["list s", "get s north", "get s south", "get s west"]
 
 // What a reader can get from each document. A scavenge's notes are left out.
-fn reader_view() -> List<(Int, Text)> {
+pub fn reader_view() -> List<(Int, Text)> {
   ["get s north", "get s south", "get s west --partial", "list s"].map(command => {
     answer = run_command(command)
     (answer.exit_code, answer.stdout)
@@ -166,15 +161,6 @@ test "documents are put, listed, read and removed" with scenarios {
     expect run_command("list s")
       == printed("a b\tedition 1\t0 bytes\twhole\nnorth\tedition 2\t6,148 bytes\twhole\n")
     expect run_command("scavenge s") == printed("read 10 pages and found 2 documents\n")
-  })
-}
-
-test "labels shows each page's owner, edition and position" with scenarios {
-  with_tool(() => {
-    expect run_command("labels s").stdout.lines().join("; ")
-      == "0\tnorth, edition 1, cover; 1\tnorth, edition 1, page 1 of 3; "
-        + "2\tnorth, edition 1, page 2 of 3; 3\tnorth, edition 1, page 3 of 3; "
-        + "4\tsouth, edition 1, cover; 5\tsouth, edition 1, page 1 of 1; 6\tdirectory"
   })
 }
 
@@ -341,80 +327,6 @@ test "a command that's refused still reports the gaps that it found" with scenar
     ])
     expect run_command(each("get s west", "remove s west"))
       == CommandResult { exit_code: 1, stderr }
-  })
-}
-
-test "a pipe from a get that found a gap doesn't erase what's left" with scenarios {
-  with_tool(() => {
-    // The cover takes slot 6, and the 4 pages of text follow it.
-    _ = run_command("put s west", input: "Ada Byron\n".repeat(1009))
-    fill_slots("s", 8, 1, 0xff)
-    piped = run_command("get s west").stdout + each("", "Row 341\n")
-    left = run_command("get s west --partial")
-
-    answer = run_command("put s west", input: piped)
-    expect answer.exit_code == 2 and answer.stdout == "" and answer.stderr.contains("--force")
-    expect run_command("get s west --partial") == left
-  })
-}
-
-// The state of "west" before a put. Its cover is in slot 6, and any text in slots 7 to 9.
-table Condition | has_text: Bool | is_missing_text: Bool {
-  never_put     | false          | false
-  removed       | false          | false
-  empty         | false          | false
-  whole         | true           | false
-  lost_cover    | true           | false
-  lost_page     | true           | true
-  changed_text  | true           | true
-  lost_all_text | true           | true
-}
-
-fn make_west(condition: Condition) {
-  if condition is :never_put { return }
-  _ = run_command("put s west", input: if condition is :empty { "" } else { three_pages("a", "b") })
-  match condition {
-    :never_put | :empty | :whole => {}
-    :removed => _ = run_command("remove s west")
-    :lost_cover => fill_slots("s", 6, 1, 0xff)
-    :lost_page => fill_slots("s", 9, 1, 0xff)
-    :lost_all_text => fill_slots("s", 7, 3, 0)
-    :changed_text => alter_slots("s", 8, 1, damage_text)
-  }
-}
-
-type Knowledge = unchecked | scavenged | no_directory
-
-test "a put is refused just when it would empty or pipe over text unforced" with scenarios {
-  set_time_limit(300s)
-  with_tool(() => {
-    (is_forced, is_piped) = (each(false, true), each(true, false))
-    condition = each(Condition.all)
-    make_west(condition)
-    match each(Knowledge.all) {
-      :unchecked => {}
-      :scavenged => _ = run_command("scavenge s")
-      :no_directory => remove_file("s/directory")
-    }
-
-    // The store is put back after this, so that the put can be the first to meet a gap.
-    files = files_of("s")
-    before = reader_view()
-    restore_files("s", files)
-
-    content = each("", "Row 341\n", three_pages("a", "b"))
-    write_file("row", content)
-    command =
-      "put s west{if is_piped { "" } else { " row" }}{if is_forced { " --force" } else { "" }}"
-    answer = run_command(command, input: if is_piped { content } else { "" })
-
-    would_erase = (condition.has_text and content == "") or (condition.is_missing_text and is_piped)
-    if would_erase and not is_forced {
-      expect answer.exit_code == 2 and answer.stdout == "" and answer.stderr.contains("--force")
-      expect reader_view() == before
-    } else {
-      expect answer.exit_code == 0 and run_command("get s west") == printed(content)
-    }
   })
 }
 
@@ -659,74 +571,6 @@ test "a store that can't be written is read, checked and left as it is" with sce
   })
 }
 
-test "labels names each kind of slot, and changes nothing" with scenarios {
-  with_tool(() => {
-    _ = run_command("remove s south")
-    fill_slots("s", 0, 1, 0)
-    fill_slots("s", 1, 1, 0xff)
-    alter_slots("s", 2, 1, damage_text)
-    edition = Edition { number: 2, size: 1, digest: 0 }
-    draft = Label.document(Place { name: "north", edition, position: 1 })
-    append_pages("s", page.encode(draft, "x", is_committed: false))
-    pages = pages_file("s")
-    expect run_command("labels s") == printed("""
-      0\tblank
-      1\tunreadable
-      2\tnorth, edition 1, page 2 of 3 (damaged)
-      3\tnorth, edition 1, page 3 of 3
-      4\tdirectory
-      5\tfree
-      6\tsouth, edition 2, removal
-      7\tnorth, edition 2, page 1 of 1 (draft)
-
-      """)
-    expect pages_file("s") == pages
-  })
-}
-
-// Returns whether the put was done before the power failed.
-fn put_until_torn(name: Name, content: Str, writes: Int) -> Bool {
-  with Disk = Drive.tearing(Tearing { writes_left: writes }), Listener = listener.Silence {} {
-    var store = Store.open("s")
-    _ = store.put(name, content, :from_file) catch io.Error(_) { return false }
-  }
-
-  true
-}
-
-test "the old edition can be printed after a power cut tears a page of the new one" with scenarios {
-  with_tool(() => {
-    // Four drafts and the cover's first stamp are written, and the next stamp is torn.
-    expect not put_until_torn("north", three_pages("c", "d"), writes: 5)
-    refusal = run_command("get s north")
-    expect refusal.exit_code == 4 and refusal.stderr.contains("gap: north, edition 2, page 1,")
-
-    salvage = run_command("get s north --older")
-    expect salvage.exit_code == 0 and salvage.stdout == three_pages("a", "b")
-    expect salvage.stderr.contains("north, edition 1") and refusal.stderr.contains("--older")
-  })
-}
-
-test "whichever write is torn, the whole old text or the whole new text can be printed"
-    with scenarios {
-  with_tool(() => {
-    (before, after) = (three_pages("a", "b"), each("Row 341\n", "Ada Byron\n".repeat(1009)))
-    is_done = put_until_torn("north", after, writes: each(0..=21))
-    if each(false, true) { remove_file("s/directory") }
-
-    // It makes no difference whether a scavenge has come first.
-    first_salvage = run_command("get s north --older")
-    answer = run_command("get s north")
-    if answer.exit_code == 0 {
-      expect answer.stdout == after or (answer.stdout == before and not is_done)
-    } else {
-      expect answer.exit_code == 4 and answer.stdout == "" and not is_done
-      expect first_salvage.exit_code == 0 and first_salvage.stdout == before
-      expect run_command("get s north --older") == first_salvage
-    }
-  })
-}
-
 // What `get --older` answers if these are all the pages of "west".
 fn older_model(strays: [StrayPage], is_partial: Bool) -> CommandResult {
   var committed = Version.all.filter(version => {
@@ -769,12 +613,6 @@ test "whatever pages are left, --older prints the right edition and writes nothi
     expect run_command("get s west --older --partial") == older_model(strays, is_partial: true)
     expect pages_file("s") == pages and read_file_bytes("s/directory") == directory
   })
-}
-
-test "whatever fails, an edit happens whole or not at all" with scenarios {
-  set_time_limit(300s)
-  command = each("put s north cd", "put s west cd", "remove s north")
-  with_tool(() => check_all_or_nothing(command, reads: reads))
 }
 
 test "whatever fails, a scavenge loses nothing" with scenarios {
@@ -1820,140 +1658,6 @@ test "standard error is only needed for a warning that no later run could give" 
     // Both stores have an edition 1 of "south".
     expect run_command("copy t s").exit_code == 3
     expect run_command("get s south") == printed("Ada\n")
-  })
-}
-
-// An argument with these bytes, which needn't be UTF-8.
-fn argument(raw: [u8]) -> Text { system.decode_file_name(raw) }
-
-fn latin1(before: Str, letter: u8, after: Str) -> Text {
-  argument(concat([before, [letter], after]))
-}
-
-// Adds a document to "s" as an earlier release did, which took any name.
-fn plant(name: Name, text: Str) {
-  edition = Edition { number: 1, size: text.size, digest: xxh.xxh64(text), made_at: Clock.now() }
-  for position, body in ["", text] {
-    append_pages("s", page.encode(:document(Place { name, edition, position }), body, true))
-  }
-}
-
-const name_rule = "a name must be UTF-8 with no control characters"
-
-test "put refuses a name that isn't UTF-8, or has a control character" with scenarios {
-  with_tool(() => {
-    remove_file("s/directory")
-    before = files_of("s")
-    name = each(
-      latin1("M", 0xfc, "ller"),
-      "row-1\r",
-      "north\trow-1",
-      "\u{200f}plot",
-      argument(List.filled(64, u8(0xe0))),
-    )
-
-    answer = run_command("put s '{name}'{each("", " ab", " ab --force")}", input: "Ada\n")
-    expect answer.exit_code == 2 and answer.stdout == "" and answer.stderr.contains(name_rule)
-    expect files_of("s") == before
-  })
-}
-
-test "a document that has such a name is told apart, read, copied and removed" with scenarios {
-  with_backup(() => {
-    (name, shown) = each(
-      (latin1("M", 0xfc, "ller"), `M\xFCller`),
-      (latin1("M", 0xf6, "ller"), `M\xF6ller`),
-      ("Row 1\r", `Row 1\x0D`),
-      ("A\u{200f}é", `A\xE2\x80\x8Fé`),
-    )
-
-    plant(name, "Bea\n")
-    expect run_command("list s").stdout.starts_with("{shown}\tedition 1\t4 bytes\twhole\n")
-    expect run_command("labels s").stdout.contains("\t{shown}, edition 1, cover\n")
-    expect run_command("copy s t") == printed("{shown}: copied edition 1\nchanged 1 document\n")
-    expect run_command("get t '{name}'") == printed("Bea\n")
-    expect run_command("put t '{name}' ab --force").exit_code == 2
-    expect run_command("remove t '{name}'") == CommandResult {}
-    expect run_command("get t '{name}'") == refused(1, "no document is named {shown}")
-
-    garble("s", "{shown}, edition 1, page 1")
-    expect run_command("scavenge s").stdout.contains("gap: {shown}, edition 1, page 1, bytes 1-4\n")
-  })
-}
-
-test "a control character is refused, but an accented name is listed, copied and kept"
-    with scenarios {
-  with_empty_disk(() => {
-    for store in ["s", "t"] { write_file("{store}/pages", "") }
-    write_file("row", "Ada Byron, 1815-1852\n")
-    cases: List<(Str, Str, Int, Str, Str)> = [
-      ("put s 'row-1\r'", "Ada Byron, 1815-1852\n", 2, "", "control"),
-      ("put s 'north\trow-1' row --force", "", 2, "", "UTF-8"),
-      ("get s 'row-1\r'", "", 1, "", `row-1\x0D`),
-      ("put t Müller", "typed in the backup\n", 0, "Müller is at edition 1\n", ""),
-      ("put s Müller", "typed in the archive\n", 0, "Müller is at edition 1\n", ""),
-      ("list s", "", 0, "Müller\tedition 1\t21 bytes\twhole\n", ""),
-      ("copy s t", "", 0, "Müller: copied edition 1\nchanged 1 document\n", "--older"),
-      ("get t Müller --older", "", 0, "typed in the backup\n", ""),
-    ]
-    for (command, input, exit_code, stdout, error) in cases {
-      answer = run_command(command, input: input)
-      expect answer.exit_code == exit_code and answer.stdout == stdout
-      expect answer.stderr.contains(error)
-    }
-  })
-}
-
-type NamePart = byte(u8) | char(Char) | odd(OddChar)
-
-type NameParts = List<NamePart> where it.size <= 12
-
-table OddChar   | text: Str {
-  next_line     | "\u{85}"
-  right_to_left | "\u{200f}"
-  separator     | "\u{2028}"
-  replacement   | "\u{fffd}"
-  like_escape   | "\u{10fefc}"
-}
-
-// No argument can have a zero byte, and a backslash is printed as it is.
-fn name_of(parts: [NamePart]) -> List<u8> {
-  raw = parts.flat_map(part => match part {
-    :byte(byte) => [byte]
-    :char(char) => copy "{char}".bytes
-    :odd(odd) => copy odd.text.bytes
-  })
-
-  concat(["plot ", raw.filter(byte => byte != 0 and byte != '\\')])
-}
-
-// Reads each `\xFC` as a shell's $'…' does.
-fn unescaped(shown: Str) -> List<u8> {
-  parts = shown.split_text(`\x`)
-  var raw = copy parts[0].bytes
-  for part in parts[1..] {
-    raw.push(u8(part[..2].parse_digits(16) else panic("it's hex")))
-    raw.extend(part[2..])
-  }
-
-  raw
-}
-
-test "whatever its bytes, a name is refused or listed as it is, and an old one can be read back" (
-  parts: NameParts,
-) with scenarios {
-  with_tool(() => {
-    raw = name_of(parts)
-    name = argument(raw)
-    is_printable = raw.utf8() is some(text) and printf.replace_control_chars(text) == text
-    answer = run_command(shlex.join(["put", "s", name]), input: "Bea\n")
-    expect answer.exit_code == if is_printable { 0 } else { 2 }
-    if not is_printable { plant(name, "Bea\n") }
-
-    listed = "{run_command("list s").stdout.lines()[1].cut('\t').0}"
-    expect printf.replace_control_chars(listed) == listed and unescaped(listed) == raw
-    expect (listed == name) == is_printable
-    expect run_command(shlex.join(["get", "s", argument(unescaped(listed))])) == printed("Bea\n")
   })
 }
 
