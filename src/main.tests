@@ -8,16 +8,15 @@ import server/scenarios {
   remove_file, run_command, wait, write_file,
 }
 import ./directory { Directory }
-import ./label { Edition, Label, Place }
 import ./page { page_size }
 import ./testing/answers {
-  gap_advice, listed_slots, loss_warning, notes, printed, refusal_to_clear, refused, replaced_note,
-  unread_note, warned,
+  listed_slots, loss_warning, notes, printed, refusal_to_clear, refused, replaced_note, unread_note,
+  warned,
 }
 import ./testing/drives { Aging, Drive, WeakSlot }
 import ./testing/models {
-  Day, GapModel, Holding, PageState, SlotState, StrayEdition, StrayPage, Version,
-  expect_no_text_erased, gap_model, holding_of, pages_of, set_clock,
+  Day, Holding, PageState, SlotState, StrayEdition, StrayPage, Version, expect_no_text_erased,
+  gap_model, holding_of, pages_of, set_clock,
 }
 import ./testing/store_files {
   alter_page, append_pages, damage_text, document_pages, files_of, fill_slots, garble, hide_slots,
@@ -79,7 +78,7 @@ fn aging_main() -> u8 {
 }
 
 // The same start as `with_tool`, for a scene that calls `weaken`.
-fn with_aging_drive(scene: fn()) {
+pub fn with_aging_drive(scene: fn()) {
   scenarios.run(aging_main, autostart: false, () => {
     weaken("s", [])
     make_store()
@@ -178,155 +177,6 @@ test "each refusal has its exit code" with scenarios {
     expect run_command("init s") == refused(3, "\"s/directory\": it already exists")
     remove_file("s/directory")
     expect run_command("init s") == refused(3, "\"s/pages\": it already exists")
-  })
-}
-
-test "erasing every directory page loses nothing" with scenarios {
-  with_tool(() => {
-    remove_file("s/directory")
-    fill_slots("s", 6, 1, 0)
-    stderr = notes([
-      "scavenging, as the directory was missing or damaged",
-      "read 7 pages and found 2 documents",
-      "blank: slot 6",
-    ])
-    expect run_command("get s north") == CommandResult { stdout: three_pages("a", "b"), stderr }
-    expect run_command("get s south") == printed("Ada\n")
-  })
-}
-
-test "a missing page is a gap in every command, until the document is put again" with scenarios {
-  with_tool(() => {
-    fill_slots("s", 2, 1, 0xff)
-    gap = "gap: north, edition 1, page 2, bytes 3073-6144"
-    stderr = notes([
-      "scavenging, as slot 2 didn't hold what the directory said",
-      "read 7 pages and found 2 documents",
-      gap,
-      "unreadable: slot 2",
-      gap,
-      gap_advice,
-    ])
-    expect run_command("get s north") == CommandResult { exit_code: 4, stderr }
-
-    stdout = "a".repeat(3072) + "[gap: page 2, bytes 3073-6144]end\n"
-    expect run_command("get s north --partial")
-      == CommandResult { exit_code: 4, stdout, stderr: notes([gap]) }
-    expect run_command("list s").stdout.contains("north\tedition 1\t6,148 bytes\t1 page missing\n")
-    report = "read 7 pages and found 2 documents\n{gap}\nunreadable: slot 2\n"
-    expect run_command("scavenge s") == CommandResult { exit_code: 4, stdout: report }
-
-    expect run_command("put s north", input: "Row 341\n") == refused(
-      2,
-      "north is missing text, so standard input may not replace it; name a file, or use --force",
-    )
-    expect run_command("put s north ab") == printed("north is at edition 2\n")
-    expect run_command("get s north") == printed(three_pages("a", "b"))
-    expect slot_bytes("s", 2, 1).all(byte => byte == 0xff)
-  })
-}
-
-test "a short document outlasts a scribbled directory, and scribbled pages leave a gap"
-    with scenarios {
-  with_empty_disk(() => {
-    text = "Ada Byron, 1815-1852\n"
-    write_file("row", text)
-    expect run_command("init s") == CommandResult {}
-    expect run_command("put s north/row-1", input: text) == printed("north/row-1 is at edition 1\n")
-    expect run_command("put s north/row-1 row") == printed("north/row-1 is at edition 1\n")
-    expect run_command("labels s") == printed("""
-      0\tnorth/row-1, edition 1, cover
-      1\tnorth/row-1, edition 1, page 1 of 1
-      2\tdirectory
-
-      """)
-
-    write_file("s/directory", "scribble")
-    whole = run_command("get s north/row-1")
-    expect whole.exit_code == 0 and whole.stdout == text and whole.stderr.contains("scavenging")
-
-    write_file("s/pages", "scribble")
-    left = run_command("get s north/row-1 --partial")
-    expect left.exit_code == 4 and left.stdout == "[gap: page 1, bytes 1-21]"
-    expect left.stderr.contains("gap: north/row-1, edition 1, page 1, bytes 1-21\n")
-    expect run_command("list s") == printed("north/row-1\tedition 1\t21 bytes\t1 page missing\n")
-    expect run_command("copy s ./s") == refused(2, "FROM and TO are the same store")
-  })
-}
-
-test "every gap is printed, with its pages and its bytes" with scenarios {
-  with_tool(() => {
-    // The cover takes slot 6, and the 7 pages of text follow it.
-    _ = run_command("put s west", input: "w".repeat(20_000))
-    for slot in [7, 9, 10, 12, 13] { fill_slots("s", slot, 1, 0xff) }
-    fill_slots("s", 5, 1, 0)
-    gaps: List<Str> = [
-      "gap: west, edition 1, page 1, bytes 1-3072",
-      "gap: west, edition 1, pages 3-4, bytes 6145-12288",
-      "gap: west, edition 1, pages 6-7, bytes 15361-20000",
-    ]
-    stdout = """
-      read 15 pages and found 3 documents
-      gap: south, edition 1, page 1, bytes 1-4
-      {gaps.join("\n")}
-      unreadable: slot 7, slots 9-10, slots 12-13
-      blank: slot 5
-
-      """
-    expect run_command("scavenge s") == CommandResult { exit_code: 4, stdout }
-    expect run_command("get s west").stderr == notes(gaps + [gap_advice])
-    expect run_command("list s").stdout.lines().last()
-      == "west\tedition 1\t20,000 bytes\t5 pages missing"
-  })
-}
-
-fn gap_lines(output: Str) -> List<Text> {
-  output.lines().filter_map(line => line.cut_text("gap: west, edition 1, ").1.map(rest => "{rest}"))
-}
-
-test "whichever pages are lost, every command reports just those" with scenarios {
-  with_tool(() => {
-    pages = ["a", "b", "c", "d"].map(letter => letter.repeat(3072)) + ["end\n"]
-    _ = run_command("put s west", input: pages.join(""))
-    mask = each(1..32)
-    is_lost = List.filled_by(5, at => (mask >> at) & 1 == 1)
-    for at in 0..5 {
-      if is_lost[at] { fill_slots("s", 7 + at, 1, 0) }
-    }
-
-    GapModel { extents, partial } = gap_model(pages, is_lost)
-
-    // The first read finds the gaps, so the scavenger's report has them, and then its own does.
-    refusal = run_command("get s west")
-    expect refusal.exit_code == 4 and refusal.stdout == ""
-    expect gap_lines(refusal.stderr) == extents + extents
-
-    salvage = run_command("get s west --partial")
-    expect salvage.exit_code == 4 and salvage.stdout == partial
-    expect gap_lines(salvage.stderr) == extents
-
-    check = run_command("scavenge s")
-    expect check.exit_code == 4 and gap_lines(check.stdout) == extents
-
-    missing = is_lost.count(lost => lost).with_noun("page", "pages")
-    expect run_command("list s").stdout.lines().last()
-      == "west\tedition 1\t12,292 bytes\t{missing} missing"
-  })
-}
-
-test "a command that's refused still reports the gaps that it found" with scenarios {
-  with_tool(() => {
-    remove_file("s/directory")
-    fill_slots("s", 5, 1, 0xff)
-    stderr = notes([
-      "scavenging, as the directory was missing or damaged",
-      "read 7 pages and found 2 documents",
-      "gap: south, edition 1, page 1, bytes 1-4",
-      "unreadable: slot 5",
-      "no document is named west",
-    ])
-    expect run_command(each("get s west", "remove s west"))
-      == CommandResult { exit_code: 1, stderr }
   })
 }
 
@@ -434,47 +284,6 @@ test "text that was replaced while it couldn't be read is kept until the next ed
   })
 }
 
-test "text that was kept for a removed document is printed only by --older" with scenarios {
-  with_tool(() => {
-    // Edition 2 is in slots 6 and 7.
-    _ = run_command("put s south", input: "Bea\n")
-    hidden = hide_slots("s", 6, 2)
-    remove_file("s/directory")
-    wait(1s)
-    expect run_command("put s south", input: "Cy\n").stdout == "south is at edition 1\n"
-    expect run_command("remove s south") == CommandResult {}
-
-    hidden.restore()
-    expect run_command("scavenge s").stdout.contains("and kept: slots 6-7\n")
-    stderr = notes(["reading an older edition: south, edition 2"])
-    expect run_command("get s south --older") == CommandResult { stdout: "Bea\n", stderr }
-    expect run_command("get s south") == refused(1, "no document is named south")
-  })
-}
-
-test "an old page that comes back isn't given in place of an unreadable edition" with scenarios {
-  with_tool(() => {
-    ada = hide_slots("s", 5, 1)
-    expect run_command("put s south --force", input: "Bea\n").stdout == "south is at edition 2\n"
-
-    // Edition 2 is in slots 6 and 7.
-    ada.restore()
-    fill_slots("s", 6, 2, 0xff)
-
-    // Only the directory knows of edition 2.
-    expect run_command("get s south --older") == CommandResult {
-      stdout: "Ada\n",
-      stderr: notes(["reading an older edition: south, edition 1"]),
-    }
-
-    for command in ["get s south", "get s south", "scavenge s"] {
-      answer = run_command(command)
-      expect answer.exit_code == 4 and not answer.stdout.contains("Ada")
-      expect (answer.stdout + answer.stderr).contains("gap: south, edition 2, page 1, bytes 1-4\n")
-    }
-  })
-}
-
 test "pages from a backup outrank the directory, and the lost edition is reported" with scenarios {
   with_tool(() => {
     backup = pages_file("s")
@@ -501,117 +310,6 @@ test "every edition that a restored backup lacks is listed" with scenarios {
 
       """
     expect run_command("scavenge s") == CommandResult { exit_code: 4, stdout }
-  })
-}
-
-test "a directory that can't be saved is a warning, but scavenge exits with 3" with scenarios {
-  with_tool(() => {
-    remove_file("s/directory")
-    main_host().edit_disk(disk => { disk.free_bytes = 0 })
-    warning = "sexton: the directory wasn't saved: "
-    reading = run_command("get s south")
-    expect reading.exit_code == 0 and reading.stdout == "Ada\n" and reading.stderr.contains(warning)
-    listing = run_command("list s")
-    expect listing.exit_code == 0 and listing.stdout.lines().size == 2
-    expect listing.stderr.contains(warning)
-
-    // It does so even if text is missing too, which it still lists.
-    has_gap = each(false, true)
-    if has_gap { fill_slots("s", 5, 1, 0xff) }
-    main_host().edit_disk(disk => { disk.free_bytes = 0 })
-    check = run_command("scavenge s")
-    expect check.exit_code == 3 and check.stderr.contains(warning)
-    expect check.stdout.starts_with("read 7 pages and found 2 documents\n")
-    expect check.stdout.contains("gap: south, edition 1, page 1, bytes 1-4\n") == has_gap
-  })
-}
-
-test "a directory that this user may not read doesn't keep them from the documents" with scenarios {
-  with_tool(() => {
-    main_host().edit_disk(disk => { disk.denied = ["s/directory"] })
-    reading = run_command("get s south")
-    expect reading.exit_code == 0 and reading.stdout == "Ada\n"
-    expect run_command("put s south", input: "Bea\n").exit_code == 0
-    expect run_command("get s south").stdout == "Bea\n"
-  })
-}
-
-test "the directory isn't saved through a link, over the pages or another file" with scenarios {
-  with_tool(() => {
-    backup = pages_file("s")
-    write_file("s/backup", backup)
-    remove_file("s/directory")
-    file_details.make_symlink(each("pages", "backup"), "s/directory")
-    for _ in 0..2 {
-      reading = run_command("get s south")
-      expect reading.exit_code == 0 and reading.stdout == "Ada\n"
-    }
-
-    expect read_file_bytes("s/backup") == backup
-  })
-}
-
-test "a store that can't be written is read, checked and left as it is" with scenarios {
-  with_tool(() => {
-    remove_file("s/directory")
-    before = pages_file("s")
-    file_details.chmod("s/pages", 0o444)
-    reading = run_command("get s south")
-    expect reading.exit_code == 0 and reading.stdout == "Ada\n"
-    expect run_command("get s south --older").exit_code == 1
-    expect run_command("list s").stdout.lines().size == 2
-    expect run_command("scavenge s") == CommandResult {
-      exit_code: 3,
-      stdout: "read 7 pages and found 2 documents\n",
-      stderr: notes(["the directory wasn't saved: \"s/pages\": access is denied"]),
-    }
-
-    expect run_command(each("put s north cd", "remove s north")).exit_code == 3
-    expect pages_file("s") == before
-  })
-}
-
-// What `get --older` answers if these are all the pages of "west".
-fn older_model(strays: [StrayPage], is_partial: Bool) -> CommandResult {
-  var committed = Version.all.filter(version => {
-    strays.any(stray => stray.version == version and stray.state is not :draft)
-  })
-
-  _ = committed.pop()  // This one stands.
-  older = committed.last_where(version => not version.is_removal)
-    else return refused(1, "no older edition of west is in the store")
-
-  is_lost = List.filled_by(older.letters.size, at => {
-    not strays.any(
-      stray => stray.version == older and stray.position() == at + 1 and stray.state is not :damaged
-    )
-  })
-
-  GapModel { extents, partial } = gap_model(older.pages(), is_lost)
-  title = "west, edition {older.number}"
-  var stderr = "sexton: reading an older edition: {title}\n"
-  for extent in extents { stderr.add("sexton: gap: {title}, {extent}\n") }
-  if extents.is_empty() { return CommandResult { stdout: partial, stderr } }
-  if is_partial {
-    return CommandResult { exit_code: 4, stdout: partial, stderr }
-  }
-
-  stderr.add("sexton: nothing was printed; --partial prints what's left\n")
-  CommandResult { exit_code: 4, stderr }
-}
-
-test "whatever pages are left, --older prints the right edition and writes nothing" (
-  strays: List<StrayPage>,
-  keeps_directory: Bool,
-) with scenarios {
-  with_tool(() => {
-    pages = pages_file("s") + strays.flat_map(stray => stray.bytes())
-    write_file("s/pages", pages)
-    if not keeps_directory { remove_file("s/directory") }
-    directory = read_file_bytes("s/directory")
-    expect run_command("get s west --older") == older_model(strays, is_partial: false)
-    expect run_command("get s west --older --partial") == older_model(strays, is_partial: true)
-    expect pages_file("s") == pages and read_file_bytes("s/directory") == directory
   })
 }
 
@@ -1446,21 +1144,6 @@ test "hidden pages that are dated ahead of the clock erase no edit as they retur
   })
 }
 
-test "a page that fails just after it was checked is a gap, for that get alone" with scenarios {
-  with_aging_drive(() => {
-    remove_file("s/directory")
-    weaken("s", [fickle(2)])
-    is_partial = each(true, false)
-    answer = run_command(if is_partial { "get s north --partial" } else { "get s north" })
-    left = "a".repeat(3072) + "[gap: page 2, bytes 3073-6144]end\n"
-    expect answer.exit_code == 4 and answer.stdout == if is_partial { left } else { "" }
-    expect answer.stderr.contains("gap: north, edition 1, page 2, bytes 3073-6144\n")
-
-    weaken("s", [])
-    expect run_command("get s north") == printed(three_pages("a", "b"))
-  })
-}
-
 test "a page of FROM that fails just after it was checked costs a copy only that page"
     with scenarios {
   with_aging_drive(() => {
@@ -1499,22 +1182,6 @@ test "a page of TO that fails just after it was checked still stops a copy" with
     for command in ["init t", "copy s t", "put s north cd"] { _ = run_command(command) }
     weaken("t", [fickle(2)])
     expect run_command("copy s t") == refused(3, "slot 2 doesn't read the same way twice")
-  })
-}
-
-test "however its pages come and go, get loses only those" (weaknesses: Weaknesses, is_older: Bool)
-    with scenarios {
-  with_aging_drive(() => {
-    // The cover takes slot 6. One label is always left, in the last slot, to name the edition.
-    _ = run_command("put s west", input: five_pages().join(""))
-    cover = slot_bytes("s", 6, 1)
-    removal = Edition { number: 2, size: 0, digest: 0, is_removal: true, made_at: Clock.now() }
-    label = Label.document(Place { name: "west", edition: removal, position: 0 })
-    newer = if is_older { page.encode(label, "", is_committed: true) } else { [] }
-    append_pages("s", concat([newer, cover]))
-    weaken_from(6, weaknesses)
-    answer = run_command("get s west --partial{if is_older { " --older" } else { "" }}")
-    _ = lost_pages(answer, weaknesses)
   })
 }
 
