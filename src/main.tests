@@ -4,25 +4,20 @@ import json
 import tasks
 import unix { FakeStderr }
 import server/scenarios {
-  CommandResult, check_all_or_nothing, check_concurrent, main_host, move_clock, read_file_bytes,
-  remove_file, run_command, wait, write_file,
+  CommandResult, check_all_or_nothing, check_concurrent, main_host, move_clock, remove_file,
+  run_command, wait, write_file,
 }
-import ./directory { Directory }
 import ./page { page_size }
-import ./testing/answers {
-  listed_slots, loss_warning, notes, printed, refusal_to_clear, refused, replaced_note, unread_note,
-  warned,
-}
+import ./testing/answers { listed_slots, loss_warning, notes, printed, refused, replaced_note }
 import ./testing/drives { Aging, Drive, WeakSlot }
 import ./testing/models {
-  Day, Holding, PageState, SlotState, StrayEdition, StrayPage, Version, expect_no_text_erased,
-  gap_model, holding_of, pages_of, set_clock,
+  Day, Holding, PageState, StrayEdition, StrayPage, Version, expect_no_text_erased, gap_model,
+  holding_of, pages_of, set_clock,
 }
 import ./testing/store_files {
-  alter_page, append_pages, damage_text, document_pages, files_of, fill_slots, garble, hide_slots,
-  pages_file, restore_files, slot_bytes,
+  alter_page, damage_text, document_pages, files_of, fill_slots, garble, pages_file, restore_files,
 }
-import ./testing/weak_pages { ReadCount, Weaknesses, fickle, five_pages, lost_pages, weaken_from }
+import ./testing/weak_pages { Weaknesses, fickle, five_pages, lost_pages, weaken_from }
 
 // Three pages, of 3072, 3072 and 4 bytes.
 pub fn three_pages(first: Str, second: Str) -> Text {
@@ -64,7 +59,7 @@ pub fn with_backup(scene: fn()) {
 
 // The same start as `with_backup`, but slots 1 and 2 of "s" are unreadable, and its gap has been
 // filled from "t".
-fn with_healed_store(scene: fn()) {
+pub fn with_healed_store(scene: fn()) {
   with_backup(() => {
     fill_slots("s", 1, 2, 0xff)
     expect run_command("copy t s").exit_code == 0
@@ -118,10 +113,10 @@ fn with_mute_switch(scene: fn()) {
   })
 }
 
-const ten_years = 24h * 3652
+pub const ten_years = 24h * 3652
 
 // Every later edition of "south" gets the wrong date from this one, which is edition 2.
-fn put_south_with_a_wrong_clock() {
+pub fn put_south_with_a_wrong_clock() {
   move_clock(ten_years)
   expect run_command("put s south", input: "one\n").exit_code == 0
   move_clock(0s - ten_years)
@@ -146,7 +141,7 @@ fn texts_in(store: Str) -> List<(Int, Text)> {
 }
 
 // Whether a simulation has failed enough reads to use up all three tries of one.
-fn has_a_read_failed() -> Bool {
+pub fn has_a_read_failed() -> Bool {
   Disk.read_at_yielding.calls.count(call => call.result is :failed(:other)) >= 3
 }
 
@@ -177,148 +172,6 @@ test "each refusal has its exit code" with scenarios {
     expect run_command("init s") == refused(3, "\"s/directory\": it already exists")
     remove_file("s/directory")
     expect run_command("init s") == refused(3, "\"s/pages\": it already exists")
-  })
-}
-
-test "a lost cover is listed once, and isn't lost text" with scenarios {
-  with_tool(() => {
-    fill_slots("s", 0, 1, 0)
-    stdout = """
-      read 7 pages and found 2 documents
-      gap: north, edition 1, the cover, which has no text
-      blank: slot 0
-
-      """
-    expect run_command("scavenge s")
-      == CommandResult { exit_code: 5, stdout, stderr: notes([loss_warning]) }
-    expect run_command("scavenge s") == printed("read 8 pages and found 2 documents\n")
-  })
-}
-
-test "a scavenge doesn't pass a store that has lost a document and its name" with scenarios {
-  with_tool(() => {
-    (byte, heading) = each((u8(0xff), "unreadable"), (u8(0), "blank"))
-    fill_slots("s", 4, 2, byte)
-    remove_file("s/directory")
-    expect run_command("scavenge s") == CommandResult {
-      exit_code: 5,
-      stdout: "read 7 pages and found 1 document\n{heading}: slots 4-5\n",
-      stderr: notes([loss_warning]),
-    }
-  })
-}
-
-test "whichever slots lose their labels, scavenge lists just those, and doesn't pass" (
-  states: [SlotState; 7],
-) with scenarios {
-  with_tool(() => {
-    remove_file("s/directory")
-    var blank = List<Int>(), garbled = List<Int>()
-    for slot, state in states {
-      if state is :blank { blank.push(slot) }
-      if state is :garbled { garbled.push(slot) }
-      if state is not :labeled {
-        fill_slots("s", slot, 1, if state is :blank { 0 } else { 0xff })
-      }
-    }
-
-    check = run_command("scavenge s")
-    expect listed_slots(check.stdout, "blank") == blank
-    expect listed_slots(check.stdout, "unreadable") == garbled
-
-    // Text is only known to be missing if another of its document's pages is left to say so.
-    is_gap_known = [states[0..4], states[4..6]].any(own => {
-      own.has(:labeled) and own[1..].any(state => state is not :labeled)
-    })
-
-    code = if is_gap_known { 4 } else if blank.is_empty() and garbled.is_empty() { 0 } else { 5 }
-    expect check.exit_code == code
-    expect check.stderr == if code == 5 { notes([loss_warning]) } else { "" }
-  })
-}
-
-test "a document that has lost every page stays listed as a gap" with scenarios {
-  with_tool(() => {
-    write_file("s/pages", slot_bytes("s", 0, 4))
-    report = """
-      read 4 pages and found 2 documents
-      gap: south, edition 1, the cover, which has no text
-      gap: south, edition 1, page 1, bytes 1-4
-      """
-    expect run_command("scavenge s") == CommandResult { exit_code: 4, stdout: "{report}\n" }
-    remove_file("s/directory")
-    expect run_command("get s south").exit_code == 4
-  })
-}
-
-test "old pages that come back lose to a newer edition, and to a removal" with scenarios {
-  with_tool(() => {
-    earlier = pages_file("s")
-    _ = run_command("put s north cd")
-    _ = run_command("remove s south")
-    write_file("s/pages", each(earlier + pages_file("s"), pages_file("s") + earlier))
-    listing = run_command("list s")
-    expect listing.stdout == "north\tedition 2\t6,148 bytes\twhole\n"
-    expect listing.stderr.contains("leftovers to free: ")
-    expect run_command("get s north") == printed(three_pages("c", "d"))
-  })
-}
-
-test "text that was replaced while it couldn't be read is kept until the next edit" with scenarios {
-  with_tool(() => {
-    south = hide_slots("s", 4, 2)
-    remove_file("s/directory")
-    wait(1s)
-    expect run_command("put s south", input: "Bea\n").stdout == "south is at edition 1\n"
-
-    south.restore()
-    expect run_command("scavenge s") == printed(
-      "read 9 pages and found 2 documents\nreplaced while unreadable, and kept: slots 4-5\n"
-    )
-    expect run_command("get s south") == printed("Bea\n")
-    expect run_command("get s south --older").stdout == "Ada\n"
-    expect slot_bytes("s", 4, 2) == south.raw
-
-    _ = run_command("put s south", input: "Ada and Bea\n")
-    expect run_command("scavenge s").stdout.contains("leftovers to free: slots 4-5\n")
-  })
-}
-
-test "pages from a backup outrank the directory, and the lost edition is reported" with scenarios {
-  with_tool(() => {
-    backup = pages_file("s")
-    _ = run_command("put s north cd")
-    write_file("s/pages", backup)
-    report = """
-      read 7 pages and found 2 documents
-      gap: north, edition 2, all of it, so edition 1 stands
-      """
-    expect run_command("scavenge s") == CommandResult { exit_code: 4, stdout: "{report}\n" }
-    expect run_command("get s north") == printed(three_pages("a", "b"))
-  })
-}
-
-test "every edition that a restored backup lacks is listed" with scenarios {
-  with_tool(() => {
-    backup = pages_file("s")
-    for name in ["north", "south"] { _ = run_command("put s {name} cd") }
-    write_file("s/pages", backup)
-    stdout = """
-      read 7 pages and found 2 documents
-      gap: north, edition 2, all of it, so edition 1 stands
-      gap: south, edition 2, all of it, so edition 1 stands
-
-      """
-    expect run_command("scavenge s") == CommandResult { exit_code: 4, stdout }
-  })
-}
-
-test "whatever fails, a scavenge loses nothing" with scenarios {
-  set_time_limit(300s)
-  with_tool(() => {
-    remove_file("s/directory")
-    fill_slots("s", 0, 1, 0)
-    check_all_or_nothing("scavenge s", reads: reads)
   })
 }
 
@@ -618,41 +471,6 @@ fn check_copy_of(source: [StrayPage], target: [StrayPage], unlabeled: u8?, today
   expect_no_text_erased(target, [holding_of(target), model.after], today)
 }
 
-type Scavenging = asked_for | clearing | by_list | by_get | by_another_put
-
-test "whatever the clock says, no scavenge erases text for an edition whose date hasn't come" (
-  editions: List<StrayEdition>,
-  today: Day,
-  how: Scavenging,
-) with scenarios {
-  with_empty_disk(() => {
-    set_clock(today)
-    strays = pages_of(editions)
-    write_file("t/pages", strays.flat_map(stray => stray.bytes()))
-    answer = run_command(match how {
-      :asked_for => "scavenge t"
-      :clearing => "scavenge t --clear"
-      :by_list => "list t"
-      :by_get => "get t west"
-      :by_another_put => "put t east"
-    })
-
-    winner = holding_of(strays)
-    expect_no_text_erased(strays, [winner], today)
-    held = winner else return
-    kept = listed_slots(
-      answer.stdout + answer.stderr.replace("sexton: ", ""),
-      "replaced while unreadable, and kept",
-    )
-
-    for slot, stray in strays {
-      if Int(stray.version) >= Int(held.version) { continue }
-      is_doubted = held.version.day > today and not stray.version.is_removal
-      expect kept.has(slot) == (is_doubted or stray.version.number >= held.version.number)
-    }
-  })
-}
-
 test "whatever pages two stores have, a copy agrees with a plain model" (
   source: List<StrayEdition>,
   target: List<StrayEdition>,
@@ -799,300 +617,6 @@ test "three copies in a ring all finish" with scenarios {
   })
 }
 
-test "--clear frees a scribbled slot, but not until missing text has been healed" with scenarios {
-  with_empty_disk(() => {
-    write_file("s/pages", "scribble")
-    write_file("t/pages", "")
-    expect run_command("scavenge s --clear")
-      == warned("read 1 page and found 0 documents\nunreadable: slot 0\ncleared 1 slot\n")
-    expect run_command("scavenge s --clear")
-      == printed("read 1 page and found 0 documents\ncleared 0 slots\n")
-    expect run_command("put t p", input: "Ada Byron, 1815-1852\n") == CommandResult {
-      stdout: "p is at edition 1\n",
-      stderr: notes([
-        "scavenging, as the directory was missing or damaged",
-        "read 0 pages and found 0 documents",
-      ]),
-    }
-
-    expect run_command("copy t s") == printed("p: copied edition 1\nchanged 1 document\n")
-
-    write_file("s/pages", "scribble")
-    stdout = """
-      read 1 page and found 1 document
-      gap: p, edition 1, the cover, which has no text
-      gap: p, edition 1, page 1, bytes 1-21
-      unreadable: slot 0
-      cleared 0 slots
-
-      """
-    expect run_command("scavenge s --clear")
-      == CommandResult { exit_code: 4, stdout, stderr: notes([refusal_to_clear]) }
-
-    healing = run_command("copy t s")
-    expect healing.exit_code == 0
-    expect healing.stdout == "p: filled 1 page of edition 1\nchanged 1 document\n"
-    expect run_command("scavenge s --clear")
-      == warned("read 4 pages and found 1 document\nunreadable: slot 0\ncleared 1 slot\n")
-    expect run_command("copy s t") == printed("changed 0 documents\n")
-  })
-}
-
-const healed_report = "read 9 pages and found 2 documents\nunreadable: slots 1-2\n"
-
-test "only --clear frees unreadable slots, and they're then reused" with scenarios {
-  with_healed_store(() => {
-    for command in ["scavenge s", "copy t s", "list s"] { _ = run_command(command) }
-    expect run_command("scavenge s") == warned(healed_report)
-    expect run_command("scavenge s --clear") == warned("{healed_report}cleared 2 slots\n")
-
-    // The directory is right, so neither of these has to scavenge.
-    expect run_command("list s").stderr == ""
-    expect run_command("put s west", input: "Bea\n") == printed("west is at edition 1\n")
-    expect run_command("labels s").stdout.lines()[1..3].join("; ")
-      == "1\twest, edition 1, cover; 2\twest, edition 1, page 1 of 1"
-    expect run_command("scavenge s") == printed("read 9 pages and found 3 documents\n")
-  })
-}
-
-test "a lost cover doesn't stop --clear, and blank slots aren't counted" with scenarios {
-  with_tool(() => {
-    fill_slots("s", 0, 1, 0xff)
-    fill_slots("s", 4, 1, 0)
-    expect run_command("scavenge s --clear") == warned("""
-      read 7 pages and found 2 documents
-      gap: north, edition 1, the cover, which has no text
-      gap: south, edition 1, the cover, which has no text
-      unreadable: slot 0
-      blank: slot 4
-      cleared 1 slot
-
-      """)
-    expect run_command("scavenge s") == printed("read 9 pages and found 2 documents\n")
-  })
-}
-
-test "an edition that only the directory had stops --clear" with scenarios {
-  with_healed_store(() => {
-    backup = pages_file("s")
-    _ = run_command(each("put s north cd", "remove s north"))
-    write_file("s/pages", backup)
-    answer = run_command("scavenge s --clear")
-    expect answer.exit_code == 4 and answer.stderr == notes([refusal_to_clear])
-    expect answer.stdout.ends_with("edition 1 stands\nunreadable: slots 1-2\ncleared 0 slots\n")
-    expect pages_file("s") == backup
-  })
-}
-
-test "whatever is damaged, --clear differs from a plain scavenge only in the unreadable slots" (
-  damages: [SlotState?; 9],
-  strays: List<StrayEdition>,
-  keeps_directory: Bool,
-) with scenarios {
-  with_healed_store(() => {
-    for slot, state in damages {
-      if state is some(:blank) { fill_slots("s", slot, 1, 0) }
-      if state is some(:garbled) { fill_slots("s", slot, 1, 0xff) }
-    }
-
-    append_pages("s", pages_of(strays).flat_map(stray => stray.bytes()))
-    if not keeps_directory { remove_file("s/directory") }
-    damaged = files_of("s")
-    plain = run_command("scavenge s")
-    (scavenged, documents, view) = (files_of("s"), document_pages("s"), reader_view())
-
-    restore_files("s", damaged)
-    answer = run_command("scavenge s --clear")
-    expect answer.exit_code == plain.exit_code
-    if plain.exit_code == 4 {
-      expect answer.stdout == "{plain.stdout}cleared 0 slots\n"
-      expect answer.stderr == notes([refusal_to_clear]) and files_of("s") == scavenged
-      return
-    }
-
-    count = listed_slots(plain.stdout, "unreadable").size
-    expect answer.stdout
-      == "{plain.stdout}cleared {count} slot{if count == 1 { "" } else { "s" }}\n"
-    expect answer.stderr == plain.stderr
-    expect document_pages("s") == documents and reader_view() == view
-    expect run_command("scavenge s").exit_code == 0
-  })
-}
-
-// A slot that has the front label of one page, and the rest of another.
-fn disputed(front: [u8], back: [u8]) -> List<u8> { concat([front[..512], back[512..]]) }
-
-test "--clear keeps a slot that names a lost edition, until that document is put" with scenarios {
-  with_healed_store(() => {
-    _ = run_command("put t west", input: "Bea\n")
-    west = copy document_pages("t")[7].1
-    south = slot_bytes("s", 5, 1)
-    slot = each(disputed(west, south), disputed(south, west))
-    append_pages("s", slot)
-    kept =
-      "slot 9 wasn't cleared, as one of its two labels names west, edition 1, which may be lost"
-    for (listed, count) in [("slots 1-2, slot 9", 2), ("slot 9", 0)] {
-      expect run_command("scavenge s --clear") == CommandResult {
-        exit_code: 5,
-        stdout: "read 10 pages and found 2 documents\nunreadable: {listed}\ncleared {count} slots\n",
-        stderr: notes([kept, loss_warning]),
-      }
-    }
-
-    expect pages_file("s")[9 * page_size..] == slot
-    _ = run_command("copy t s")
-    expect run_command("scavenge s --clear").stdout.ends_with("slot 9\ncleared 1 slot\n")
-    expect run_command("scavenge s").exit_code == 0
-  })
-}
-
-test "a slot with two labels is cleared just if a scavenge would free a page with either"
-    with scenarios {
-  set_time_limit(300s)
-  with_empty_disk(() => {
-    set_clock(each(1, 6))
-    version = each(Version.all)
-    states: [PageState?; 4] = [:committed, :committed, :committed, :committed]
-    standing = pages_of([StrayEdition { version, states }]).flat_map(stray => stray.bytes())
-    stray = StrayPage { version: each(Version.all), choice: 0, state: each(:committed, :draft) }
-    slot = disputed(stray.bytes(), page.encode(:directory(0, 0), "", is_committed: true))
-    write_file("s/pages", standing + slot)
-    answer = run_command("scavenge s --clear")
-    is_cleared = answer.stdout.ends_with("cleared 1 slot\n")
-    expect answer.exit_code == 5 and pages_file("s").contains(slot) == not is_cleared
-
-    // Here a torn write has left just the one label.
-    write_file("s/pages", standing + disputed(stray.bytes(), List.filled(page_size, u8(0))))
-    remove_file("s/directory")
-    _ = run_command("scavenge s")
-    if stray.version == version {
-      expect is_cleared
-    } else {
-      expect is_cleared == (document_pages("s").flat_map(((_, raw)) => copy raw) == standing)
-    }
-  })
-}
-
-test "whatever fails, --clear loses no text, hides no damage, and can be finished" with scenarios {
-  set_time_limit(300s)
-  with_healed_store(() => {
-    view = reader_view()
-    answer = simulate(() => run_command("scavenge s --clear"))
-    is_done = answer.stdout.contains("cleared")
-
-    // A slot that failed all of its tries is left for the next run.
-    unread = [1, 2].count(slot => answer.stderr.contains(unread_note(slot)))
-    expect unread == 0 or has_a_read_failed()
-    count = (2 - unread).with_noun("slot", "slots")
-    if is_done { expect answer.stdout == "{healed_report}cleared {count}\n" }
-    is_output_lost = answer.stderr.contains("standard output")
-    was_stopped = answer.exit_code is 137 | 143
-    if not was_stopped {
-      expect answer.exit_code == if is_done and not is_output_lost { 5 } else { 3 }
-    }
-
-    scenarios.power_loss()
-    expect reader_view() == view
-    again = run_command("scavenge s --clear")
-    listed = listed_slots(answer.stdout + again.stdout, "unreadable")
-    expect listed.has(1) and listed.has(2)
-    if is_done {
-      expect again.exit_code == if unread == 0 { 0 } else { 5 }
-    }
-
-    expect run_command("scavenge s").exit_code == 0 and reader_view() == view
-  })
-}
-
-test "--clear exits with 3 and prints no count if any of its writes fails" with scenarios {
-  set_time_limit(300s)
-  with_healed_store(() => {
-    changes = each(0..=30)
-    mode = file_details.metadata("s/directory", follow: false)?.mode
-    main_host().edit_disk(disk => { disk.failing_changes = [changes] })
-    answer = run_command("scavenge s --clear")
-    var has_failed = false
-    main_host().edit_disk(disk => { has_failed = disk.failing_changes.is_empty() })
-
-    // A save goes on if all that fails is copying the old file's mode, which is no write.
-    if file_details.metadata("s/directory", follow: false)?.mode != mode { has_failed = false }
-    expect answer.exit_code == if has_failed { 3 } else { 5 }
-    expect answer.stdout == healed_report + if has_failed { "" } else { "cleared 2 slots\n" }
-
-    // The last choice is past the last write, so none is left out.
-    if changes == 30 { expect not has_failed }
-  })
-}
-
-test "--clear frees nothing in a store whose directory can't be saved" with scenarios {
-  with_healed_store(() => {
-    has_gap = each(false, true)
-    if has_gap { fill_slots("s", 5, 1, 0xff) }
-    if each(true, false) {
-      file_details.chmod("s/pages", 0o444)
-    } else {
-      remove_file("s/directory")
-      file_details.make_symlink("pages", "s/directory")
-    }
-
-    answer = run_command("scavenge s --clear")
-    expect answer.exit_code == 3 and not answer.stdout.contains("cleared")
-    expect answer.stderr.contains(refusal_to_clear) == has_gap
-    expect slot_bytes("s", 1, 2).all(byte => byte == 0xff)
-  })
-}
-
-test "--clear and another command at once act as if one ran after the other" with scenarios {
-  set_time_limit(300s)
-  other = each("scavenge s --clear", "put s west cd", "remove s north", "copy s t")
-  with_healed_store(() => check_concurrent("scavenge s --clear", other, reads: reads))
-}
-
-test "--clear leaves a document that the drive can't read today" with scenarios {
-  with_aging_drive(() => {
-    _ = run_command("put s west", input: "Bea\n")
-    remove_file("s/directory")
-    weaken("s", [WeakSlot { slot: 4 }, WeakSlot { slot: 5 }])
-    report = "read 9 pages and found 2 documents\nunreadable: slots 4-5\n"
-    expect run_command("scavenge s --clear") == CommandResult {
-      exit_code: 5,
-      stdout: "{report}cleared 0 slots\n",
-      stderr: notes([unread_note(4), unread_note(5), loss_warning]),
-    }
-
-    expect run_command("scavenge s") == warned(report)
-    weaken("s", [])
-    expect run_command("list s").stdout.contains("south\tedition 1\t4 bytes\twhole\n")
-    expect run_command("get s south") == printed("Ada\n")
-  })
-}
-
-test "whenever a slot stops reading, --clear leaves it, says so, and clears the rest" (
-  good_reads: [ReadCount?; 3],
-) with scenarios {
-  with_aging_drive(() => {
-    append_pages("s", List.filled(3 * page_size, u8(0xff)))
-    var weak = List<WeakSlot>()
-    for at, count in good_reads {
-      if count is some(times) { weak.push(WeakSlot { slot: 7 + at, good_reads: times }) }
-    }
-
-    weaken("s", weak)
-    left = weak.map(one => one.slot)
-    answer = run_command("scavenge s --clear")
-    expect answer.exit_code == 5
-    expect answer.stdout.ends_with("cleared {(3 - left.size).with_noun("slot", "slots")}\n")
-    reasons = left.map(slot => "sexton: {unread_note(slot)}\n").join("")
-    expect answer.stderr == reasons + notes([loss_warning])
-    for slot in left { expect slot_bytes("s", slot, 1).all(byte => byte == 0xff) }
-
-    // The directory still has them, for `list` to try again.
-    saved = read_file_bytes("s/directory") else panic("it was saved")
-    expect Directory.from_pages(saved).map(((_, found)) => found.unreadable.sorted()) == left
-    expect listed_slots(run_command("scavenge s").stdout, "unreadable") == left
-  })
-}
-
 test "after a put with the clock far ahead, the monthly copies erase no edit" with scenarios {
   with_backup(() => {
     put_south_with_a_wrong_clock()
@@ -1120,27 +644,6 @@ test "after a put with the clock far ahead, the monthly copies erase no edit" wi
     expect check.exit_code == 0 and check.stdout.contains("and kept: slots 4-5\n")
     expect run_command("get s south") == printed("three\n")
     expect run_command("get s south --older").stdout == "a month's new work\n"
-  })
-}
-
-test "hidden pages that are dated ahead of the clock erase no edit as they return" with scenarios {
-  with_tool(() => {
-    put_south_with_a_wrong_clock()
-    hidden = hide_slots("s", 6, 2)
-    remove_file("s/directory")
-    expect run_command("put s south", input: "last\n").stdout == "south is at edition 1\n"
-
-    hidden.restore()
-    expect run_command("scavenge s").stdout.contains("and kept: slots 4-5\n")
-    expect run_command("get s south") == printed("one\n")
-
-    // An edit frees just the edition that it replaces.
-    expect run_command(each("put s south ab", "remove s south")).exit_code == 0
-    expect run_command("scavenge s").stdout.contains("and kept: slots 4-5\n")
-    expect run_command("get s south --older").stdout == "last\n"
-
-    move_clock(ten_years)
-    expect run_command("scavenge s").stdout.contains("leftovers to free: slots 4-5\n")
   })
 }
 
