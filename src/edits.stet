@@ -13,6 +13,7 @@ import ./entry { Entry }
 import ./label { Edition, Label, Name, cover, part_at }
 import ./listener { Listener }
 import ./page
+import ./salvage
 import ./volume { Slot, Volume, WrongHint }
 
 // A page, and the label that it's believed to have.
@@ -124,19 +125,6 @@ pub fn write_edition(
   commit_pages(edit volume, hints_of(name, entry))
   replaced = directory.documents.put(name, entry) else return
   release_pages(edit volume, edit directory.free, hints_of(name, replaced))
-}
-
-// Whether a copy of `newcomer` makes the old edition's pages free. If its number is no higher, it
-// wasn't made by editing that text, so nobody chose to give that text up.
-fn frees(newcomer: Entry, replaced: Edition, now: Moment) -> Bool {
-  newcomer.is_whole()
-    and newcomer.edition.number > replaced.number
-    and not replaced.may_be_newer_than(newcomer.edition, now)
-}
-
-// Whether a copy of `newcomer` leaves the old edition's text for `--older`.
-pub fn keeps_text(newcomer: Entry, replaced: Edition, now: Moment) -> Bool {
-  replaced != newcomer.edition and not replaced.is_removal and not frees(newcomer, replaced, now)
 }
 
 // The text was read undamaged from a page with this very label.
@@ -258,13 +246,13 @@ pub fn copy_edition(
   }
 
   directory.free.remove_range(0, min(drafts.size, directory.free.size))
-  if directory.documents.get(name) is some(ours) and keeps_text(entry, ours.edition, now) {
+  if directory.documents.get(name) is some(ours) and salvage.keeps_text(entry, ours.edition, now) {
     Listener.replacing(name, ours.edition)
   }
 
   commit_pages(edit volume, drafts)
   replaced = directory.documents.put(name, entry) else return
-  if frees(entry, replaced.edition, now) {
+  if salvage.frees(entry, replaced.edition, now) {
     release_pages(edit volume, edit directory.free, hints_of(name, replaced))
   }
 }

@@ -60,12 +60,6 @@ pub fn Edition.outranks(self, other: Edition) -> Bool {
   @digest > other.digest
 }
 
-// Whether this edition has text that may be newer than `winner`, which outranks it. A date that's
-// still to come shows that a clock was wrong, and every later edit inherits that date.
-pub fn Edition.may_be_newer_than(self, winner: Edition, now: Moment) -> Bool {
-  winner.made_at > now and not @is_removal
-}
-
 pub data Place { name: Name, edition: Edition, position: Size }
   where position <= edition.last_position()
 

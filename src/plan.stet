@@ -1,8 +1,8 @@
 // A copy's decisions: given the editions that stand in two stores, what happens to each document.
 // An entry that's called `theirs` is FROM's, and one that's called `ours` is TO's.
-import ./edits
 import ./entry { Entry }
 import ./label { Edition, Name }
+import ./salvage
 import ./settle { Documents }
 
 pub type Action =
@@ -50,7 +50,7 @@ pub fn step_for(name: Name, theirs: Entry, target: Documents, now: Moment) -> St
     return Step { name, edition: ours.edition, action: :keep_newer }
   }
 
-  keeps_text = edits.keeps_text(theirs, ours.edition, now)
+  keeps_text = salvage.keeps_text(theirs, ours.edition, now)
   Step { name, edition, action: :bring(if keeps_text { ours.edition } else { none }) }
 }
 

@@ -4,6 +4,7 @@ import ./edits { Hint }
 import ./entry { Entry }
 import ./label { Edition, Label, Name, cover }
 import ./page { Reading }
+import ./salvage
 import ./settle { Documents }
 import ./volume { Slot, Volume }
 
@@ -122,7 +123,7 @@ fn Survey.sort_page(edit self, slot: Slot, found: page.Page) {
       standing = @documents[place.name]
       stands = standing.slots.get(place.position) == slot
       if stands and found.stage is not :settled { @unsettled.push(hint) }
-      if settle.is_kept_for_salvage(place.edition, standing.edition, @checked_at) {
+      if salvage.is_kept_for_salvage(place.edition, standing.edition, @checked_at) {
         @kept.push(slot)
       }
     }

@@ -3,6 +3,7 @@
 import ./entry { Entry }
 import ./label { Edition, Name, Place, Tag }
 import ./page { Page, Reading }
+import ./salvage
 import ./volume { Slot }
 
 pub type Documents = Map<Name, Entry>
@@ -233,22 +234,22 @@ pub fn older_entry(readings: [Reading], name: Name, standing: Edition) -> Entry?
 // older pages are kept, as they may be all that's left of that text.
 pub fn is_leftover(place: Place, slot: Slot, documents: Documents, now: Moment) -> Bool {
   // A page that an entry names is never let go.
-  claim if documents.get(place.name) is some(kept) and kept.slots.get(place.position) == slot {
+  claim if documents.get(place.name) is some(entry) and entry.slots.get(place.position) == slot {
+    not result
+  }
+
+  // Nor is text that a copy says it keeps.
+  claim if documents.get(place.name) is some(winner)
+      and winner.edition.outranks(place.edition)
+      and salvage.keeps_text(winner, place.edition, now) {
     not result
   }
 
   standing = documents.get(place.name) else return true
   if standing.slots.get(place.position) == slot { return false }
   if place.edition.outranks(standing.edition) { return true }
-  standing.is_whole() and not is_kept_for_salvage(place.edition, standing.edition, now)
-}
-
-// Whether `edition` lost to `standing`, though nobody may have chosen to give its text up. Either
-// the numbers show that `standing` was made while it couldn't be read or was in another store, or
-// the dates can't be trusted.
-pub fn is_kept_for_salvage(edition: Edition, standing: Edition, now: Moment) -> Bool {
-  standing.outranks(edition)
-    and (edition.number >= standing.number or edition.may_be_newer_than(standing, now))
+  if place.edition == standing.edition { return standing.is_whole() }
+  salvage.frees(standing, place.edition, now)
 }
 
 // If this label came to be believed, no document would appear, and none would have a new edition.
@@ -273,7 +274,7 @@ pub fn place_to_keep(tag: Tag, documents: Documents, now: Moment) -> Place? {
   :document(place) = tag.label else return none
   is_kept = match documents.get(place.name) {
     some(standing) if not place.edition.outranks(standing.edition) =>
-      is_kept_for_salvage(place.edition, standing.edition, now)
+      salvage.is_kept_for_salvage(place.edition, standing.edition, now)
     else => tag.is_committed
   }
 
