@@ -92,7 +92,7 @@ pub fn run(from: Path, to: Path, is_dry_run: Bool, edit done: List<Step>) -> Out
   if is_dry_run {
     Listener.surveyed(:before_copy("{to}"), before)
     for step in planned {
-      if step.action is :bring(some(kept)) { Listener.replacing(step.name, kept) }
+      if step.action is :bring(some(replaced)) { Listener.replacing(step.name, replaced) }
     }
 
     done = planned

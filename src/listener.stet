@@ -21,5 +21,5 @@ pub port Listener {
   surveyed(cause: Cause, survey: Survey) fails io.Error
 
   // Comes before a copy commits an edition in place of this one, whose text stays.
-  replacing(name: Name, kept: Edition) fails io.Error
+  replacing(name: Name, replaced: Edition) fails io.Error
 }

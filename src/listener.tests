@@ -3,5 +3,5 @@ pub data Silence {}
 
 pub Silence is Listener {
   fn surveyed(self, _cause: Cause, _survey: Survey) {}
-  fn replacing(self, _name: Name, _kept: Edition) {}
+  fn replacing(self, _name: Name, _replaced: Edition) {}
 }

@@ -166,10 +166,10 @@ Reporter is Listener {
     }
   }
 
-  fn replacing(self, name: Name, kept: Edition) {
-    claim if succeeds { is_written(report.replaced_text(name, kept)) }
+  fn replacing(self, name: Name, replaced: Edition) {
+    claim if succeeds { is_written(report.replaced_text(name, replaced)) }
 
-    warn_or_fail([report.replaced_text(name, kept)])
+    warn_or_fail([report.replaced_text(name, replaced)])
   }
 }
 
@@ -281,8 +281,8 @@ fn clear_slots(take store: Store, survey: Survey) -> Bool {
   clearing = store.clear(survey)
   is_saved = store.unsaved_reason is none
   close(store)
-  for slot in clearing.kept.keys().sorted() {
-    warn(report.uncleared_text(slot, clearing.kept[slot]))
+  for slot in clearing.uncleared.keys().sorted() {
+    warn(report.uncleared_text(slot, clearing.uncleared[slot]))
   }
 
   if is_saved { print_lines([report.cleared_line(clearing.count)]) }

@@ -6,7 +6,8 @@ import ./salvage
 import ./settle { Documents }
 
 pub type Action =
-  | bring(kept: Edition?)  // FROM's edition comes to stand. `kept` is TO's, if its text stays.
+  // FROM's edition comes to stand. `left_for_older` is TO's, if its text stays.
+  | bring(left_for_older: Edition?)
   | fill(pages: Size)
   | keep_newer
 

@@ -143,8 +143,8 @@ fn findings_in(folder: Str, when: Str, lines: [Text]) -> List<Text> {
   lines[1..].map(line => "in {system.unquoted_line(folder)}, {when} the copy: {line}")
 }
 
-pub fn replaced_text(name: Name, kept: Edition) -> Text {
-  "{title(name, kept)}, is replaced, but its text stays for get --older"
+pub fn replaced_text(name: Name, replaced: Edition) -> Text {
+  "{title(name, replaced)}, is replaced, but its text stays for get --older"
 }
 
 fn lost_line(documents: Documents, name: Name, edition: Edition) -> Text {
@@ -170,8 +170,8 @@ fn other_findings(survey: Survey) -> List<Text> {
     lines.push(slots_line("labels to mend", survey.unsettled.map(hint => hint.slot)))
   }
 
-  if not survey.kept.is_empty() {
-    lines.push(slots_line("replaced while unreadable, and kept", survey.kept))
+  if not survey.salvageable.is_empty() {
+    lines.push(slots_line("replaced while unreadable, and kept", survey.salvageable))
   }
 
   if not survey.leftovers.is_empty() {

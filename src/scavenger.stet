@@ -24,7 +24,7 @@ pub type Survey {
   // Abandoned drafts, and pages that lost to another claim.
   pub readonly leftovers: List<Hint> = [],
   // Pages that lost to another edition, but are kept for salvage.
-  pub readonly kept: List<Slot> = [],
+  pub readonly salvageable: List<Slot> = [],
 }
   claim every hint in @anchors { hint.label is :directory(_, _) }
   claim every hint in @unsettled { is_standing_edition(hint.label, @documents) }
@@ -124,7 +124,7 @@ fn Survey.sort_page(edit self, slot: Slot, found: page.Page) {
       stands = standing.slots.get(place.position) == slot
       if stands and found.stage is not :settled { @unsettled.push(hint) }
       if salvage.is_kept_for_salvage(place.edition, standing.edition, @checked_at) {
-        @kept.push(slot)
+        @salvageable.push(slot)
       }
     }
   }

@@ -15,7 +15,7 @@ import ./volume { Slot, Volume, WrongHint }
 pub type Obstacle = failed_read | names(Place)
 
 // How many unreadable slots were freed, and those that weren't.
-pub data Clearing { count: Size, kept: Map<Slot, Obstacle> }
+pub data Clearing { count: Size, uncleared: Map<Slot, Obstacle> }
 
 pub type Piece = text(List<u8>) | gap(Gap)
 
@@ -137,8 +137,8 @@ pub fn Store.repair(edit self, cause: Cause, survey: Survey) {
   @publish()
 }
 
-spec fn is_cleared_or_among(slot: Slot, kept: Map<Slot, Obstacle>) -> Bool {
-  kept.has(slot) or Volume.clear(_, slot, _) returned true
+spec fn is_cleared_or_among(slot: Slot, uncleared: Map<Slot, Obstacle>) -> Bool {
+  uncleared.has(slot) or Volume.clear(_, slot, _) returned true
 }
 
 // Frees the unreadable slots that a scavenge has just listed.
@@ -157,9 +157,9 @@ pub fn Store.clear(edit self, survey: Survey) -> Clearing {
     every holder in holders { holder is not :document(_) }
   }
 
-  // Each listed slot is cleared and on the disk, or else it's returned as kept.
+  // Each listed slot is cleared and on the disk, or else it's returned as uncleared.
   claim if succeeds {
-    every slot in survey.unreadable { is_cleared_or_among(slot, result.kept) }
+    every slot in survey.unreadable { is_cleared_or_among(slot, result.uncleared) }
   }
 
   claim if succeeds {
@@ -167,30 +167,32 @@ pub fn Store.clear(edit self, survey: Survey) -> Clearing {
   }
 
   // A page that has come back may show that text is missing, so all are read before any is written.
-  var spare = Map<Slot, List<Tag>>(), kept = Map<Slot, Obstacle>()
+  var spare = Map<Slot, List<Tag>>(), uncleared = Map<Slot, Obstacle>()
   for at, slot in survey.unreadable {
-    invariant every done in survey.unreadable[..at] { kept.has(done) or spare.has(done) }
+    invariant every done in survey.unreadable[..at] { uncleared.has(done) or spare.has(done) }
 
     tags = @volume.disputed_tags(slot) else {
-      kept[slot] = :failed_read
+      uncleared[slot] = :failed_read
       continue
     }
 
     places = tags.filter_map(tag => settle.place_to_keep(tag, survey.documents, survey.checked_at))
     match places.first() {
-      some(place) => kept[slot] = :names(place)
+      some(place) => uncleared[slot] = :names(place)
       none => spare[slot] = tags
     }
   }
 
-  if spare.is_empty() { return Clearing { count: 0, kept } }
+  if spare.is_empty() { return Clearing { count: 0, uncleared } }
 
   @release_anchor()
   var cleared = List<Slot>()
   for slot, tags in spare {
-    invariant every done in survey.unreadable { _rest.has(done) or is_cleared_or_among(done, kept) }
+    invariant every done in survey.unreadable {
+      _rest.has(done) or is_cleared_or_among(done, uncleared)
+    }
 
-    if @volume.clear(slot, tags) { cleared.push(slot) } else { kept[slot] = :failed_read }
+    if @volume.clear(slot, tags) { cleared.push(slot) } else { uncleared[slot] = :failed_read }
   }
 
   @volume.sync()
@@ -198,11 +200,11 @@ pub fn Store.clear(edit self, survey: Survey) -> Clearing {
   // A write doesn't cure every bad sector.
   for slot in cleared { _ = @volume.read(slot, :free) }
 
-  @directory.unreadable = kept.keys()
+  @directory.unreadable = uncleared.keys()
   @directory.free.extend(cleared)
   edits.release_pages(edit @volume, edit @directory.free, [])
   @publish()
-  Clearing { count: cleared.size, kept }
+  Clearing { count: cleared.size, uncleared }
 }
 
 // This goes before any other change, so that the next run scavenges if this one stops.
