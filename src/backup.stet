@@ -83,7 +83,7 @@ pub fn run(from: Path, to: Path, is_dry_run: Bool, edit done: List<Step>) -> Out
 
   // Every step goes by this one time, so that a later one can't free what an earlier one kept.
   now = Clock.now()
-  (offered, before) = (source.inspect(now), target.inspect(now))
+  (offered, before) = (source.survey(now), target.survey(now))
 
   // The source never changes, so its next survey will find all of this again.
   Listener.surveyed(:before_copy("{from}"), offered) catch _ {}
@@ -101,7 +101,7 @@ pub fn run(from: Path, to: Path, is_dry_run: Bool, edit done: List<Step>) -> Out
   }
 
   // This finishes or undoes a copy that was cut short, and puts all that stands on the disk.
-  target.repair(:before_copy("{to}"), before)
+  target.repair_or_fail(:before_copy("{to}"), before)
   for step in planned {
     if not step.is_change() {
       done.push(step)
@@ -119,8 +119,8 @@ pub fn run(from: Path, to: Path, is_dry_run: Bool, edit done: List<Step>) -> Out
 
   // A second scavenge checks what was written, and frees the damaged and older pages of documents
   // that are now whole. Otherwise the next copy would have that to do.
-  after = target.inspect(now)
-  target.repair(:after_copy("{to}"), after)
+  after = target.survey(now)
+  target.repair_or_fail(:after_copy("{to}"), after)
   lost = before.lost_editions + after.lost_editions
   Outcome(offered, after.documents, lost, target.unsaved_reason)
 }

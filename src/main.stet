@@ -11,7 +11,7 @@ import ./listener { Cause, Listener }
 import ./plan { Step }
 import ./report
 import ./scavenger { Survey }
-import ./store { Document, EditMode, NoOlderEdition, NoSuchDocument, RefusedPut, Store }
+import ./store { Document, EditMode, NoOlderEdition, NoSuchDocument, RefusedPut, Saving, Store }
 import ./volume { Volume, WrongHint }
 
 // Pages change only by way of the functions that check them first, or that undo a failed write.
@@ -53,7 +53,7 @@ claim never uses Volume.cut_off except [Store.try_change, Store.receive, Survey.
 claim never uses Volume.clear except [Store.clear]
 
 // A repair erases the signs of what it found, so it's only made by the function that reports first.
-claim never uses Survey.repair except [Store.repair]
+claim never uses Survey.repair except [Store.repair_or_fail]
 
 // What's kept for a date that's still to come is decided by the clock itself.
 claim before Survey.new(now: now) { Clock.now returned now }
@@ -205,13 +205,12 @@ spec fn is_reported(name: Name, edition: Edition, gap: Gap) -> Bool {
 fn get(folder: cli.File, name: Name, options: GetOptions) -> u8 {
   claim if not options.older { Store.get_older never called }
 
-  // Salvage leaves the store just as it was.
-  claim if options.older {
-    io.File.write_at never called
-      and io.File.resize never called
-      and Disk.truncate_and_reopen never called
-      and io.save never called
-  }
+  // Salvage leaves the store just as it was, since only a plain get may write.
+  claim if options.older { Store.get never called }
+  claim never uses io.File.write_at except [Store.get]
+  claim never uses io.File.resize except [Store.get]
+  claim never uses Disk.truncate_and_reopen except [Store.get]
+  claim never uses io.save except [Store.get]
 
   document =
     with_store(folder, store => if options.older { store.get_older(name) } else { store.get(name) })
@@ -260,48 +259,54 @@ fn print_document(name: Name, document: Document, options: GetOptions) -> u8 {
   if gaps.is_empty() { 0 } else { text_is_missing }
 }
 
-fn scavenge_exit_code(survey: Survey, is_saved: Bool) -> u8 {
-  claim (result == 3) == not is_saved
-  claim (result == 4) == (is_saved and survey.has_lost_text())
+fn scavenge_exit_code(survey: Survey, saving: Saving) -> u8 {
+  claim (result == 3) == (saving is :unsaved)
+  claim (result == 4) == (saving is :saved and survey.has_lost_text())
   claim result == 0 or 3 <= result <= 5
 
   // A slot with no label may have held anything, so the store doesn't pass.
   claim (result == 0)
-    == (is_saved and not survey.has_lost_text() and survey.unreadable.size + survey.blank.size == 0)
+    == (saving is :saved
+      and not survey.has_lost_text()
+      and survey.unreadable.size + survey.blank.size == 0)
 
-  if not is_saved { return file_failure }
+  if saving is :unsaved { return file_failure }
   if survey.has_lost_text() { return text_is_missing }
   if survey.unreadable.is_empty() and survey.blank.is_empty() { 0 } else { label_is_missing }
 }
 
-// Returns whether the directory was saved afterward.
-fn clear_slots(take store: Store, survey: Survey) -> Bool {
+fn clear_slots(take store: Store, survey: Survey) -> Saving {
   proved require not survey.has_lost_text()
 
   clearing = store.clear(survey)
-  is_saved = store.unsaved_reason is none
+  saving = store.saving()
   close(store)
   for slot in clearing.uncleared.keys().sorted() {
     warn(report.uncleared_text(slot, clearing.uncleared[slot]))
   }
 
-  if is_saved { print_lines([report.cleared_line(clearing.count)]) }
-  is_saved
+  if saving is :saved { print_lines([report.cleared_line(clearing.count)]) }
+  saving
 }
 
 fn scavenge(folder: cli.File, options: ScavengeOptions) -> u8 {
   claim if succeeds { result == 3 or io.save returned _ }
   claim if succeeds {
-    last Store.check returned (survey, is_saved)
+    last Store.scavenge_or_go_on(scavenged) returned survey
       and result
-        == if clear_slots returned false { 3 } else { scavenge_exit_code(survey, is_saved) }
+        == if clear_slots returned :unsaved {
+          3
+        } else {
+          scavenge_exit_code(survey, scavenged.saving())
+        }
   }
 
   // Slots are only cleared on request, by a scavenge that lists them and finds no text missing.
   claim if not options.clear { clear_slots never called }
   claim before Volume.clear(_, slot, _) {
     options.clear
-      and last Store.check returned (survey, true)
+      and last Store.scavenge_or_go_on(scavenged) returned survey
+      and scavenged.saving() is :saved
       and survey.lost_editions.size == 0
       and (every _, entry in survey.documents { entry.has_all_text() })
       and survey.unreadable.has(slot)
@@ -309,18 +314,19 @@ fn scavenge(folder: cli.File, options: ScavengeOptions) -> u8 {
 
   // The Reporter prints the report, before anything is repaired or cleared.
   var store = Store.open(folder.path())
-  (survey, is_saved) = store.check()
-  if options.clear and is_saved and not survey.has_lost_text() {
-    if not clear_slots(store, survey) { return file_failure }
+  survey = store.scavenge_or_go_on(:requested)
+  saving = store.saving()
+  if options.clear and saving is :saved and not survey.has_lost_text() {
+    if clear_slots(store, survey) is :unsaved { return file_failure }
   } else {
     close(store)
     if options.clear and survey.has_lost_text() {
       warn("nothing was cleared, as text is missing")
-      if is_saved { print_lines([report.cleared_line(0)]) }
+      if saving is :saved { print_lines([report.cleared_line(0)]) }
     }
   }
 
-  code = scavenge_exit_code(survey, is_saved)
+  code = scavenge_exit_code(survey, saving)
   if code == label_is_missing { warn(label_warning) }
   code
 }

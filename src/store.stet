@@ -37,7 +37,7 @@ pub fn Store.create(folder: Path) -> Store {
   if io.exists(directory_in(folder)) { fail io.error(directory_in(folder), :exists) }
   io.save_new(pages_in(folder), "")
   var store = Store.open(folder)
-  store.scavenge(:new_store)
+  store.scavenge_or_fail(:new_store)
   store
 }
 

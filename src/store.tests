@@ -236,9 +236,10 @@ type Mishap =
   | scavenge
   | read(Plot)
 
-fn check() {
+fn scavenge() {
   var store = Store.open("s")
-  expect store.check().1
+  _ = store.scavenge_or_go_on(:requested)
+  expect store.saving() is :saved
 }
 
 fn expect_as_in(model: Map<Text, ModelDocument>, name: Name) {
@@ -265,10 +266,10 @@ test "edits, damage and scavenges in any order lose only the damaged text" (step
         is_lost = damage(edit Fs.files["s/pages"][slot * 4096..(slot + 1) * 4096], kind)
 
         // A scavenge mends a lost label, so that the page outlives the loss of its other one.
-        if is_lost { known.pages[at] = none } else { check() }
+        if is_lost { known.pages[at] = none } else { scavenge() }
       }
       :erase_directory => Fs.files["s/directory"] = []
-      :scavenge => check()
+      :scavenge => scavenge()
       :read(plot) => expect_as_in(model, plot.name)
     }
   }
@@ -364,7 +365,7 @@ test "a put outlasts the return of old pages that it couldn't know of" {
   expect put("a", "new work") == 1
 
   Fs.files["s/pages"][2 * 4096..4 * 4096].copy_from(healthy[2 * 4096..4 * 4096])
-  check()
+  scavenge()
   expect pieces_of("a") == whole("new work")
 }
 
@@ -437,12 +438,12 @@ test "once every page can be read again, the last edit that was done stands" (
         remove("a") catch NoSuchDocument(_) { continue }
         expected = none
       }
-      :scavenge => check()
+      :scavenge => scavenge()
     }
   }
 
   weak.restore(weak.originals.size)
-  check()
+  scavenge()
   expect pieces_of("a") == expected
 }
 
@@ -459,7 +460,7 @@ test "while the directory lasts, a reader gets the last text that was put, or a 
         last_put = "text {at}"
       }
       :remove => if last_put.take() is not none { remove("a") }
-      :scavenge => check()
+      :scavenge => scavenge()
     }
 
     weak.hide("a", round.weakness)
@@ -548,10 +549,10 @@ test "an edit survives a fault, and then another in the recovery" (
   expect pieces_of("a") == found and pieces_of("b") == whole(before)
 }
 
-fn check_and_clear() -> Size {
+fn scavenge_and_clear() -> Size {
   var store = Store.open("s")
-  (survey, is_saved) = store.check()
-  if not is_saved or survey.has_lost_text() { fail io.error("s", :other) }
+  survey = store.scavenge_or_go_on(:requested)
+  if store.saving() is :unsaved or survey.has_lost_text() { fail io.error("s", :other) }
   store.clear(survey).count
 }
 
@@ -567,7 +568,7 @@ test "clearing changes no document, whatever fails, and another run finishes it"
   (old_a, old_b) = (page_in(1), page_in(3))
   _ = put("a", "two")
   remove("b")
-  check()
+  scavenge()
   store = Store.open("s")
   standing = store.directory.documents["a"]
   current = page_in(standing.slots[1])
@@ -584,13 +585,13 @@ test "clearing changes no document, whatever fails, and another run finishes it"
   io.save("s/pages", pages + garbage)
   Disk.garbles_torn_writes = true
   for fault in [first, second] {
-    _ = survives(fault, () => { _ = check_and_clear() })
+    _ = survives(fault, () => { _ = scavenge_and_clear() })
   }
 
   if erases_directory { io.remove("s/directory") }
   expect pieces_of("a") == whole("two") and pieces_of("b") is none
-  _ = check_and_clear()
-  expect Store.open("s").inspect(Clock.now()).unreadable == [pages.size / 4096 - 1]
+  _ = scavenge_and_clear()
+  expect Store.open("s").survey(Clock.now()).unreadable == [pages.size / 4096 - 1]
 }
 
 test "nothing is cleared if a page has come back since the scavenge" {
@@ -600,7 +601,7 @@ test "nothing is cleared if a page has come back since the scavenge" {
   Fs.files["s/directory"] = []
   Fs.files["s/pages"][..2 * 4096].fill(0x55)
   var store = Store.open("s")
-  (survey, _) = store.check()
+  survey = store.scavenge_or_go_on(:requested)
   expect survey.unreadable == [0, 1] and not survey.has_lost_text()
 
   Fs.files["s/pages"][4096..2 * 4096].copy_from(healthy)
@@ -614,12 +615,12 @@ test "a slot that's still unreadable after it's written doesn't count as cleared
   for name in ["a", "b", "c"] { _ = put(name, "") }
   Fs.files["s/pages"][..2 * 4096].fill(0x55)
   var store = Store.open("s")
-  (survey, _) = store.check()
+  survey = store.scavenge_or_go_on(:requested)
 
   // The anchor is freed first, so the third write is that of slot 1.
   with Disk = Drive.garbling(Garbling { slot: 1, writes_left: 3 }) {
     expect store.clear(survey) fails WrongHint { slot: 1 }
   }
 
-  expect store.inspect(Clock.now()).unreadable == [1]
+  expect store.survey(Clock.now()).unreadable == [1]
 }

@@ -24,7 +24,7 @@ pub fn Store.remove(edit self, name: Name) {
   claim before Store.try_change(name: edited) { edited == name }
 
   @retry_unless_whole(name)
-  if @trust is :doubted(cause) { @scavenge(cause) }
+  @scavenge_if_doubted()
   entry = @directory.documents.get(name) else fail NoSuchDocument { name }
 
   // A removal is only a hint until its cover has been read. If it holds, this fails.
@@ -34,17 +34,16 @@ pub fn Store.remove(edit self, name: Name) {
 
 fn Store.change(edit self, name: Name, content: [u8], is_removal: Bool, mode: EditMode) -> Edition {
   var begun: Edition? = none
-  @try_change(@sure_anchor(), name, content, is_removal, mode, edit begun) catch WrongHint(wrong) {
+  @scavenge_if_doubted()
+  @try_change(name, content, is_removal, mode, edit begun) catch WrongHint(wrong) {
     @trust = :doubted(:wrong_hint(wrong.slot))
-    @try_change(@sure_anchor(), name, content, is_removal, mode, edit begun)
+    @scavenge_if_doubted()
+    @try_change(name, content, is_removal, mode, edit begun)
   }
 }
 
-// Returns the anchor, after a scavenge if the directory was in doubt.
-fn Store.sure_anchor(edit self) -> Hint {
-  if @trust is :doubted(cause) { @scavenge(cause) }
-  :anchored(label) = @trust else panic("a scavenge that succeeds anchors the directory")
-  Hint { slot: @directory.anchor, label }
+fn Store.scavenge_if_doubted(edit self) {
+  if @trust is :doubted(cause) { @scavenge_or_fail(cause) }
 }
 
 // The labels that an edit of `name` may deal in. The only page of the directory that lies among the
@@ -69,14 +68,13 @@ fn refusal(current: Document, content: [u8], mode: EditMode) -> Refusal? {
 // changed by then, and only `content` can mend it.
 fn Store.try_change(
   edit self,
-  anchor: Hint,
   name: Name,
   content: [u8],
   is_removal: Bool,
   mode: EditMode,
   edit begun: Edition?,
 ) -> Edition {
-  proved require anchor.label is :directory(_, _)
+  proved require @trust is :anchored(_)
 
   // Whatever the directory says, no page of another document is given up or written over.
   claim before Volume.overwrite(holder: holder) { may_edit(name, holder) }
@@ -137,9 +135,7 @@ fn Store.try_change(
     made_at = max(made_at, current.edition.made_at)
   }
 
-  // The anchor goes first, so that the next run scavenges if this one stops.
-  @trust = :doubted(:stale_directory)
-  edits.release_pages(edit @volume, edit @directory.free, [anchor])
+  @release_anchor()
   edition = Edition { number, size: content.size, digest: xxh.xxh64(content), is_removal, made_at }
   begun = edition
   edits.write_edition(edit @volume, edit @directory, name, edition, content)

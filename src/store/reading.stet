@@ -13,7 +13,7 @@ pub data NoOlderEdition { name: Name }
 pub fn Store.list(edit self) -> List<(Name, Entry)> {
   @retry_unreadable()
   documents = match @trust {
-    :doubted(cause) => @scavenge_to_read(cause).documents
+    :doubted(cause) => @scavenge_or_go_on(cause).documents
     :anchored(_) => @directory.documents
   }
 
@@ -41,7 +41,7 @@ pub fn Store.get(edit self, name: Name) -> Document {
 }
 
 fn Store.scavenge_and_read(edit self, name: Name, cause: Cause) -> Document? {
-  survey = @scavenge_to_read(cause)
+  survey = @scavenge_or_go_on(cause)
   @read_entry(name, try survey.documents.get(name), was_just_checked: true)
 }
 

@@ -2,7 +2,7 @@
 part of store
 
 // Copies the edition that `theirs` lists in `source`, or fills its gaps from there. A run of these
-// begins and ends with a `repair`, so the directory is right, and isn't saved for each document.
+// begins and ends with a repair, so the directory is right, and isn't saved for each document.
 // Returns the document's new entry, which lacks any page that failed to read.
 pub fn Store.receive(edit self, source: Store, name: Name, theirs: Entry, now: Moment) -> Entry {
   // No page of another document is given up or written over.
