@@ -37,7 +37,25 @@ pub fn Store.clear(edit self, survey: Survey) -> Clearing {
   }
 
   // A page that has come back may show that text is missing, so all are read before any is written.
-  var spare = Map<Slot, List<Tag>>(), uncleared = Map<Slot, Obstacle>()
+  var uncleared = Map<Slot, Obstacle>()
+  spare = @choose_spare_slots(survey, edit uncleared)
+  if spare.is_empty() { return Clearing { count: 0, uncleared } }
+
+  @release_anchor()
+  cleared = @write_free_pages(spare, edit uncleared)
+  @read_back(cleared)
+  @mend_directory(cleared, uncleared.keys())
+  Clearing { count: cleared.size, uncleared }
+}
+
+// Reads each listed slot again. Returns those that may be cleared, with the labels that they give
+// up.
+fn Store.choose_spare_slots(
+  self,
+  survey: Survey,
+  edit uncleared: Map<Slot, Obstacle>,
+) -> Map<Slot, List<Tag>> {
+  var spare = Map<Slot, List<Tag>>()
   for at, slot in survey.unreadable {
     invariant every done in survey.unreadable[..at] { uncleared.has(done) or spare.has(done) }
 
@@ -53,26 +71,35 @@ pub fn Store.clear(edit self, survey: Survey) -> Clearing {
     }
   }
 
-  if spare.is_empty() { return Clearing { count: 0, uncleared } }
+  spare
+}
 
-  @release_anchor()
+// Returns the slots that it wrote, once they're on the disk.
+fn Store.write_free_pages(
+  edit self,
+  spare: Map<Slot, List<Tag>>,
+  edit uncleared: Map<Slot, Obstacle>,
+) -> List<Slot> {
   var cleared = List<Slot>()
   for slot, tags in spare {
-    invariant every done in survey.unreadable {
-      _rest.has(done) or is_cleared_or_among(done, uncleared)
-    }
+    invariant every done, _ in spare { _rest.has(done) or is_cleared_or_among(done, uncleared) }
+    invariant every left, _ in old uncleared { uncleared.has(left) }
 
     if @volume.clear(slot, tags) { cleared.push(slot) } else { uncleared[slot] = :failed_read }
   }
 
   @volume.sync()
+  cleared
+}
 
-  // A write doesn't cure every bad sector.
+// A write doesn't cure every bad sector, so this fails unless each slot now reads as free.
+fn Store.read_back(self, cleared: [Slot]) {
   for slot in cleared { _ = @volume.read(slot, :free) }
+}
 
-  @directory.unreadable = uncleared.keys()
+fn Store.mend_directory(edit self, cleared: [Slot], take unreadable: List<Slot>) {
+  @directory.unreadable = unreadable
   @directory.free.extend(cleared)
   edits.release_pages(edit @volume, edit @directory.free, [])
   @publish()
-  Clearing { count: cleared.size, uncleared }
 }
