@@ -141,7 +141,7 @@ spec fn has_all_drafts(name: Name, edition: Edition) -> Bool {
 }
 
 // The source's page at this position was asked for, and couldn't be read.
-spec fn has_failed(name: Name, theirs: Entry, position: Size) -> Bool {
+spec fn has_source_page_failed(name: Name, theirs: Entry, position: Size) -> Bool {
   any Volume.read(_, slot, label) failed _ {
     theirs.slots.get(position) == slot and label.is_page_of(name, theirs.edition, position)
   }
@@ -177,7 +177,7 @@ pub fn copy_edition(
     (every position, _ in theirs.slots {
       has_page(old directory, name, theirs.edition, position)
         or has_draft(name, theirs.edition, position)
-        or has_failed(name, theirs, position)
+        or has_source_page_failed(name, theirs, position)
     }) and after write_draft returned _ { io.File.sync returned _ }
   }
 
@@ -222,7 +222,7 @@ pub fn copy_edition(
   var drafts = List<Hint>()
   for at, position in positions {
     invariant every done in positions[..at] {
-      has_draft(name, theirs.edition, done) or has_failed(name, theirs, done)
+      has_draft(name, theirs.edition, done) or has_source_page_failed(name, theirs, done)
     }
 
     invariant entry.edition == theirs.edition

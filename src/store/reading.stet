@@ -23,10 +23,9 @@ pub fn Store.list(edit self) -> List<(Name, Entry)> {
     .sorted_by(((name, _)) => name[..])
 }
 
-pub fn Store.get(edit self, name: Name) -> Document {
-  // However the pages read, none of them keeps the rest from the reader.
-  claim never fails WrongHint
-
+// However the pages read, none of them keeps the rest from the reader, so WrongHint isn't among the
+// failures, here or in `get_older`.
+pub fn Store.get(edit self, name: Name) -> Document fails NoSuchDocument | io.Error {
   @retry_unless_whole(name)
   found = match @trust {
     :doubted(cause) => @scavenge_and_read(name, cause)
@@ -42,14 +41,12 @@ pub fn Store.get(edit self, name: Name) -> Document {
 
 fn Store.scavenge_and_read(edit self, name: Name, cause: Cause) -> Document? {
   survey = @scavenge_or_go_on(cause)
-  @read_entry(name, try survey.documents.get(name), was_just_checked: true)
+  @read_surveyed(name, try survey.documents.get(name))
 }
 
 // The directory lists no older editions, so this reads every label. It doesn't scavenge, since that
 // could free the very pages that were asked for.
-pub fn Store.get_older(self, name: Name) -> Document {
-  claim never fails WrongHint
-
+pub fn Store.get_older(self, name: Name) -> Document fails NoOlderEdition | io.Error {
   // What's returned is one read of the edition before the one that stands.
   claim if succeeds {
     any Volume.scan returned readings {
@@ -64,7 +61,7 @@ pub fn Store.get_older(self, name: Name) -> Document {
   documents = settle.settle(readings, @directory.documents)
   standing = documents.get(name) else fail NoOlderEdition { name }
   older = settle.older_entry(readings, name, standing.edition) else fail NoOlderEdition { name }
-  @read_entry(name, older, was_just_checked: true)
+  @read_surveyed(name, older)
 }
 
 spec fn gaps_in(pieces: [Piece]) -> List<Gap> {
@@ -81,6 +78,7 @@ spec fn is_checked(name: Name, entry: Entry, position: Size) -> Bool {
 }
 
 // Reads every page that the directory lists under this name, which may be just a removal's cover.
+// The first that fails is a wrong hint.
 fn Store.follow_hints(self, name: Name) -> Document? {
   claim if succeeds { (result is none) == not @directory.documents.has(name) }
   claim if succeeds and result is some(document) {
@@ -102,11 +100,20 @@ fn Store.follow_hints(self, name: Name) -> Document? {
       and place.edition == entry.edition
   }
 
-  @read_entry(name, try @directory.documents.get(name), was_just_checked: false)
+  entry = try @directory.documents.get(name)
+  var runs = TextRuns {}
+  positions = entry.slots.keys().sorted()
+  for at, position in positions {
+    invariant every done in positions[..at] { is_checked(name, entry, done) }
+
+    @read_page(name, entry, position, edit runs)
+  }
+
+  Document { edition: entry.edition, pieces: runs.interleave(entry.gaps()) }
 }
 
 // The entry has a page at this position, and an attempt to read it failed.
-spec fn has_failed(entry: Entry, position: Size) -> Bool {
+spec fn has_listed_page_failed(entry: Entry, position: Size) -> Bool {
   any Volume.read(_, slot, _) failed _ { entry.slots.get(position) == slot }
 }
 
@@ -114,68 +121,66 @@ spec fn has_failed(entry: Entry, position: Size) -> Bool {
 spec fn has_right_gaps(document: Document, name: Name, entry: Entry) -> Bool {
   every position in 1..=entry.edition.last_position() {
     if any gap in gaps_in(document.pieces) { gap.first <= position <= gap.last } {
-      not entry.slots.has(position) or has_failed(entry, position)
+      not entry.slots.has(position) or has_listed_page_failed(entry, position)
     } else {
       entry.slots.has(position) and is_checked(name, entry, position)
     }
   }
 }
 
-// If a scan has just checked these pages, another would do no good, so one that fails is a gap.
-// Otherwise it's a wrong hint.
-fn Store.read_entry(self, name: Name, entry: Entry, was_just_checked: Bool) -> Document {
-  claim if was_just_checked { never fails WrongHint }
+// Reads pages that a scan has just checked. Another would do no good, so one that fails is a gap.
+fn Store.read_surveyed(self, name: Name, entry: Entry) -> Document fails io.Error {
   claim if succeeds {
     result.edition == entry.edition and has_right_gaps(result, name, entry)
-  }
-
-  claim if succeeds and not was_just_checked {
-    gaps_in(result.pieces) == entry.gaps()
-      and every position, _ in entry.slots { is_checked(name, entry, position) }
   }
 
   claim before Volume.read(_, _, label) {
     label is :document(place) and place.name == name and place.edition == entry.edition
   }
 
-  // Each run of text is kept under the position of its first page.
-  var found = copy entry, runs = Map<Size, List<u8>>(), start = 1
+  var found = copy entry, runs = TextRuns {}
   positions = entry.slots.keys().sorted()
   for at, position in positions {
-    invariant found.edition == entry.edition and (was_just_checked or identical(found, entry))
+    invariant found.edition == entry.edition
     invariant every listed, _ in found.slots { entry.slots.has(listed) }
     invariant every listed, _ in entry.slots {
-      found.slots.has(listed) or has_failed(entry, listed)
+      found.slots.has(listed) or has_listed_page_failed(entry, listed)
     }
 
     invariant every done in positions[..at] {
       not found.slots.has(done) or is_checked(name, entry, done)
     }
 
-    label = entry.label_at(name, position)
-    (_, raw) = @volume.read(entry.slots[position], label) catch WrongHint(wrong) {
-      if not was_just_checked { fail wrong }
-      found.forget(position)
-      continue
-    }
-
-    if position == cover { continue }
-    if not found.slots.has(position - 1) { start = position }
-    text = page.body_of(raw).first_items(entry.edition.size - (position - 1) * body_size)
-    runs.get_or_insert(start, []).extend(text)
+    @read_page(name, entry, position, edit runs) catch WrongHint(_) { found.forget(position) }
   }
 
-  Document { edition: entry.edition, pieces: interleave(runs, found.gaps()) }
+  Document { edition: entry.edition, pieces: runs.interleave(found.gaps()) }
+}
+
+fn Store.read_page(self, name: Name, entry: Entry, position: Size, edit runs: TextRuns) {
+  (_, raw) = @volume.read(entry.slots[position], entry.label_at(name, position))
+  if position == cover { return }
+  runs.add(position, page.body_of(raw).first_items(entry.edition.size - (position - 1) * body_size))
+}
+
+// The text of pages that were read in order. Each unbroken run is kept under the position of its
+// first page. The last run has the positions from `start` up to `end`.
+type TextRuns { by_start: Map<Size, List<u8>> = Map(), start: Size = 1, end: Size = 1 }
+
+fn TextRuns.add(edit self, position: Size, text: [u8]) {
+  if position != @end { @start = position }
+  @end = position + 1
+  @by_start.get_or_insert(@start, []).extend(text)
 }
 
 // Returns the text before, between and after the gaps, which is empty where a gap is at an end.
-fn interleave(take runs: Map<Size, List<u8>>, gaps: [Gap]) -> List<Piece> {
+fn TextRuns.interleave(take self, gaps: [Gap]) -> List<Piece> {
   claim gaps_in(result) == gaps
 
-  var pieces: List<Piece> = [:text(runs.swap_remove(1) else [])]
+  var pieces: List<Piece> = [:text(@by_start.swap_remove(1) else [])]
   for gap in gaps {
     pieces.push(:gap(gap))
-    pieces.push(:text(runs.swap_remove(gap.last + 1) else []))
+    pieces.push(:text(@by_start.swap_remove(gap.last + 1) else []))
   }
 
   pieces
