@@ -101,8 +101,6 @@ const file_failure: u8 = 3
 const text_is_missing: u8 = 4
 const label_is_missing: u8 = 5
 
-const label_warning = "some slots have no label, so a document may be lost with no name left"
-
 // Runs `work` on the store, and warns if the directory wasn't saved, even if it fails. The store is
 // then closed, so that a slow reader of the answer doesn't hold up other runs.
 fn with_store<T, E>(folder: cli.File, work: fn(edit Store) -> T fails E) -> T {
@@ -119,16 +117,16 @@ fn with_store<T, E>(folder: cli.File, work: fn(edit Store) -> T fails E) -> T {
 fn close(take store: Store) {
   unsaved_reason = copy store.unsaved_reason
   _ = take store
-  if unsaved_reason is some(reason) { warn("the directory wasn't saved: {reason}") }
+  if unsaved_reason is some(reason) { warn(report.unsaved_text(reason)) }
 }
 
-fn warn(message: Str) { io.print_error("sexton: {message}") }
+fn warn(message: Str) { io.print_error(report.signed(message)) }
 
 fn print_lines(lines: [Text]) {
   io.with_stdout(add => for line in lines { add("{line}\n") })
 }
 
-fn warning_line(message: Str) -> Text { "sexton: {message}\n" }
+fn warning_line(message: Str) -> Text { "{report.signed(message)}\n" }
 
 spec fn is_written(message: Str) -> Bool {
   any Stderr.write(line) returned :done { line == warning_line(message).bytes }
@@ -190,7 +188,7 @@ fn put(folder: cli.File, name: NewName, file: cli.File?, options: PutOptions) ->
   // All the input is read before the store is locked, since it may come from this store.
   content = io.reader_or_stdin(file?.path()).read_all()
   edition = with_store(folder, store => store.put(name, content, mode))
-  print_lines(["{report.shown(name)} is at edition {edition.number}"])
+  print_lines([report.put_line(name, edition)])
   0
 }
 
@@ -198,7 +196,7 @@ spec fn has_gap(document: Document) -> Bool {
   any piece in document.pieces { piece is :gap(_) }
 }
 
-spec fn is_reported(name: Name, edition: Edition, gap: Gap) -> Bool {
+spec fn is_gap_warned_of(name: Name, edition: Edition, gap: Gap) -> Bool {
   any warn(message) returned _ { message == report.gap_line(name, edition, gap) }
 }
 
@@ -214,9 +212,7 @@ fn get(folder: cli.File, name: Name, options: GetOptions) -> u8 {
 
   document =
     with_store(folder, store => if options.older { store.get_older(name) } else { store.get(name) })
-  if options.older {
-    warn("reading an older edition: {report.title(name, document.edition)}")
-  }
+  if options.older { warn(report.older_text(name, document.edition)) }
 
   print_document(name, document, options)
 }
@@ -227,7 +223,7 @@ fn print_document(name: Name, document: Document, options: GetOptions) -> u8 {
   }
 
   claim every piece in document.pieces {
-    if piece is :gap(gap) { is_reported(name, document.edition, gap) }
+    if piece is :gap(gap) { is_gap_warned_of(name, document.edition, gap) }
   }
 
   // Text that has a gap can't be taken for the whole document.
@@ -236,14 +232,13 @@ fn print_document(name: Name, document: Document, options: GetOptions) -> u8 {
   Document { edition, pieces } = document
   gaps = pieces.filter_map(piece => if piece is :gap(gap) { gap } else { none })
   for at, gap in gaps {
-    invariant every done in gaps[..at] { is_reported(name, edition, done) }
+    invariant every done in gaps[..at] { is_gap_warned_of(name, edition, done) }
 
     warn(report.gap_line(name, edition, gap))
   }
 
   if not gaps.is_empty() and not options.partial {
-    or_older = if options.older { "" } else { ", and --older an older edition, if one is left" }
-    warn("nothing was printed; --partial prints what's left{or_older}")
+    warn(report.withheld_text(options.older))
     return text_is_missing
   }
 
@@ -321,13 +316,13 @@ fn scavenge(folder: cli.File, options: ScavengeOptions) -> u8 {
   } else {
     close(store)
     if options.clear and survey.has_lost_text() {
-      warn("nothing was cleared, as text is missing")
+      warn(report.refusal_to_clear)
       if saving is :saved { print_lines([report.cleared_line(0)]) }
     }
   }
 
   code = scavenge_exit_code(survey, saving)
-  if code == label_is_missing { warn(label_warning) }
+  if code == label_is_missing { warn(report.label_warning) }
   code
 }
 
@@ -365,12 +360,11 @@ fn copy_store(from: cli.File, to: cli.File, options: CopyOptions) -> u8 {
 
   print_steps(done)
   gaps = report.missing_text_lines(outcome)
-  changed = done.count(step => step.is_change())
   print_lines(gaps)
-  print_lines(["changed {changed.with_noun("document", "documents")}"])
-  if outcome.unsaved_reason is some(reason) { warn("the directory wasn't saved: {reason}") }
+  print_lines([report.changed_line(done)])
+  if outcome.unsaved_reason is some(reason) { warn(report.unsaved_text(reason)) }
   code = copy_exit_code(outcome, gaps)
-  if code == label_is_missing { warn(label_warning) }
+  if code == label_is_missing { warn(report.label_warning) }
   code
 }
 
@@ -391,7 +385,7 @@ fn run(command: Command) -> u8 {
     :labels(folder) => {
       readings = Volume.open(store.pages_in(folder.path())).scan()
       io.with_stdout(
-        add => for slot, reading in readings { add("{slot}\t{report.reading_text(reading)}\n") }
+        add => for slot, reading in readings { add("{report.label_line(slot, reading)}\n") }
       )
     }
   }
@@ -399,19 +393,23 @@ fn run(command: Command) -> u8 {
   0
 }
 
+fn report_file_failure(reason: Str) -> u8 {
+  io.report(file_failure, system.unquoted_line(report.signed(reason)))
+}
+
 fn main() -> u8 {
   // A command that fails never exits with 0.
   claim result != 0 or run never failed
 
-  command = cli.read<Command>("sexton") catch e { return cli.report(e) }
+  command = cli.read<Command>(report.program_name) catch e { return cli.report(e) }
   with Listener = Reporter {} { run(command) } catch failure {
     match failure {
       NoSuchDocument(missing) => {
-        warn("no document is named {report.shown(missing.name)}")
+        warn(report.no_document_text(missing.name))
         no_such_document
       }
       NoOlderEdition(missing) => {
-        warn("no older edition of {report.shown(missing.name)} is in the store")
+        warn(report.no_older_text(missing.name))
         no_such_document
       }
       RefusedPut(refused) => {
@@ -419,11 +417,11 @@ fn main() -> u8 {
         put_is_refused
       }
       SameStore(_) => {
-        warn("FROM and TO are the same store")
+        warn(report.same_store_text)
         stores_are_one
       }
-      WrongHint(wrong) => io.report(file_failure, "sexton: {wrong}")
-      io.Error(error) => io.report(file_failure, "sexton: {error}")
+      WrongHint(wrong) => report_file_failure("{wrong}")
+      io.Error(error) => report_file_failure("{error}")
     }
   }
 }

@@ -1,4 +1,4 @@
-// The words that the command prints.
+// The words that the commands print. Only --help has its own, beside the options in main.stet.
 import system
 import ./backup { Outcome }
 import ./entry { Entry, Gap }
@@ -11,9 +11,24 @@ import ./settle { Documents }
 import ./store { Obstacle, RefusedPut }
 import ./volume { Slot }
 
+pub const program_name = "sexton"
+
+// Every message on standard error is signed in this way.
+pub fn signed(message: Str) -> Text { "{program_name}: {message}" }
+
+pub const label_warning = "some slots have no label, so a document may be lost with no name left"
+pub const refusal_to_clear = "nothing was cleared, as text is missing"
+pub const same_store_text = "FROM and TO are the same store"
+
+pub fn unsaved_text(reason: Str) -> Text { "the directory wasn't saved: {reason}" }
+
+pub fn no_document_text(name: Name) -> Text { "no document is named {shown(name)}" }
+
+pub fn no_older_text(name: Name) -> Text { "no older edition of {shown(name)} is in the store" }
+
 // A name may have a line break, an escape code or bytes that aren't UTF-8. Each byte of those is
 // written as in `\xFC`.
-pub fn shown(name: Name) -> Text {
+fn shown(name: Name) -> Text {
   var text = ""
   for char in name.chars {
     if not char.is_unsafe_to_print() {
@@ -37,7 +52,7 @@ fn extent(edition: Edition, gap: Gap) -> Text {
   "{span("page", gap.first, gap.last)}, {bytes}"
 }
 
-pub fn title(name: Name, edition: Edition) -> Text { "{shown(name)}, edition {edition.number}" }
+fn title(name: Name, edition: Edition) -> Text { "{shown(name)}, edition {edition.number}" }
 
 pub fn gap_line(name: Name, edition: Edition, gap: Gap) -> Text {
   "gap: {title(name, edition)}, {extent(edition, gap)}"
@@ -45,6 +60,20 @@ pub fn gap_line(name: Name, edition: Edition, gap: Gap) -> Text {
 
 // What stands in a partial document where text is missing.
 pub fn gap_marker(edition: Edition, gap: Gap) -> Text { "[gap: {extent(edition, gap)}]" }
+
+pub fn older_text(name: Name, edition: Edition) -> Text {
+  "reading an older edition: {title(name, edition)}"
+}
+
+// What's said in place of a document that has a gap.
+pub fn withheld_text(is_older: Bool) -> Text {
+  or_older = if is_older { "" } else { ", and --older an older edition, if one is left" }
+  "nothing was printed; --partial prints what's left{or_older}"
+}
+
+pub fn put_line(name: Name, edition: Edition) -> Text {
+  "{shown(name)} is at edition {edition.number}"
+}
 
 pub fn list_line(name: Name, entry: Entry) -> Text {
   missing = entry.gaps().sum(gap => gap.last - gap.first + 1)
@@ -205,6 +234,11 @@ pub fn step_line(step: Step) -> Text {
   "{shown(step.name)}: {deed}"
 }
 
+pub fn changed_line(steps: [Step]) -> Text {
+  count = steps.count(step => step.is_change())
+  "changed {count.with_noun("document", "documents")}"
+}
+
 // The lines of a scavenge's report that are about text, for the target of a copy.
 pub fn missing_text_lines(outcome: Outcome) -> List<Text> {
   claim every name, entry in outcome.documents { lists_gaps(result, name, entry) }
@@ -242,7 +276,7 @@ fn label_text(label: Label) -> Text {
   }
 }
 
-pub fn reading_text(reading: Reading) -> Text {
+fn reading_text(reading: Reading) -> Text {
   match reading {
     :blank => "blank"
     :unreadable => "unreadable"
@@ -254,3 +288,5 @@ pub fn reading_text(reading: Reading) -> Text {
     }
   }
 }
+
+pub fn label_line(slot: Slot, reading: Reading) -> Text { "{slot}\t{reading_text(reading)}" }
