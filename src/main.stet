@@ -270,6 +270,23 @@ fn scavenge_exit_code(survey: Survey, saving: Saving) -> u8 {
   if survey.unreadable.is_empty() and survey.blank.is_empty() { 0 } else { label_is_missing }
 }
 
+type ClearChoice = skip | refuse | clear
+
+// What comes after a scavenge. If the directory wasn't saved, that warning is all that's needed.
+table clear_choice(is_asked_for: Bool, has_lost_text: Bool, saving: Saving) -> ClearChoice {
+  false | _     | _        => :skip
+  true  | true  | _        => :refuse
+  true  | false | :unsaved => :skip
+  true  | false | :saved   => :clear
+}
+
+fn refuse_to_clear(take store: Store) {
+  saving = store.saving()
+  close(store)
+  warn(report.refusal_to_clear)
+  if saving is :saved { print_lines([report.cleared_line(0)]) }
+}
+
 fn clear_slots(take store: Store, survey: Survey) -> Saving {
   proved require not survey.has_lost_text()
 
@@ -311,14 +328,10 @@ fn scavenge(folder: cli.File, options: ScavengeOptions) -> u8 {
   var store = Store.open(folder.path())
   survey = store.scavenge_or_go_on(:requested)
   saving = store.saving()
-  if options.clear and saving is :saved and not survey.has_lost_text() {
-    if clear_slots(store, survey) is :unsaved { return file_failure }
-  } else {
-    close(store)
-    if options.clear and survey.has_lost_text() {
-      warn(report.refusal_to_clear)
-      if saving is :saved { print_lines([report.cleared_line(0)]) }
-    }
+  match clear_choice(options.clear, survey.has_lost_text(), saving) {
+    :skip => close(store)
+    :refuse => refuse_to_clear(store)
+    :clear => if clear_slots(store, survey) is :unsaved { return file_failure }
   }
 
   code = scavenge_exit_code(survey, saving)
