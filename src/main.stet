@@ -154,13 +154,16 @@ Reporter is Listener {
       if cause is :requested {
         any print_lines(lines) returned _ { lines == report.survey_lines(survey) }
       } else {
-        any warn_or_fail(notes) returned _ { notes == report.survey_notes(cause, survey) }
+        any warn_or_fail(notes) returned _ { report.survey_notice(cause, survey) == :notes(notes) }
       }
     }
 
-    if cause is :requested { return print_lines(report.survey_lines(survey)) }
-    warn_or_fail(report.survey_notes(cause, survey)) catch e {
-      if survey.has_news() { fail e }
+    match report.survey_notice(cause, survey) {
+      :answer(lines) => print_lines(lines)
+      :notes(notes) => warn_or_fail(notes) catch e {
+        if survey.has_news() { fail e }
+      }
+      :silence => {}
     }
   }
 

@@ -138,9 +138,17 @@ pub fn survey_lines(survey: Survey) -> List<Text> {
 
   claim lists_unlabeled_slots(result, survey)
 
+  [count_line(survey)] + finding_lines(survey)
+}
+
+fn count_line(survey: Survey) -> Text {
   pages = survey.slot_count.with_noun("page", "pages")
   count = survey.documents.count((_, entry) => not entry.edition.is_removal)
-  var lines: List<Text> = ["read {pages} and found {count.with_noun("document", "documents")}"]
+  "read {pages} and found {count.with_noun("document", "documents")}"
+}
+
+fn finding_lines(survey: Survey) -> List<Text> {
+  var lines = List<Text>()
   names = survey.documents.keys().sorted()
   for at, name in names {
     invariant every done in names[..at] { lists_gaps(lines, done, survey.documents[done]) }
@@ -151,25 +159,36 @@ pub fn survey_lines(survey: Survey) -> List<Text> {
   lines + other_findings(survey)
 }
 
-// What's said on standard error of a survey that the user didn't ask for.
-pub fn survey_notes(cause: Cause, survey: Survey) -> List<Text> {
-  lines = survey_lines(survey)
-  reason = match cause {
-    :no_directory => "the directory was missing or damaged"
-    :stale_directory => "the directory didn't match the pages"
-    :wrong_hint(slot) => "slot {slot} didn't hold what the directory said"
-    :before_copy(folder) => return findings_in(folder, "before", lines)
-    :after_copy(folder) if survey.has_news() => return findings_in(folder, "after", lines)
-    :new_store if survey.has_news() => "the store is new"
-    :requested | :new_store | :after_copy(_) => return []
-  }
+// What's said of a survey. An answer is for standard output, and notes are for standard error.
+pub type Notice = answer(List<Text>) | notes(List<Text>) | silence
 
-  ["scavenging, as {reason}"] + lines
+pub fn survey_notice(cause: Cause, survey: Survey) -> Notice {
+  if not is_worth_telling(cause, survey) { return :silence }
+
+  match cause {
+    :requested => :answer(survey_lines(survey))
+    :new_store => scavenge_notes("the store is new", survey)
+    :no_directory => scavenge_notes("the directory was missing or damaged", survey)
+    :stale_directory => scavenge_notes("the directory didn't match the pages", survey)
+    :wrong_hint(slot) => scavenge_notes("slot {slot} didn't hold what the directory said", survey)
+    :before_copy(folder) => copy_notes(folder, "before", survey)
+    :after_copy(folder) => copy_notes(folder, "after", survey)
+  }
 }
 
-fn findings_in(folder: Str, when: Str, lines: [Text]) -> List<Text> {
-  // The first line only counts what was read.
-  lines[1..].map(line => "in {system.unquoted_line(folder)}, {when} the copy: {line}")
+// A scavenge that only rounds off a command's own work is quiet, unless it has news.
+fn is_worth_telling(cause: Cause, survey: Survey) -> Bool {
+  is_routine = cause is :new_store | :after_copy(_)
+  not is_routine or survey.has_news()
+}
+
+fn scavenge_notes(reason: Str, survey: Survey) -> Notice {
+  :notes(["scavenging, as {reason}"] + survey_lines(survey))
+}
+
+fn copy_notes(folder: Str, when: Str, survey: Survey) -> Notice {
+  heading = "in {system.unquoted_line(folder)}, {when} the copy"
+  :notes(finding_lines(survey).map(line => "{heading}: {line}"))
 }
 
 pub fn replaced_text(name: Name, replaced: Edition) -> Text {

@@ -15,5 +15,9 @@ test "whatever a survey was for, its notes name a lost edition and a blank slot"
   )
 
   // One that was asked for is on standard output instead.
-  expect survey_notes(cause, survey).any(note => note.ends_with(line)) == (cause is not :requested)
+  match survey_notice(cause, survey) {
+    :answer(lines) => expect cause is :requested and lines.has(line)
+    :notes(notes) => expect cause is not :requested and notes.any(note => note.ends_with(line))
+    :silence => panic("news is always told")
+  }
 }
