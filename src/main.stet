@@ -200,7 +200,7 @@ spec fn has_gap(document: Document) -> Bool {
 }
 
 spec fn is_gap_warned_of(name: Name, edition: Edition, gap: Gap) -> Bool {
-  any warn(message) returned _ { message == report.gap_line(name, edition, gap) }
+  any warn(message) returned _ { message == report.missing_pages_line(name, edition, gap) }
 }
 
 fn get(folder: cli.File, name: Name, options: GetOptions) -> u8 {
@@ -237,7 +237,7 @@ fn print_document(name: Name, document: Document, options: GetOptions) -> u8 {
   for at, gap in gaps {
     invariant every done in gaps[..at] { is_gap_warned_of(name, edition, done) }
 
-    warn(report.gap_line(name, edition, gap))
+    warn(report.missing_pages_line(name, edition, gap))
   }
 
   if not gaps.is_empty() and not options.partial {
@@ -375,7 +375,7 @@ fn copy_store(from: cli.File, to: cli.File, options: CopyOptions) -> u8 {
   }
 
   print_steps(done)
-  gaps = report.missing_text_lines(outcome)
+  gaps = report.copy_loss_lines(outcome)
   print_lines(gaps)
   print_lines([report.changed_line(done)])
   if outcome.unsaved_reason is some(reason) { warn(report.unsaved_text(reason)) }

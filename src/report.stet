@@ -54,7 +54,7 @@ fn extent(edition: Edition, gap: Gap) -> Text {
 
 fn title(name: Name, edition: Edition) -> Text { "{shown(name)}, edition {edition.number}" }
 
-pub fn gap_line(name: Name, edition: Edition, gap: Gap) -> Text {
+pub fn missing_pages_line(name: Name, edition: Edition, gap: Gap) -> Text {
   "gap: {title(name, edition)}, {extent(edition, gap)}"
 }
 
@@ -110,30 +110,62 @@ spec fn lists_unlabeled_slots(lines: [Text], survey: Survey) -> Bool {
 }
 
 spec fn lists_gaps(lines: [Text], name: Name, entry: Entry) -> Bool {
-  every gap in entry.gaps() { lines.has(gap_line(name, entry.edition, gap)) }
+  every gap in entry.gaps() { lines.has(missing_pages_line(name, entry.edition, gap)) }
 }
 
-fn text_gap_lines(name: Name, entry: Entry) -> List<Text> {
-  claim lists_gaps(result, name, entry) and result.is_empty() == entry.has_all_text()
+// What one `gap:` line is about.
+type Loss = cover(Name, Edition) | pages(Name, Edition, Gap) | whole_edition(Name, Edition)
 
-  entry.gaps().map(gap => gap_line(name, entry.edition, gap))
+fn Loss.is_text(self) -> Bool { self is not :cover(_, _) }
+
+spec fn has_gaps_of(losses: [Loss], name: Name, entry: Entry) -> Bool {
+  every gap in entry.gaps() { losses.has(:pages(name, entry.edition, gap)) }
 }
 
-fn gap_lines(name: Name, entry: Entry) -> List<Text> {
-  claim lists_gaps(result, name, entry)
+spec fn has_text_loss(losses: [Loss]) -> Bool {
+  any loss in losses { loss.is_text() }
+}
 
-  var lines = List<Text>()
-  if not entry.slots.has(cover) {
-    lines.push("gap: {title(name, entry.edition)}, the cover, which has no text")
+fn losses_of(name: Name, entry: Entry) -> List<Loss> {
+  claim has_gaps_of(result, name, entry) and has_text_loss(result) == not entry.has_all_text()
+
+  var losses = List<Loss>()
+  if not entry.slots.has(cover) { losses.push(:cover(name, entry.edition)) }
+  losses + entry.gaps().map(gap => Loss.pages(name, entry.edition, gap))
+}
+
+// Returns each document's losses in the order of their names, and then the lost editions.
+fn all_losses(documents: Documents, lost_editions: [(Name, Edition)]) -> List<Loss> {
+  claim every name, entry in documents { has_gaps_of(result, name, entry) }
+  claim every lost in lost_editions { result.has(:whole_edition(lost.0, lost.1)) }
+  claim has_text_loss(result)
+    == (lost_editions.size > 0 or any _, entry in documents { not entry.has_all_text() })
+
+  var losses = List<Loss>()
+  names = documents.keys().sorted()
+  for at, name in names {
+    invariant every done in names[..at] { has_gaps_of(losses, done, documents[done]) }
+    invariant has_text_loss(losses)
+      == any done in names[..at] { not documents[done].has_all_text() }
+
+    losses.append(losses_of(name, documents[name]))
   }
 
-  lines + text_gap_lines(name, entry)
+  losses + lost_editions.map(((name, edition)) => Loss.whole_edition(name, edition))
+}
+
+fn loss_line(loss: Loss, documents: Documents) -> Text {
+  match loss {
+    :cover(name, edition) => "gap: {title(name, edition)}, the cover, which has no text"
+    :pages(name, edition, gap) => missing_pages_line(name, edition, gap)
+    :whole_edition(name, edition) => lost_edition_line(documents, name, edition)
+  }
 }
 
 pub fn survey_lines(survey: Survey) -> List<Text> {
   claim every name, entry in survey.documents { lists_gaps(result, name, entry) }
   claim every lost in survey.lost_editions {
-    result.has(lost_line(survey.documents, lost.0, lost.1))
+    result.has(lost_edition_line(survey.documents, lost.0, lost.1))
   }
 
   claim lists_unlabeled_slots(result, survey)
@@ -148,15 +180,8 @@ fn count_line(survey: Survey) -> Text {
 }
 
 fn finding_lines(survey: Survey) -> List<Text> {
-  var lines = List<Text>()
-  names = survey.documents.keys().sorted()
-  for at, name in names {
-    invariant every done in names[..at] { lists_gaps(lines, done, survey.documents[done]) }
-
-    lines.append(gap_lines(name, survey.documents[name]))
-  }
-
-  lines + other_findings(survey)
+  losses = all_losses(survey.documents, survey.lost_editions)
+  losses.map(loss => loss_line(loss, survey.documents)) + slot_lines(survey)
 }
 
 // What's said of a survey. An answer is for standard output, and notes are for standard error.
@@ -195,23 +220,15 @@ pub fn replaced_text(name: Name, replaced: Edition) -> Text {
   "{title(name, replaced)}, is replaced, but its text stays for get --older"
 }
 
-fn lost_line(documents: Documents, name: Name, edition: Edition) -> Text {
+fn lost_edition_line(documents: Documents, name: Name, edition: Edition) -> Text {
   standing = documents[name].edition.number
   "gap: {title(name, edition)}, all of it, so edition {standing} stands"
 }
 
-fn other_findings(survey: Survey) -> List<Text> {
-  claim every lost in survey.lost_editions {
-    result.has(lost_line(survey.documents, lost.0, lost.1))
-  }
-
+fn slot_lines(survey: Survey) -> List<Text> {
   claim lists_unlabeled_slots(result, survey)
 
   var lines = List<Text>()
-  for (name, edition) in survey.lost_editions {
-    lines.push(lost_line(survey.documents, name, edition))
-  }
-
   if not survey.unreadable.is_empty() { lines.push(slots_line("unreadable", survey.unreadable)) }
   if not survey.blank.is_empty() { lines.push(slots_line("blank", survey.blank)) }
   if not survey.unsettled.is_empty() {
@@ -259,22 +276,13 @@ pub fn changed_line(steps: [Step]) -> Text {
 }
 
 // The lines of a scavenge's report that are about text, for the target of a copy.
-pub fn missing_text_lines(outcome: Outcome) -> List<Text> {
+pub fn copy_loss_lines(outcome: Outcome) -> List<Text> {
   claim every name, entry in outcome.documents { lists_gaps(result, name, entry) }
   claim result.is_empty() == outcome.has_all_text()
 
-  var lines = List<Text>()
-  names = outcome.documents.keys().sorted()
-  for at, name in names {
-    invariant every done in names[..at] { lists_gaps(lines, done, outcome.documents[done]) }
-    invariant lines.is_empty()
-      == every done in names[..at] { outcome.documents[done].has_all_text() }
-
-    lines.append(text_gap_lines(name, outcome.documents[name]))
-  }
-
-  lines
-    + outcome.lost_editions.map(((name, edition)) => lost_line(outcome.documents, name, edition))
+  all_losses(outcome.documents, outcome.lost_editions)
+    .filter(loss => loss.is_text())
+    .map(loss => loss_line(loss, outcome.documents))
 }
 
 fn label_text(label: Label) -> Text {
