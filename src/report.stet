@@ -4,6 +4,7 @@ import ./backup { Outcome }
 import ./entry { Entry, Gap }
 import ./label { Edition, Label, Name, body_size, cover }
 import ./listener { Cause }
+import ./losses { Loss, all_losses }
 import ./page { Reading }
 import ./plan { Step }
 import ./scavenger { Survey }
@@ -11,20 +12,12 @@ import ./settle { Documents }
 import ./store { Obstacle, RefusedPut }
 import ./volume { Slot }
 
+// For every command
+
 pub const program_name = "sexton"
 
 // Every message on standard error is signed in this way.
 pub fn signed(message: Str) -> Text { "{program_name}: {message}" }
-
-pub const label_warning = "some slots have no label, so a document may be lost with no name left"
-pub const refusal_to_clear = "nothing was cleared, as text is missing"
-pub const same_store_text = "FROM and TO are the same store"
-
-pub fn unsaved_text(reason: Str) -> Text { "the directory wasn't saved: {reason}" }
-
-pub fn no_document_text(name: Name) -> Text { "no document is named {shown(name)}" }
-
-pub fn no_older_text(name: Name) -> Text { "no older edition of {shown(name)} is in the store" }
 
 // A name may have a line break, an escape code or bytes that aren't UTF-8. Each byte of those is
 // written as in `\xFC`.
@@ -42,43 +35,20 @@ fn shown(name: Name) -> Text {
   text
 }
 
+fn title(name: Name, edition: Edition) -> Text { "{shown(name)}, edition {edition.number}" }
+
 fn span(noun: Str, first: Int, last: Int) -> Text {
   if first == last { "{noun} {first}" } else { "{noun}s {first}-{last}" }
 }
 
-// Pages and bytes both count from 1.
-fn extent(edition: Edition, gap: Gap) -> Text {
-  bytes = span("byte", (gap.first - 1) * body_size + 1, min(gap.last * body_size, edition.size))
-  "{span("page", gap.first, gap.last)}, {bytes}"
-}
+pub fn unsaved_text(reason: Str) -> Text { "the directory wasn't saved: {reason}" }
 
-fn title(name: Name, edition: Edition) -> Text { "{shown(name)}, edition {edition.number}" }
+pub const label_warning = "some slots have no label, so a document may be lost with no name left"
 
-pub fn missing_pages_line(name: Name, edition: Edition, gap: Gap) -> Text {
-  "gap: {title(name, edition)}, {extent(edition, gap)}"
-}
-
-// What stands in a partial document where text is missing.
-pub fn gap_marker(edition: Edition, gap: Gap) -> Text { "[gap: {extent(edition, gap)}]" }
-
-pub fn older_text(name: Name, edition: Edition) -> Text {
-  "reading an older edition: {title(name, edition)}"
-}
-
-// What's said in place of a document that has a gap.
-pub fn withheld_text(is_older: Bool) -> Text {
-  or_older = if is_older { "" } else { ", and --older an older edition, if one is left" }
-  "nothing was printed; --partial prints what's left{or_older}"
-}
+// For put, get, remove and list
 
 pub fn put_line(name: Name, edition: Edition) -> Text {
   "{shown(name)} is at edition {edition.number}"
-}
-
-pub fn list_line(name: Name, entry: Entry) -> Text {
-  missing = entry.gaps().sum(gap => gap.last - gap.first + 1)
-  state = if missing == 0 { "whole" } else { "{missing.with_noun("page", "pages")} missing" }
-  "{shown(name)}\tedition {entry.edition.number}\t{entry.edition.size.with_noun("byte", "bytes")}\t{state}"
 }
 
 pub fn refusal_text(refused: RefusedPut) -> Text {
@@ -90,68 +60,44 @@ pub fn refusal_text(refused: RefusedPut) -> Text {
   }
 }
 
-// Joins neighbors into runs, as in "slot 1, slots 4-6".
-fn slot_runs(slots: [Slot]) -> Text {
-  var runs = List<Text>(), start = 0
-  for at, slot in slots {
-    if slots.get(at + 1) == slot + 1 { continue }
-    runs.push(span("slot", slots[start], slot))
-    start = at + 1
-  }
+pub fn no_document_text(name: Name) -> Text { "no document is named {shown(name)}" }
 
-  runs.join(", ")
+pub fn no_older_text(name: Name) -> Text { "no older edition of {shown(name)} is in the store" }
+
+pub fn older_text(name: Name, edition: Edition) -> Text {
+  "reading an older edition: {title(name, edition)}"
 }
 
-fn slots_line(heading: Str, slots: [Slot]) -> Text { "{heading}: {slot_runs(slots)}" }
-
-spec fn lists_unlabeled_slots(lines: [Text], survey: Survey) -> Bool {
-  (survey.unreadable.is_empty() or lines.has(slots_line("unreadable", survey.unreadable)))
-    and (survey.blank.is_empty() or lines.has(slots_line("blank", survey.blank)))
+// What's said in place of a document that has a gap.
+pub fn withheld_text(is_older: Bool) -> Text {
+  or_older = if is_older { "" } else { ", and --older an older edition, if one is left" }
+  "nothing was printed; --partial prints what's left{or_older}"
 }
 
-spec fn lists_gaps(lines: [Text], name: Name, entry: Entry) -> Bool {
-  every gap in entry.gaps() { lines.has(missing_pages_line(name, entry.edition, gap)) }
+pub fn list_line(name: Name, entry: Entry) -> Text {
+  missing = entry.gaps().sum(gap => gap.last - gap.first + 1)
+  state = if missing == 0 { "whole" } else { "{missing.with_noun("page", "pages")} missing" }
+  "{shown(name)}\tedition {entry.edition.number}\t{entry.edition.size.with_noun("byte", "bytes")}\t{state}"
 }
 
-// What one `gap:` line is about.
-type Loss = cover(Name, Edition) | pages(Name, Edition, Gap) | whole_edition(Name, Edition)
+// Gaps
 
-fn Loss.is_text(self) -> Bool { self is not :cover(_, _) }
-
-spec fn has_gaps_of(losses: [Loss], name: Name, entry: Entry) -> Bool {
-  every gap in entry.gaps() { losses.has(:pages(name, entry.edition, gap)) }
+// Pages and bytes both count from 1.
+fn extent(edition: Edition, gap: Gap) -> Text {
+  bytes = span("byte", (gap.first - 1) * body_size + 1, min(gap.last * body_size, edition.size))
+  "{span("page", gap.first, gap.last)}, {bytes}"
 }
 
-spec fn has_text_loss(losses: [Loss]) -> Bool {
-  any loss in losses { loss.is_text() }
+// What stands in a partial document where text is missing.
+pub fn gap_marker(edition: Edition, gap: Gap) -> Text { "[gap: {extent(edition, gap)}]" }
+
+pub fn missing_pages_line(name: Name, edition: Edition, gap: Gap) -> Text {
+  "gap: {title(name, edition)}, {extent(edition, gap)}"
 }
 
-fn losses_of(name: Name, entry: Entry) -> List<Loss> {
-  claim has_gaps_of(result, name, entry) and has_text_loss(result) == not entry.has_all_text()
-
-  var losses = List<Loss>()
-  if not entry.slots.has(cover) { losses.push(:cover(name, entry.edition)) }
-  losses + entry.gaps().map(gap => Loss.pages(name, entry.edition, gap))
-}
-
-// Returns each document's losses in the order of their names, and then the lost editions.
-fn all_losses(documents: Documents, lost_editions: [(Name, Edition)]) -> List<Loss> {
-  claim every name, entry in documents { has_gaps_of(result, name, entry) }
-  claim every lost in lost_editions { result.has(:whole_edition(lost.0, lost.1)) }
-  claim has_text_loss(result)
-    == (lost_editions.size > 0 or any _, entry in documents { not entry.has_all_text() })
-
-  var losses = List<Loss>()
-  names = documents.keys().sorted()
-  for at, name in names {
-    invariant every done in names[..at] { has_gaps_of(losses, done, documents[done]) }
-    invariant has_text_loss(losses)
-      == any done in names[..at] { not documents[done].has_all_text() }
-
-    losses.append(losses_of(name, documents[name]))
-  }
-
-  losses + lost_editions.map(((name, edition)) => Loss.whole_edition(name, edition))
+fn lost_edition_line(documents: Documents, name: Name, edition: Edition) -> Text {
+  standing = documents[name].edition.number
+  "gap: {title(name, edition)}, all of it, so edition {standing} stands"
 }
 
 fn loss_line(loss: Loss, documents: Documents) -> Text {
@@ -161,6 +107,12 @@ fn loss_line(loss: Loss, documents: Documents) -> Text {
     :whole_edition(name, edition) => lost_edition_line(documents, name, edition)
   }
 }
+
+spec fn lists_gaps(lines: [Text], name: Name, entry: Entry) -> Bool {
+  every gap in entry.gaps() { lines.has(missing_pages_line(name, entry.edition, gap)) }
+}
+
+// A scavenge's report
 
 pub fn survey_lines(survey: Survey) -> List<Text> {
   claim every name, entry in survey.documents { lists_gaps(result, name, entry) }
@@ -181,7 +133,47 @@ fn count_line(survey: Survey) -> Text {
 
 fn finding_lines(survey: Survey) -> List<Text> {
   losses = all_losses(survey.documents, survey.lost_editions)
-  losses.map(loss => loss_line(loss, survey.documents)) + slot_lines(survey)
+  losses.map(loss => loss_line(loss, survey.documents)) + slot_findings(survey)
+}
+
+spec fn lists_unlabeled_slots(lines: [Text], survey: Survey) -> Bool {
+  (survey.unreadable.is_empty() or lines.has(headed_slots("unreadable", survey.unreadable)))
+    and (survey.blank.is_empty() or lines.has(headed_slots("blank", survey.blank)))
+}
+
+fn slot_findings(survey: Survey) -> List<Text> {
+  claim lists_unlabeled_slots(result, survey)
+
+  var lines = List<Text>()
+  if not survey.unreadable.is_empty() { lines.push(headed_slots("unreadable", survey.unreadable)) }
+  if not survey.blank.is_empty() { lines.push(headed_slots("blank", survey.blank)) }
+  if not survey.unsettled.is_empty() {
+    lines.push(headed_slots("labels to mend", survey.unsettled.map(hint => hint.slot)))
+  }
+
+  if not survey.salvageable.is_empty() {
+    lines.push(headed_slots("replaced while unreadable, and kept", survey.salvageable))
+  }
+
+  if not survey.leftovers.is_empty() {
+    lines.push(headed_slots("leftovers to free", survey.leftovers.map(hint => hint.slot)))
+  }
+
+  lines
+}
+
+fn headed_slots(heading: Str, slots: [Slot]) -> Text { "{heading}: {slot_runs(slots)}" }
+
+// Joins neighbors into runs, as in "slot 1, slots 4-6".
+fn slot_runs(slots: [Slot]) -> Text {
+  var runs = List<Text>(), start = 0
+  for at, slot in slots {
+    if slots.get(at + 1) == slot + 1 { continue }
+    runs.push(span("slot", slots[start], slot))
+    start = at + 1
+  }
+
+  runs.join(", ")
 }
 
 // What's said of a survey. An answer is for standard output, and notes are for standard error.
@@ -216,37 +208,11 @@ fn copy_notes(folder: Str, when: Str, survey: Survey) -> Notice {
   :notes(finding_lines(survey).map(line => "{heading}: {line}"))
 }
 
-pub fn replaced_text(name: Name, replaced: Edition) -> Text {
-  "{title(name, replaced)}, is replaced, but its text stays for get --older"
-}
-
-fn lost_edition_line(documents: Documents, name: Name, edition: Edition) -> Text {
-  standing = documents[name].edition.number
-  "gap: {title(name, edition)}, all of it, so edition {standing} stands"
-}
-
-fn slot_lines(survey: Survey) -> List<Text> {
-  claim lists_unlabeled_slots(result, survey)
-
-  var lines = List<Text>()
-  if not survey.unreadable.is_empty() { lines.push(slots_line("unreadable", survey.unreadable)) }
-  if not survey.blank.is_empty() { lines.push(slots_line("blank", survey.blank)) }
-  if not survey.unsettled.is_empty() {
-    lines.push(slots_line("labels to mend", survey.unsettled.map(hint => hint.slot)))
-  }
-
-  if not survey.salvageable.is_empty() {
-    lines.push(slots_line("replaced while unreadable, and kept", survey.salvageable))
-  }
-
-  if not survey.leftovers.is_empty() {
-    lines.push(slots_line("leftovers to free", survey.leftovers.map(hint => hint.slot)))
-  }
-
-  lines
-}
+// For --clear
 
 pub fn cleared_line(count: Size) -> Text { "cleared {count.with_noun("slot", "slots")}" }
+
+pub const refusal_to_clear = "nothing was cleared, as text is missing"
 
 pub fn uncleared_text(slot: Slot, obstacle: Obstacle) -> Text {
   reason = match obstacle {
@@ -256,6 +222,14 @@ pub fn uncleared_text(slot: Slot, obstacle: Obstacle) -> Text {
   }
 
   "slot {slot} wasn't cleared, as {reason}"
+}
+
+// For copy
+
+pub const same_store_text = "FROM and TO are the same store"
+
+pub fn replaced_text(name: Name, replaced: Edition) -> Text {
+  "{title(name, replaced)}, is replaced, but its text stays for get --older"
 }
 
 pub fn step_line(step: Step) -> Text {
@@ -270,11 +244,6 @@ pub fn step_line(step: Step) -> Text {
   "{shown(step.name)}: {deed}"
 }
 
-pub fn changed_line(steps: [Step]) -> Text {
-  count = steps.count(step => step.is_change())
-  "changed {count.with_noun("document", "documents")}"
-}
-
 // The lines of a scavenge's report that are about text, for the target of a copy.
 pub fn copy_loss_lines(outcome: Outcome) -> List<Text> {
   claim every name, entry in outcome.documents { lists_gaps(result, name, entry) }
@@ -283,6 +252,28 @@ pub fn copy_loss_lines(outcome: Outcome) -> List<Text> {
   all_losses(outcome.documents, outcome.lost_editions)
     .filter(loss => loss.is_text())
     .map(loss => loss_line(loss, outcome.documents))
+}
+
+pub fn changed_line(steps: [Step]) -> Text {
+  count = steps.count(step => step.is_change())
+  "changed {count.with_noun("document", "documents")}"
+}
+
+// For labels
+
+pub fn label_line(slot: Slot, reading: Reading) -> Text { "{slot}\t{reading_text(reading)}" }
+
+fn reading_text(reading: Reading) -> Text {
+  match reading {
+    :blank => "blank"
+    :unreadable => "unreadable"
+    :labeled(found) => {
+      var text = label_text(found.label)
+      if not found.is_committed() { text.add(" (draft)") }
+      if not found.is_intact { text.add(" (damaged)") }
+      text
+    }
+  }
 }
 
 fn label_text(label: Label) -> Text {
@@ -302,18 +293,3 @@ fn label_text(label: Label) -> Text {
     }
   }
 }
-
-fn reading_text(reading: Reading) -> Text {
-  match reading {
-    :blank => "blank"
-    :unreadable => "unreadable"
-    :labeled(found) => {
-      var text = label_text(found.label)
-      if not found.is_committed() { text.add(" (draft)") }
-      if not found.is_intact { text.add(" (damaged)") }
-      text
-    }
-  }
-}
-
-pub fn label_line(slot: Slot, reading: Reading) -> Text { "{slot}\t{reading_text(reading)}" }
