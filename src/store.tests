@@ -497,6 +497,17 @@ test "a piped put that meets a bad page of its own, once it's under way, isn't r
   expect pieces_of("a") == whole(content)
 }
 
+test "a put scavenges again if a slot goes bad during its first scavenge" {
+  create()
+  _ = put("a", "one")
+  Fs.files["s/directory"] = []
+
+  // The old anchor is garbled once the scan has read it, and before it's freed.
+  with Disk = Drive.garbling(Garbling { slot: 2, reads_left: 1 }) { _ = put("a", "two") }
+  expect causes() is [:no_directory, :wrong_hint(2)]
+  expect pieces_of("a") == whole("two")
+}
+
 test "a page of an older edition that goes bad just after the scan is a gap" {
   create()
   _ = put("a", "one")

@@ -34,8 +34,12 @@ pub fn Store.remove(edit self, name: Name) {
 
 fn Store.change(edit self, name: Name, content: [u8], is_removal: Bool, mode: EditMode) -> Edition {
   var begun: Edition? = none
-  @scavenge_if_doubted()
-  @try_change(name, content, is_removal, mode, edit begun) catch WrongHint(wrong) {
+
+  // The first try's scavenge may meet a wrong hint too.
+  {
+    @scavenge_if_doubted()
+    @try_change(name, content, is_removal, mode, edit begun)
+  } catch WrongHint(wrong) {
     @trust = :doubted(:wrong_hint(wrong.slot))
     @scavenge_if_doubted()
     @try_change(name, content, is_removal, mode, edit begun)
