@@ -46,9 +46,7 @@ There's no open question about the spec. README.md explains the words that are u
   wins.
 
 ### Older text
-- A document that's put while no label or directory names it starts again at edition 1. If its old
-  pages come back, they're kept for salvage until the document's edition number has passed theirs.
-  So is an edition that a copy replaces by one whose number is no higher, even at the same time.
+- A document that's put while no label or directory names it starts again at edition 1.
 - What's kept for a date that's still to come takes in drafts, whose committed pages may be hidden,
   but not a removal, which has no text. A copy reads the clock once, when it has both stores.
 - While a document has a gap, its damaged and older pages are kept for salvage. The first scavenge
@@ -58,8 +56,8 @@ There's no open question about the spec. README.md explains the words that are u
   edition with gaps or no text can hide a whole one that's older still.
 
 ### Damage
-- A lost cover is listed as a gap and made again. It isn't missing text, for an exit code or for a
-  refusal, and a copy's `gap:` lines leave it out.
+- A lost cover isn't missing text, so it's no reason to exit with 4 or to refuse a `put`, and a
+  copy's `gap:` lines leave it out.
 - A document that only the directory remembers stays listed, as one long gap, until it's put again
   or removed. So does a newer edition that has text, if all its slots are unreadable or blank. A
   removal or an empty edition that's lost in that way is reported once, and gives way to older
@@ -90,7 +88,8 @@ There's no open question about the spec. README.md explains the words that are u
 - If the scavenge that comes first can't save the directory, `--clear` clears nothing.
 - `--clear` goes by its own two reads of a slot. It leaves one that fails either of them, and clears
   one that only failed in the scan, if it now reads and has no label. It stops with 3, and prints no
-  count, if a slot that it listed turns out to have a label after all.
+  count, if a slot that it listed turns out to have a label after all, or if one that it has written
+  still can't be read.
 
 ### Copying
 - A copy scavenges TO first, and again last if it changed a document. So it uses up TO's one listing
