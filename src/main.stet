@@ -400,9 +400,7 @@ fn run(command: Command) -> u8 {
     :copy(from, to, options) => return copy_store(from, to, options)
     :labels(folder) => {
       readings = Volume.open(store.pages_in(folder.path())).scan()
-      io.with_stdout(
-        add => for slot, reading in readings { add("{report.label_line(slot, reading)}\n") }
-      )
+      io.with_stdout(add => for slot, reading in readings { add(report.label_row(slot, reading)) })
     }
   }
 

@@ -261,7 +261,8 @@ pub fn changed_line(steps: [Step]) -> Text {
 
 // For labels
 
-pub fn label_line(slot: Slot, reading: Reading) -> Text { "{slot}\t{reading_text(reading)}" }
+// This has its own line break, which saves copying it for each slot of a large store.
+pub fn label_row(slot: Slot, reading: Reading) -> Text { "{slot}\t{reading_text(reading)}\n" }
 
 fn reading_text(reading: Reading) -> Text {
   match reading {
